@@ -1,0 +1,93 @@
+// Reads a CSV file that was saved from a spreadsheet, and says where its mistakes are.
+import csv
+import ./schedule { Grade, Year }
+import ./wording
+
+// A mistake in one of the input files. `row` is the number that a spreadsheet shows.
+pub data Problem { file: Text, row: Int? = none, message: Text }
+
+pub fn Problem.describe(self) -> Text {
+  if @row is some(row) { "{@file}, row {row}: {@message}" } else { "{@file}: {@message}" }
+}
+
+pub type Row { file: Text, pub readonly number: Int, cells: Map<Text, Text> }
+
+pub fn Row.problem(self, message: Str) -> Problem { Problem { file: @file, row: @number, message } }
+
+// Returns none if the cell is blank, or the sheet has no such column.
+pub fn Row.optional_text(self, column: Str) -> Str? { try @cells.get(column) }
+
+pub fn Row.text(self, column: Str) -> Str {
+  @optional_text(column) else fail @problem("the {column} is blank")
+}
+
+pub fn Row.grade(self, column: Str) -> Grade {
+  cell = @text(column)
+  if cell.to_int() is some(number) and Grade.of(number) is some(grade) { return grade }
+  fail @problem("the {column} must be a number from 0 to 99, not \"{cell}\"")
+}
+
+pub fn Row.year(self, column: Str) -> Year {
+  cell = @text(column)
+  if cell.to_int() is some(number) and Year.of(number) is some(year) { return year }
+  fail @problem("the {column} must have four digits, such as 2027, not \"{cell}\"")
+}
+
+// Returns the rows under the heading, leaving out blank ones. The heading must name all of
+// `columns`, in any order, and may name others.
+pub fn read(file: Str, text: Str, columns: [Str]) -> List<Row> {
+  lines = read_lines(file, text)
+  heading = lines.first() else fail Problem {
+    file,
+    message: "it's empty, but needs a heading row with: {columns.join(", ")}",
+  }
+
+  names = heading.cells.map(cell => wording.key(cell.replace("_", " ")))
+  if heading_mistake(names, columns) is some(message) {
+    fail Problem { file, row: heading.number, message }
+  }
+
+  var rows = List<Row>()
+  for line in lines[1..] {
+    var row = Row { file, number: line.number, cells: Map() }
+    for at, cell in line.cells {
+      if cell.is_empty() { continue }
+
+      // Such a cell is usually the rest of a sentence that was cut at a comma.
+      name = names.get(at) else ""
+      if name.is_empty() {
+        fail row.problem("\"{cell}\" is under no heading. Text with a comma must be in quotes")
+      }
+
+      row.cells[name] = cell
+    }
+
+    rows.push(row)
+  }
+
+  rows
+}
+
+fn heading_mistake(names: [Text], columns: [Str]) -> Text? {
+  var seen = Set<Text>()
+  for name in names {
+    if not name.is_empty() and not seen.add(name) { return "two columns are called \"{name}\"" }
+  }
+
+  missing = try columns.first_where(column => not seen.has(column))
+  "there's no column called \"{missing}\""
+}
+
+data Line { number: Int, cells: List<Text> }
+
+fn read_lines(file: Str, text: Str) -> List<Line> {
+  var reader = csv.reader(text, csv.guess_separator(text)), lines = List<Line>()
+  loop {
+    has_row = reader.next() catch e { fail Problem { file, message: "{e}" } }
+    if not has_row { return lines }
+    cells = reader.row.map(cell => wording.tidy(cell))
+    if cells.any(cell => not cell.is_empty()) {
+      lines.push(Line { number: reader.row_number, cells })
+    }
+  }
+}

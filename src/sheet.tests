@@ -1,0 +1,41 @@
+fn goals(text: Str) -> Text {
+  {
+    rows = read("a.csv", text, ["grade", "goal"])
+    rows.map(row => "{row.number}: {row.grade("grade")} {row.text("goal")}").join("; ")
+  } catch problem {
+    problem.describe()
+  }
+}
+
+test "columns are found by name, and others are ignored" {
+  expect goals("Notes, GOAL ,Grade\nx,Add,7\n,\"Add, then\n subtract\",8\n")
+    == "2: 7 Add; 3: 8 Add, then subtract"
+}
+
+test "what spreadsheets write is accepted" {
+  expect goals("\u{feff}grade,goal,,\r\n,,,\r\n\r\n7,Add,,\r\n") == "4: 7 Add"
+  expect goals("grade;goal\n7;Add, then subtract\n") == "2: 7 Add, then subtract"
+  expect goals("grade,goal\n") == ""
+}
+
+test "a mistake in the layout is reported" {
+  expect goals("") == "a.csv: it's empty, but needs a heading row with: grade, goal"
+  expect goals("grade,aim\n") == `a.csv, row 1: there's no column called "goal"`
+  expect goals("grade,goal,Goal\n") == `a.csv, row 1: two columns are called "goal"`
+  expect goals("grade,goal\n7,Add, then subtract\n")
+    == `a.csv, row 2: "then subtract" is under no heading. Text with a comma must be in quotes`
+  expect goals("grade,goal\n7,\"Add\n") == "a.csv: a quote isn't closed, on line 2"
+}
+
+test "a mistake in a cell is reported" {
+  expect goals("grade,goal\n7\n") == "a.csv, row 2: the goal is blank"
+  grade = each("K", "-1", "100", "7.5", "99999999999999999999")
+  expect goals("grade,goal\n{grade},Add\n")
+    == "a.csv, row 2: the grade must be a number from 0 to 99, not \"{grade}\""
+}
+
+test "a year has four digits" {
+  rows = read("a.csv", "year\n2027\n27\n2027-28\n", ["year"])
+  expect rows[0].year("year") == 2027
+  expect rows[each(1, 2)].year("year") fails Problem { .. }
+}
