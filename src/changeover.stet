@@ -1,0 +1,48 @@
+// Everything that staff supply, read and checked.
+import ./curriculum { Curriculum }
+import ./matching
+import ./pairing { Pairing }
+import ./schedule { Schedule, Year }
+import ./sheet { Problem }
+import ./syllabus_files
+
+pub const switch_file = "switch.csv"
+
+// The text of each input file.
+pub data Sources { old_syllabus: Text, new_syllabus: Text, prerequisites: Text, switch_years: Text }
+
+pub data Changeover { curriculum: Curriculum, pairing: Pairing, schedule: Schedule }
+  where pairing.counterparts.size == curriculum.goals.size,
+    every topic in curriculum.topics { schedule.first_grade <= topic.grade <= schedule.last_grade }
+
+pub fn Changeover.read(sources: Sources) -> Changeover {
+  both = syllabus_files.read_curriculum(
+    sources.old_syllabus, sources.new_syllabus, sources.prerequisites,
+  )
+  Changeover {
+    schedule: read_schedule(sources.switch_years, both),
+    pairing: matching.pair_goals(both),
+    curriculum: both,
+  }
+}
+
+// The file may list more grades than the syllabuses have, so that one file serves every subject.
+fn read_schedule(text: Str, curriculum: Curriculum) -> Schedule {
+  var switch_years = Map<Int, Year>()
+  for row in sheet.read(switch_file, text, ["grade", "year"]) {
+    grade = row.grade("grade")
+    if switch_years.has(grade) { fail row.problem("grade {grade} is listed twice") }
+    switch_years[grade] = row.year("year")
+  }
+
+  grades = curriculum.topics.map(topic => topic.grade)
+  first_grade = grades.min() else panic("an empty syllabus is refused")
+  last_grade = grades.max() else panic("an empty syllabus is refused")
+  for grade in first_grade..=last_grade {
+    if not switch_years.has(grade) {
+      fail Problem { file: switch_file, message: "there's no year for grade {grade}" }
+    }
+  }
+
+  Schedule { first_grade, last_grade, switch_years }
+}

@@ -1,0 +1,25 @@
+// The text that `changeover pairs` prints.
+import unicode
+import ./changeover { Changeover }
+import ./curriculum { Curriculum }
+import ./topic_pairs { Share }
+
+pub fn render(changeover: Changeover) -> Text {
+  var rows: List<List<Text>> = [
+    ["Change", "Grade", "Old topic", "Goals", "Grade", "New topic", "Goals"],
+  ]
+  for pair in topic_pairs.pair_topics(changeover.curriculum, changeover.pairing) {
+    var row: List<Text> = [pair.change.label]
+    row += share_cells(changeover.curriculum, pair.from)
+    row += share_cells(changeover.curriculum, pair.to)
+    rows.push(row)
+  }
+
+  unicode.format_table(rows, [])
+}
+
+fn share_cells(curriculum: Curriculum, side: Share?) -> List<Text> {
+  share = side else return ["", "", ""]
+  topic = curriculum.topics[share.topic]
+  ["{topic.grade}", topic.name, "{share.shared_goals} of {share.all_goals}"]
+}
