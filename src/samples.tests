@@ -1,4 +1,5 @@
 // Helpers that let a test give its input as rows of CSV, with no headings.
+import ./changeover { Changeover, Sources }
 import ./curriculum { Curriculum }
 import ./syllabus_files
 
@@ -9,3 +10,25 @@ pub fn curriculum_of(old_rows: Str, new_rows: Str, prerequisites: Str = "") -> C
     "syllabus,topic,prerequisite\n{prerequisites}",
   )
 }
+
+// With the default years, the class of 2025 takes grades 7 and 8 under the old syllabus, and the
+// rest under the new.
+pub fn changeover_of(
+  old_rows: Str,
+  new_rows: Str,
+  prerequisites: Str = "",
+  years: Str = "7,2027\n8,2027\n9,2027\n10,2027",
+) -> Changeover {
+  // Both syllabuses span grades 7 to 10, whatever else they have.
+  ends = "7,First,begin\n10,Last,end"
+  Changeover.read(Sources {
+    old_syllabus: "grade,topic,goal\n{ends}\n{old_rows}",
+    new_syllabus: "grade,topic,goal\n{ends}\n{new_rows}",
+    prerequisites: "syllabus,topic,prerequisite\n{prerequisites}",
+    switch_years: "grade,year\n{years}",
+  })
+}
+
+// With these years, the class of 2025 takes grades 7 and 8 under the new syllabus, and the rest
+// under the old.
+pub const back_to_old = "7,2025\n8,2025\n9,2030\n10,2030"
