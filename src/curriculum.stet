@@ -5,6 +5,8 @@ import ./schedule { Edition, Grade }
 // `needs` has the topic's direct prerequisites.
 pub data Topic { edition: Edition, grade: Grade, name: Text, needs: List<Size> = [] }
 
+pub fn Topic.label(self) -> Text { "{@name} ({@edition.word} grade {@grade})" }
+
 pub data Goal { topic: Size, wording: Text }
 
 // A topic comes after its prerequisites, and goals are in the order of their topics. So to teach

@@ -3,6 +3,7 @@ import cli
 import io
 import system
 import ./changeover { Changeover, Sources }
+import ./class_report
 import ./pairs_report
 import ./sheet { Problem }
 import ./syllabus_files { prerequisites_file, syllabus_file }
@@ -13,7 +14,8 @@ import ./syllabus_files { prerequisites_file, syllabus_file }
 data Options { command: Command }
 
 type Command =
-  | pairs(folder: cli.File)  // show how the old topics pair with the new ones
+  | pairs(folder: cli.File)   // show how the old topics pair with the new ones
+  | report(folder: cli.File)  // list each class's gaps and repeats
 
 Options is cli.Cli { command as "COMMAND" }
 
@@ -29,6 +31,7 @@ fn load(folder: Path) -> Changeover {
 fn run(command: Command) -> Text {
   match command {
     :pairs(folder) => pairs_report.render(load(folder.path()))
+    :report(folder) => class_report.render(load(folder.path()))
   }
 }
 

@@ -6,6 +6,7 @@ const new_csv: [u8] = embed "../example/new.csv"
 const prerequisites_csv: [u8] = embed "../example/prerequisites.csv"
 const switch_csv: [u8] = embed "../example/switch.csv"
 const expected_pairs: [u8] = embed "../test/expected/pairs.txt"
+const expected_report: [u8] = embed "../test/expected/report.txt"
 
 fn with_example(scene: fn()) {
   files: List<(Str, [u8])> = [
@@ -20,6 +21,30 @@ fn with_example(scene: fn()) {
 test "pairs shows how the example's topics changed" with scenarios {
   with_example(() => {
     expect run_command("pairs in") == CommandResult { stdout: expected_pairs.utf8_lossy() }
+  })
+}
+
+test "report lists what each of the example's classes needs" with scenarios {
+  with_example(() => {
+    expect run_command("report in") == CommandResult { stdout: expected_report.utf8_lossy() }
+  })
+}
+
+test "report says so if no class is caught" with scenarios {
+  with_example(() => {
+    write_file("in/switch.csv", "grade,year\n7,2027\n8,2028\n9,2029\n10,2030\n")
+    expect run_command("report in")
+      == CommandResult { stdout: "No class meets both syllabuses, so none needs bridging.\n" }
+  })
+}
+
+test "control characters in a file don't reach the terminal" with scenarios {
+  with_example(() => {
+    write_file("in/new.csv", new_csv.utf8_lossy() + "7,Odd\u{1b}[2J,Clear\u{1b}[2J\n")
+    for command in ["pairs in", "report in"] {
+      output = run_command(command).stdout
+      expect output.contains("Odd\u{fffd}[2J") and not output.contains("\u{1b}")
+    }
   })
 }
 

@@ -1,0 +1,101 @@
+// The text that `changeover report` prints.
+import printf
+import unicode
+import ./changeover { Changeover }
+import ./curriculum { Curriculum }
+import ./journey { Journey }
+import ./pairing { Match }
+import ./schedule { Cohort }
+
+data Findings { gaps: List<Size>, repeats: List<Match> }
+
+// A summary of the classes that meet both syllabuses, and then the details of each.
+pub fn render(changeover: Changeover) -> Text {
+  start_years = changeover.schedule.caught_start_years()
+  if start_years.is_empty() {
+    return "No class meets both syllabuses, so none needs bridging.\n"
+  }
+
+  var summary: List<List<Text>> = [["Class", "Gaps", "Repeats"]], details = ""
+  for start_year in start_years {
+    class = Journey(changeover, start_year)
+    found = Findings { gaps: class.gaps(), repeats: class.repeats() }
+    summary.push([class_name(class.cohort), "{found.gaps.size}", "{found.repeats.size}"])
+    details += class_details(class, found)
+  }
+
+  "These classes meet both syllabuses. The numbers count learning goals.\n\n"
+    + unicode.format_table(summary, [:left, :right, :right])
+    + details
+}
+
+fn class_name(cohort: Cohort) -> Text {
+  "Starts grade {cohort.schedule.first_grade} in {cohort.start_year}"
+}
+
+fn class_details(class: Journey, found: Findings) -> Text {
+  "\n== {class_name(class.cohort)} ==\n\n"
+    + path_table(class.cohort)
+    + section("Gaps", gap_entries(class, found.gaps))
+    + section("Repeats", repeat_entries(class.curriculum, found.repeats))
+}
+
+fn path_table(cohort: Cohort) -> Text {
+  var rows: List<List<Text>> = [["Grade"], ["Year"], ["Syllabus"]]
+  for grade in cohort.schedule.first_grade..=cohort.schedule.last_grade {
+    rows[0].push("{grade}")
+    rows[1].push("{cohort.year_in(grade)}")
+    rows[2].push(cohort.edition_in(grade).word)
+  }
+
+  unicode.format_table(rows, [])
+}
+
+// A line about one goal, and the heading that it's listed under.
+data Entry { heading: Text, line: Text }
+
+fn section(title: Str, entries: [Entry]) -> Text {
+  if entries.is_empty() { return "\n{title}: none\n" }
+
+  var text = "\n{title}\n"
+  for heading, under in entries.group_by(entry => entry.heading) {
+    text += "  {printf.replace_control_chars(heading)}\n"
+    for entry in under { text += "    - {printf.replace_control_chars(entry.line)}\n" }
+  }
+
+  text
+}
+
+// Names a goal's topic, as in "Fractions (old grade 7)".
+fn place(curriculum: Curriculum, goal: Size) -> Text { curriculum.topic_of(goal).label() }
+
+fn gap_entries(class: Journey, gaps: [Size]) -> List<Entry> {
+  gaps.map(goal => Entry {
+    heading: place(class.curriculum, goal),
+    line: "{class.curriculum.goals[goal].wording} [{why_missed(class, goal)}]",
+  })
+}
+
+fn why_missed(class: Journey, goal: Size) -> Text {
+  missed = class.pairing.counterparts[goal].filter(other => not class.is_taught(other))
+  if missed.is_empty() {
+    return "only in the {class.curriculum.topic_of(goal).edition.word} syllabus"
+  }
+
+  "also misses {Set.of(missed.map(other => place(class.curriculum, other))).keys().join(", ")}"
+}
+
+fn repeat_entries(curriculum: Curriculum, repeats: [Match]) -> List<Entry> {
+  in_order = repeats
+    .map(pair => {
+      is_old_first =
+        curriculum.topic_of(pair.old_goal).grade < curriculum.topic_of(pair.new_goal).grade
+      if is_old_first { (pair.old_goal, pair.new_goal) } else { (pair.new_goal, pair.old_goal) }
+    })
+    .sorted_by(((_, again)) => again)
+
+  in_order.map(((first, again)) => Entry {
+    heading: "{place(curriculum, again)}, already taught in {place(curriculum, first)}",
+    line: curriculum.goals[again].wording,
+  })
+}

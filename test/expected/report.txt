@@ -1,0 +1,38 @@
+These classes meet both syllabuses. The numbers count learning goals.
+
+Class                   Gaps  Repeats
+Starts grade 7 in 2025     4        1
+Starts grade 7 in 2026     1        1
+
+== Starts grade 7 in 2025 ==
+
+Grade     7     8     9     10
+Year      2025  2026  2027  2028
+Syllabus  old   old   new   new
+
+Gaps
+  Linear equations (new grade 8)
+    - Solve a linear equation in one unknown [also misses Linear equations (old grade 9)]
+    - Write an equation for a word problem [also misses Linear equations (old grade 9)]
+  Area (new grade 8)
+    - Calculate the area of a triangle [only in the new syllabus]
+  Right triangles (new grade 8)
+    - Find a missing side with Pythagoras' theorem [only in the new syllabus]
+
+Repeats
+  Statistics (new grade 9), already taught in Charts (old grade 8)
+    - Draw a bar chart
+
+== Starts grade 7 in 2026 ==
+
+Grade     7     8     9     10
+Year      2026  2027  2028  2029
+Syllabus  old   new   new   new
+
+Gaps
+  Expressions (new grade 7)
+    - Simplify an expression by collecting like terms [also misses Expressions (old grade 8)]
+
+Repeats
+  Percent (new grade 8), already taught in Ratio and percent (old grade 7)
+    - Find a percentage of an amount
