@@ -3,11 +3,11 @@ import printf
 import unicode
 import ./changeover { Changeover }
 import ./curriculum { Curriculum }
-import ./journey { Journey }
+import ./journey { Journey, MissingPrerequisite }
 import ./pairing { Match }
 import ./schedule { Cohort }
 
-data Findings { gaps: List<Size>, repeats: List<Match> }
+data Findings { gaps: List<Size>, repeats: List<Match>, missing: List<MissingPrerequisite> }
 
 // A summary of the classes that meet both syllabuses, and then the details of each.
 pub fn render(changeover: Changeover) -> Text {
@@ -16,16 +16,23 @@ pub fn render(changeover: Changeover) -> Text {
     return "No class meets both syllabuses, so none needs bridging.\n"
   }
 
-  var summary: List<List<Text>> = [["Class", "Gaps", "Repeats"]], details = ""
+  var summary: List<List<Text>> = [["Class", "Gaps", "Repeats", "Missing prerequisites"]]
+  var details = ""
   for start_year in start_years {
     class = Journey(changeover, start_year)
-    found = Findings { gaps: class.gaps(), repeats: class.repeats() }
-    summary.push([class_name(class.cohort), "{found.gaps.size}", "{found.repeats.size}"])
+    found = Findings {
+      gaps: class.gaps(),
+      repeats: class.repeats(),
+      missing: class.missing_prerequisites(),
+    }
+
+    counts = [found.gaps.size, found.repeats.size, found.missing.size]
+    summary.push([class_name(class.cohort)] + counts.map(count => "{count}"))
     details += class_details(class, found)
   }
 
   "These classes meet both syllabuses. The numbers count learning goals.\n\n"
-    + unicode.format_table(summary, [:left, :right, :right])
+    + unicode.format_table(summary, [:left, :right, :right, :right])
     + details
 }
 
@@ -38,6 +45,7 @@ fn class_details(class: Journey, found: Findings) -> Text {
     + path_table(class.cohort)
     + section("Gaps", gap_entries(class, found.gaps))
     + section("Repeats", repeat_entries(class.curriculum, found.repeats))
+    + section("Missing prerequisites", missing_entries(class, found.missing))
 }
 
 fn path_table(cohort: Cohort) -> Text {
@@ -98,4 +106,20 @@ fn repeat_entries(curriculum: Curriculum, repeats: [Match]) -> List<Entry> {
     heading: "{place(curriculum, again)}, already taught in {place(curriculum, first)}",
     line: curriculum.goals[again].wording,
   })
+}
+
+fn missing_entries(class: Journey, missing: [MissingPrerequisite]) -> List<Entry> {
+  var entries = List<Entry>()
+  for grade, due in missing.group_by(each => each.needed_in) {
+    dependents = class.dependents_in(grade)
+    for topic, goals in due
+        .map(each => class.curriculum.goals[each.goal])
+        .group_by(goal => goal.topic) {
+      needed_for = dependents[topic].map(at => class.curriculum.topics[at].label()).join(", ")
+      heading = "{class.curriculum.topics[topic].label()}, needed by grade {grade} for {needed_for}"
+      for goal in goals { entries.push(Entry { heading, line: goal.wording }) }
+    }
+  }
+
+  entries
 }

@@ -24,6 +24,19 @@ pub fn can_need(topic: Topic, prerequisite: Topic) -> Bool {
 
 pub fn Curriculum.topic_of(self, goal: Size) -> read Topic { @topics[@goals[goal].topic] }
 
+// Given a flag for each topic, flags all that those topics need, directly or through others.
+pub fn Curriculum.prerequisites_of(self, is_wanted: [Bool]) -> List<Bool> {
+  require is_wanted.size == @topics.size
+
+  var is_needed = List.filled(@topics.size, false)
+  for at in reverse 0..@topics.size {
+    if not is_wanted[at] and not is_needed[at] { continue }
+    for need in @topics[at].needs { is_needed[need] = true }
+  }
+
+  is_needed
+}
+
 // A topic as staff gave it, whose prerequisites are positions among the other outlines.
 pub data Outline { topic: Topic, goals: List<Text> }
 

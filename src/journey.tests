@@ -37,3 +37,33 @@ test "a class is owed the syllabus that it finishes under" {
   expect gaps_of(changeover_of("9,A,dropped", "8,B,added")) == "added"
   expect gaps_of(changeover_of("8,A,dropped", "9,B,added", years: back_to_old)) == "dropped"
 }
+
+fn missing_of(changeover: Changeover) -> Text {
+  Journey(changeover, 2025)
+    .missing_prerequisites()
+    .map(missing => "{changeover.curriculum.goals[missing.goal].wording} in {missing.needed_in}")
+    .join(", ")
+}
+
+test "a missed prerequisite is listed once, for the first grade that needs it" {
+  expect missing_of(changeover_of("9,A,x", "8,A,x\n9,B,y", "new,Last,A\nnew,B,A")) == "x in 9"
+}
+
+test "a prerequisite isn't missing if it was met under the other syllabus, or is in the same grade" {
+  expect missing_of(changeover_of("7,A,x", "8,A,x\n9,B,y", "new,B,A")) == ""
+  expect missing_of(changeover_of("", "9,B,y\n9,A,x", "new,B,A")) == ""
+}
+
+test "a prerequisite's own prerequisites are needed too" {
+  expect missing_of(changeover_of("8,B,y", "7,A,x\n8,B,y\n9,C,z", "new,C,B\nnew,B,A")) == "x in 9"
+}
+
+test "a prerequisite that's taught too late is missing, though it's not a gap" {
+  late = changeover_of("8,A,x\n9,B,y", "10,A,x", "old,B,A", "7,2025\n8,2025\n9,2030\n10,2025")
+  expect missing_of(late) == "x in 9" and gaps_of(late) == ""
+}
+
+test "the old syllabus's prerequisites only matter to a class that studies its topics" {
+  expect missing_of(changeover_of("8,A,x\n9,B,y", "", "old,B,A")) == ""
+  expect missing_of(changeover_of("8,A,x\n9,B,y", "", "old,B,A", back_to_old)) == "x in 9"
+}

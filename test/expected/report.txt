@@ -1,8 +1,8 @@
 These classes meet both syllabuses. The numbers count learning goals.
 
-Class                   Gaps  Repeats
-Starts grade 7 in 2025     4        1
-Starts grade 7 in 2026     1        1
+Class                   Gaps  Repeats  Missing prerequisites
+Starts grade 7 in 2025     4        1                      3
+Starts grade 7 in 2026     1        1                      1
 
 == Starts grade 7 in 2025 ==
 
@@ -23,6 +23,13 @@ Repeats
   Statistics (new grade 9), already taught in Charts (old grade 8)
     - Draw a bar chart
 
+Missing prerequisites
+  Linear equations (new grade 8), needed by grade 9 for Simultaneous equations (new grade 9)
+    - Solve a linear equation in one unknown
+    - Write an equation for a word problem
+  Right triangles (new grade 8), needed by grade 10 for Trigonometry (new grade 10)
+    - Find a missing side with Pythagoras' theorem
+
 == Starts grade 7 in 2026 ==
 
 Grade     7     8     9     10
@@ -36,3 +43,7 @@ Gaps
 Repeats
   Percent (new grade 8), already taught in Ratio and percent (old grade 7)
     - Find a percentage of an amount
+
+Missing prerequisites
+  Expressions (new grade 7), needed by grade 8 for Linear equations (new grade 8)
+    - Simplify an expression by collecting like terms
