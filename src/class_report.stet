@@ -1,13 +1,19 @@
 // The text that `changeover report` prints.
 import printf
 import unicode
+import ./bridging { Lesson }
 import ./changeover { Changeover }
 import ./curriculum { Curriculum }
 import ./journey { Journey, MissingPrerequisite }
 import ./pairing { Match }
 import ./schedule { Cohort }
 
-data Findings { gaps: List<Size>, repeats: List<Match>, missing: List<MissingPrerequisite> }
+data Findings {
+  gaps: List<Size>,
+  repeats: List<Match>,
+  missing: List<MissingPrerequisite>,
+  lessons: List<Lesson>,
+}
 
 // A summary of the classes that meet both syllabuses, and then the details of each.
 pub fn render(changeover: Changeover) -> Text {
@@ -16,7 +22,9 @@ pub fn render(changeover: Changeover) -> Text {
     return "No class meets both syllabuses, so none needs bridging.\n"
   }
 
-  var summary: List<List<Text>> = [["Class", "Gaps", "Repeats", "Missing prerequisites"]]
+  var summary: List<List<Text>> = [
+    ["Class", "Gaps", "Repeats", "Missing prerequisites", "To bridge"],
+  ]
   var details = ""
   for start_year in start_years {
     class = Journey(changeover, start_year)
@@ -24,15 +32,16 @@ pub fn render(changeover: Changeover) -> Text {
       gaps: class.gaps(),
       repeats: class.repeats(),
       missing: class.missing_prerequisites(),
+      lessons: bridging.plan(class),
     }
 
-    counts = [found.gaps.size, found.repeats.size, found.missing.size]
+    counts = [found.gaps.size, found.repeats.size, found.missing.size, found.lessons.size]
     summary.push([class_name(class.cohort)] + counts.map(count => "{count}"))
     details += class_details(class, found)
   }
 
   "These classes meet both syllabuses. The numbers count learning goals.\n\n"
-    + unicode.format_table(summary, [:left, :right, :right, :right])
+    + unicode.format_table(summary, [:left, :right, :right, :right, :right])
     + details
 }
 
@@ -46,6 +55,7 @@ fn class_details(class: Journey, found: Findings) -> Text {
     + section("Gaps", gap_entries(class, found.gaps))
     + section("Repeats", repeat_entries(class.curriculum, found.repeats))
     + section("Missing prerequisites", missing_entries(class, found.missing))
+    + section("Bridging lessons", lesson_entries(class, found.lessons))
 }
 
 fn path_table(cohort: Cohort) -> Text {
@@ -118,6 +128,24 @@ fn missing_entries(class: Journey, missing: [MissingPrerequisite]) -> List<Entry
       needed_for = dependents[topic].map(at => class.curriculum.topics[at].label()).join(", ")
       heading = "{class.curriculum.topics[topic].label()}, needed by grade {grade} for {needed_for}"
       for goal in goals { entries.push(Entry { heading, line: goal.wording }) }
+    }
+  }
+
+  entries
+}
+
+// Goals of one topic that are taught together share a numbered heading.
+fn lesson_entries(class: Journey, lessons: [Lesson]) -> List<Entry> {
+  var entries = List<Entry>(), number = 0
+  for together in lessons.chunks_by(
+    lesson => (lesson.grade, class.curriculum.goals[lesson.goal].topic)
+  ) {
+    number += 1
+    grade = together[0].grade
+    topic = place(class.curriculum, together[0].goal)
+    heading = "{number}. At the start of grade {grade}, in {class.cohort.year_in(grade)}: {topic}"
+    for lesson in together {
+      entries.push(Entry { heading, line: class.curriculum.goals[lesson.goal].wording })
     }
   }
 

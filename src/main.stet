@@ -15,7 +15,7 @@ data Options { command: Command }
 
 type Command =
   | pairs(folder: cli.File)   // show how the old topics pair with the new ones
-  | report(folder: cli.File)  // list each class's gaps, repeats and missing prerequisites
+  | report(folder: cli.File)  // list what each class misses or repeats, and its bridging lessons
 
 Options is cli.Cli { command as "COMMAND" }
 

@@ -1,8 +1,8 @@
 These classes meet both syllabuses. The numbers count learning goals.
 
-Class                   Gaps  Repeats  Missing prerequisites
-Starts grade 7 in 2025     4        1                      3
-Starts grade 7 in 2026     1        1                      1
+Class                   Gaps  Repeats  Missing prerequisites  To bridge
+Starts grade 7 in 2025     4        1                      3          4
+Starts grade 7 in 2026     1        1                      1          1
 
 == Starts grade 7 in 2025 ==
 
@@ -30,6 +30,15 @@ Missing prerequisites
   Right triangles (new grade 8), needed by grade 10 for Trigonometry (new grade 10)
     - Find a missing side with Pythagoras' theorem
 
+Bridging lessons
+  1. At the start of grade 9, in 2027: Linear equations (new grade 8)
+    - Solve a linear equation in one unknown
+    - Write an equation for a word problem
+  2. At the start of grade 9, in 2027: Area (new grade 8)
+    - Calculate the area of a triangle
+  3. At the start of grade 9, in 2027: Right triangles (new grade 8)
+    - Find a missing side with Pythagoras' theorem
+
 == Starts grade 7 in 2026 ==
 
 Grade     7     8     9     10
@@ -46,4 +55,8 @@ Repeats
 
 Missing prerequisites
   Expressions (new grade 7), needed by grade 8 for Linear equations (new grade 8)
+    - Simplify an expression by collecting like terms
+
+Bridging lessons
+  1. At the start of grade 8, in 2027: Expressions (new grade 7)
     - Simplify an expression by collecting like terms

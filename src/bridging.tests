@@ -1,0 +1,51 @@
+import ./changeover { Changeover }
+import ./samples { back_to_old, changeover_of }
+
+fn lessons_of(changeover: Changeover, start_year: Int = 2025) -> Text {
+  plan(Journey(changeover, start_year))
+    .map(lesson => "{changeover.curriculum.goals[lesson.goal].wording} in {lesson.grade}")
+    .join(", ")
+}
+
+test "a gap is filled once, when the class joins the syllabus that has it" {
+  moved = changeover_of("10,A,x", "7,A,x")
+  expect lessons_of(moved, 2023) == "" and lessons_of(moved, 2027) == ""
+  expect lessons_of(moved, 2024) == "x in 10"
+  expect lessons_of(moved, 2025) == "x in 9"
+  expect lessons_of(moved, 2026) == "x in 8"
+}
+
+test "a lesson has only the goals that the class lacks" {
+  expect lessons_of(changeover_of("7,A,x\n9,B,y", "8,C,x\n8,C,y")) == "y in 9"
+}
+
+test "lessons follow their prerequisites, whatever order they were given in" {
+  chain = changeover_of("", "8,C,z\n8,A,x\n8,B,y", "new,C,B\nnew,B,A")
+  expect lessons_of(chain) == "x in 9, y in 9, z in 9"
+}
+
+test "a prerequisite that would come too late is brought forward" {
+  late = changeover_of("8,A,x\n9,B,y", "10,A,x", "old,B,A", "7,2025\n8,2025\n9,2030\n10,2025")
+  expect lessons_of(late) == "x in 9"
+}
+
+test "so is the prerequisite of a bridging lesson" {
+  // The class takes grades 7 and 9 under the old syllabus, so x isn't a gap, but comes after y.
+  late = changeover_of("9,A,x", "7,A,x\n7,B,y", "new,B,A", "7,2030\n8,2025\n9,2030\n10,2025")
+  expect lessons_of(late) == "x in 8, y in 8"
+}
+
+test "a class that finishes under the old syllabus is bridged into that" {
+  expect lessons_of(changeover_of("8,A,x", "9,A,x", "", back_to_old)) == "x in 9"
+}
+
+test "a goal that both syllabuses need is bridged only once" {
+  both = changeover_of("8,A,x\n9,B,y", "9,A,x", "old,B,A", "7,2025\n8,2025\n9,2030\n10,2025")
+  expect lessons_of(both) == "x in 9"
+}
+
+test "a dropped goal is bridged only if a topic needs it" {
+  years = "7,2025\n8,2025\n9,2030\n10,2025"
+  expect lessons_of(changeover_of("8,A,x\n9,B,y", "", "", years)) == ""
+  expect lessons_of(changeover_of("8,A,x\n9,B,y", "", "old,B,A", years)) == "x in 9"
+}
