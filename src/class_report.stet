@@ -88,19 +88,33 @@ fn section(title: Str, entries: [Entry]) -> Text {
 fn place(curriculum: Curriculum, goal: Size) -> Text { curriculum.topic_of(goal).label() }
 
 fn gap_entries(class: Journey, gaps: [Size]) -> List<Entry> {
+  // For each goal, the goals that the class is taught which may be the same.
+  var lookalikes = List.filled(class.curriculum.goals.size, List<Size>())
+  for pair in class.pairing.matches {
+    if pair.is_certain() { continue }
+    if class.is_taught(pair.old_goal) { lookalikes[pair.new_goal].push(pair.old_goal) }
+    if class.is_taught(pair.new_goal) { lookalikes[pair.old_goal].push(pair.new_goal) }
+  }
+
   gaps.map(goal => Entry {
     heading: place(class.curriculum, goal),
-    line: "{class.curriculum.goals[goal].wording} [{why_missed(class, goal)}]",
+    line: "{class.curriculum.goals[goal].wording} [{why_missed(class, goal, lookalikes[goal])}]",
   })
 }
 
-fn why_missed(class: Journey, goal: Size) -> Text {
+fn why_missed(class: Journey, goal: Size, lookalikes: [Size]) -> Text {
   missed = class.pairing.counterparts[goal].filter(other => not class.is_taught(other))
-  if missed.is_empty() {
-    return "only in the {class.curriculum.topic_of(goal).edition.word} syllabus"
+  if not missed.is_empty() {
+    "also misses {places(class.curriculum, missed)}"
+  } else if not lookalikes.is_empty() {
+    "uncertain match with {places(class.curriculum, lookalikes)}, not counted"
+  } else {
+    "no certain match in the other syllabus"
   }
+}
 
-  "also misses {Set.of(missed.map(other => place(class.curriculum, other))).keys().join(", ")}"
+fn places(curriculum: Curriculum, goals: [Size]) -> Text {
+  Set.of(goals.map(goal => place(curriculum, goal))).keys().join(", ")
 }
 
 fn repeat_entries(curriculum: Curriculum, repeats: [Match]) -> List<Entry> {

@@ -33,6 +33,12 @@ test "only the part of a split or combined topic that moved is missed" {
   expect gaps_of(changeover_of("7,A,x\n9,B,y", "8,C,x\n8,C,y")) == "y"
 }
 
+test "an uncertain match neither closes a gap nor makes a repeat" {
+  similar = changeover_of("7,A,Add like fractions", "8,A,Add fractions\n9,A,Add unlike fractions")
+  expect similar.pairing.matches.count(pair => not pair.is_certain()) == 2
+  expect gaps_of(similar) == "Add fractions" and repeats_of(similar) == ""
+}
+
 test "a class is owed the syllabus that it finishes under" {
   expect gaps_of(changeover_of("9,A,dropped", "8,B,added")) == "added"
   expect gaps_of(changeover_of("8,A,dropped", "9,B,added", years: back_to_old)) == "dropped"

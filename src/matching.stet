@@ -1,10 +1,12 @@
 // Finds which goals of the old syllabus match goals of the new one.
 import ./curriculum { Curriculum }
 import ./pairing { Match, Pairing }
+import ./suggestions
 import ./wording
 
 pub fn pair_goals(curriculum: Curriculum) -> Pairing {
-  Pairing(curriculum.goals.size, same_wording_matches(curriculum))
+  certain = same_wording_matches(curriculum)
+  Pairing(curriculum.goals.size, certain + suggestions.suggest(curriculum, certain))
 }
 
 // Goals that have something in common, from each syllabus, in order of grade.

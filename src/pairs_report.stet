@@ -1,10 +1,15 @@
 // The text that `changeover pairs` prints.
+import printf
 import unicode
 import ./changeover { Changeover }
 import ./curriculum { Curriculum }
 import ./topic_pairs { Share }
 
 pub fn render(changeover: Changeover) -> Text {
+  topic_table(changeover) + uncertain_list(changeover)
+}
+
+fn topic_table(changeover: Changeover) -> Text {
   var rows: List<List<Text>> = [
     ["Change", "Grade", "Old topic", "Goals", "Grade", "New topic", "Goals"],
   ]
@@ -22,4 +27,22 @@ fn share_cells(curriculum: Curriculum, side: Share?) -> List<Text> {
   share = side else return ["", "", ""]
   topic = curriculum.topics[share.topic]
   ["{topic.grade}", topic.name, "{share.shared_goals} of {share.all_goals}"]
+}
+
+fn uncertain_list(changeover: Changeover) -> Text {
+  var list = ""
+  for pair in changeover.pairing.matches {
+    :uncertain(percent) = pair.basis else continue
+    list += "\n  {percent}% alike\n"
+    for goal in [pair.old_goal, pair.new_goal] {
+      line = "{changeover.curriculum.topic_of(goal).label()}: {changeover.curriculum.goals[goal].wording}"
+      list += "    {printf.replace_control_chars(line)}\n"
+    }
+  }
+
+  if list.is_empty() {
+    ""
+  } else {
+    "\nUncertain matches, which don't count as coverage:\n{list}"
+  }
 }

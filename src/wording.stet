@@ -8,7 +8,29 @@ pub fn tidy(text: Str) -> Text { unicode.words(text).join(" ") }
 // Other punctuation counts, since "x < 1" isn't "x > 1".
 pub fn key(text: Str) -> Text { unicode.name_key(tidy(text).trim_suffix(".")) }
 
+const filler_words: Set<Text> = Set.of(
+  "a an and as at by for from in into is its of on or the their to with".words()
+    .map(word => "{word}")
+)
+
+// The words that carry a text's meaning, roughly, and without a plural's s. They're only used to
+// suggest matches, so a wrong guess here can't hide a gap.
+pub fn terms(text: Str) -> Set<Text> {
+  folded = key(text)
+  var found = Set<Text>()
+  for word in unicode.split_where(
+    folded,
+    c => c.is_space() or unicode.is_punctuation_or_symbol(c),
+  ) {
+    if word.is_empty() or filler_words.has(word) { continue }
+    found.add(if word.size > 3 { word.trim_suffix("s") } else { word })
+  }
+
+  found
+}
+
 expect tidy(" Add\r\n  fractions\u{a0}") == "Add fractions"
 expect key("Add  FRACTIONS.") == key("add fractions")
 expect key("Cafe\u{301}") == key("café")
 expect key("Solve x < 1") != key("Solve x > 1")
+expect terms("Find the areas of 2D shapes (area)").keys().join(" ") == "find area 2d shape"

@@ -14,3 +14,13 @@ same grade  10     Trigonometry            1 of 1  10     Trigonometry          
 new only                                           8      Area                    0 of 1
 new only                                           8      Right triangles         0 of 1
 new only                                           10     Probability             0 of 1
+
+Uncertain matches, which don't count as coverage:
+
+  66% alike
+    Triangles (old grade 8): Find the area of a triangle
+    Area (new grade 8): Calculate the area of a triangle
+
+  90% alike
+    Pythagoras (old grade 9): Use Pythagoras' theorem to find a missing side
+    Right triangles (new grade 8): Find a missing side with Pythagoras' theorem

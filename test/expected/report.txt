@@ -15,9 +15,9 @@ Gaps
     - Solve a linear equation in one unknown [also misses Linear equations (old grade 9)]
     - Write an equation for a word problem [also misses Linear equations (old grade 9)]
   Area (new grade 8)
-    - Calculate the area of a triangle [only in the new syllabus]
+    - Calculate the area of a triangle [uncertain match with Triangles (old grade 8), not counted]
   Right triangles (new grade 8)
-    - Find a missing side with Pythagoras' theorem [only in the new syllabus]
+    - Find a missing side with Pythagoras' theorem [no certain match in the other syllabus]
 
 Repeats
   Statistics (new grade 9), already taught in Charts (old grade 8)

@@ -1,0 +1,95 @@
+// Suggests matches between goals that are worded alike, for staff to review.
+import ./curriculum { Curriculum }
+import ./pairing { Match }
+import ./schedule { Edition }
+import ./wording
+
+// How alike two goals must be. Topics of the same name are good evidence in themselves.
+const least_percent = 50
+const least_percent_for_namesakes = 25
+
+data Candidate { goal: Size, grade: Int, topic_key: Text, terms: Set<Text> }
+
+// Each goal with no certain match gets the likeliest goal of the other syllabus, if any is alike
+// enough. A goal that has a match with the same wording is spoken for, and isn't suggested.
+pub fn suggest(curriculum: Curriculum, certain: [Match]) -> List<Match> {
+  // However alike two goals are, a suggestion is only ever uncertain.
+  claim every pair in result { pair.basis is :uncertain(_) }
+
+  matched = goals_in(certain)
+  spoken_for = goals_in(certain.filter(pair => pair.basis == :same_wording))
+  old_pool = Pool(curriculum, :outgoing, spoken_for)
+  new_pool = Pool(curriculum, :incoming, spoken_for)
+
+  var percents = Map<(Size, Size), Int>()
+  for seeker in old_pool.candidates {
+    if matched.has(seeker.goal) { continue }
+    if new_pool.likeliest(seeker) is some((goal, percent)) {
+      percents[(seeker.goal, goal)] = percent
+    }
+  }
+
+  for seeker in new_pool.candidates {
+    if matched.has(seeker.goal) { continue }
+    if old_pool.likeliest(seeker) is some((goal, percent)) {
+      percents[(goal, seeker.goal)] = percent
+    }
+  }
+
+  percents.keys()
+    .sorted()
+    .map(pair => Match { old_goal: pair.0, new_goal: pair.1, basis: :uncertain(percents[pair]) })
+}
+
+fn goals_in(matches: [Match]) -> Set<Size> {
+  Set.of(matches.map(pair => pair.old_goal) + matches.map(pair => pair.new_goal))
+}
+
+// One syllabus's candidates, and for each term, the positions of those that have it.
+type Pool { candidates: List<Candidate> = [], with_term: Map<Text, List<Size>> = Map() }
+
+fn Pool.new(curriculum: Curriculum, edition: Edition, spoken_for: Set<Size>) -> Pool {
+  var pool = Pool {}
+  for at, goal in curriculum.goals {
+    topic = curriculum.topic_of(at)
+    if topic.edition != edition or spoken_for.has(at) { continue }
+    terms = wording.terms(goal.wording)
+    for term in terms {
+      pool.with_term.get_or_insert(term, []).push(pool.candidates.size)
+    }
+
+    pool.candidates.push(Candidate {
+      goal: at,
+      grade: topic.grade,
+      topic_key: wording.key(topic.name),
+      terms,
+    })
+  }
+
+  pool
+}
+
+// Returns a goal and the percentage of the two goals' terms that they share. A tie goes to a topic
+// of the same name, then to the nearest grade, and then to the earlier goal.
+fn Pool.likeliest(self, seeker: Candidate) -> (Size, Int)? {
+  var shared = List.filled(@candidates.size, 0)
+  for term in seeker.terms {
+    for at in @with_term.get(term) else continue { shared[at] += 1 }
+  }
+
+  var best: (Size, Int)? = none, best_rank = (0, false, 0)
+  for at, other in @candidates {
+    if shared[at] == 0 { continue }
+    percent = 200 * shared[at] / (seeker.terms.size + other.terms.size)
+    is_namesake = other.topic_key == seeker.topic_key
+    if percent < if is_namesake { least_percent_for_namesakes } else { least_percent } { continue }
+
+    rank = (percent, is_namesake, -(other.grade - seeker.grade).abs())
+    if rank > best_rank {
+      best = (other.goal, percent)
+      best_rank = rank
+    }
+  }
+
+  best
+}
