@@ -1,5 +1,4 @@
 // The text that `changeover report` prints.
-import printf
 import unicode
 import ./bridging { Lesson }
 import ./changeover { Changeover }
@@ -77,8 +76,8 @@ fn section(title: Str, entries: [Entry]) -> Text {
 
   var text = "\n{title}\n"
   for heading, under in entries.group_by(entry => entry.heading) {
-    text += "  {printf.replace_control_chars(heading)}\n"
-    for entry in under { text += "    - {printf.replace_control_chars(entry.line)}\n" }
+    text += "  {heading}\n"
+    for entry in under { text += "    - {entry.line}\n" }
   }
 
   text

@@ -43,7 +43,7 @@ test "control characters in a file don't reach the terminal" with scenarios {
     write_file("in/new.csv", new_csv.utf8_lossy() + "7,Odd\u{1b}[2J,Clear\u{1b}[2J\n")
     for command in ["pairs in", "report in"] {
       output = run_command(command).stdout
-      expect output.contains("Odd\u{fffd}[2J") and not output.contains("\u{1b}")
+      expect output.contains("Odd [2J") and not output.contains("\u{1b}")
     }
   })
 }

@@ -1,5 +1,4 @@
 // The text that `changeover pairs` prints.
-import printf
 import unicode
 import ./changeover { Changeover }
 import ./curriculum { Curriculum }
@@ -35,8 +34,8 @@ fn uncertain_list(changeover: Changeover) -> Text {
     :uncertain(percent) = pair.basis else continue
     list += "\n  {percent}% alike\n"
     for goal in [pair.old_goal, pair.new_goal] {
-      line = "{changeover.curriculum.topic_of(goal).label()}: {changeover.curriculum.goals[goal].wording}"
-      list += "    {printf.replace_control_chars(line)}\n"
+      topic = changeover.curriculum.topic_of(goal)
+      list += "    {topic.label()}: {changeover.curriculum.goals[goal].wording}\n"
     }
   }
 

@@ -1,8 +1,14 @@
 // Comparing text that people have typed.
 import unicode
 
-// Puts the text on one line, with single spaces between its words.
-pub fn tidy(text: Str) -> Text { unicode.words(text).join(" ") }
+// Puts the text on one line, with single spaces between its words. Control characters count as
+// spaces, so that whatever has been read is safe to print.
+pub fn tidy(text: Str) -> Text {
+  unicode
+    .split_where(text, c => c.is_space() or c.is_unsafe_to_print())
+    .filter(word => not word.is_empty())
+    .join(" ")
+}
 
 // Two texts have the same key if they differ only in case, in spacing or by a final full stop.
 // Other punctuation counts, since "x < 1" isn't "x > 1".
@@ -30,6 +36,7 @@ pub fn terms(text: Str) -> Set<Text> {
 }
 
 expect tidy(" Add\r\n  fractions\u{a0}") == "Add fractions"
+expect tidy("a\u{1b}b\u{202e}") == "a b"
 expect key("Add  FRACTIONS.") == key("add fractions")
 expect key("Cafe\u{301}") == key("café")
 expect key("Solve x < 1") != key("Solve x > 1")
