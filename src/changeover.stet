@@ -2,6 +2,7 @@
 import ./curriculum { Curriculum }
 import ./matching
 import ./pairing { Pairing }
+import ./reviews { Verdicts }
 import ./schedule { Schedule, Year }
 import ./sheet { Problem }
 import ./syllabus_files
@@ -9,9 +10,20 @@ import ./syllabus_files
 pub const switch_file = "switch.csv"
 
 // The text of each input file.
-pub data Sources { old_syllabus: Text, new_syllabus: Text, prerequisites: Text, switch_years: Text }
+pub data Sources {
+  old_syllabus: Text,
+  new_syllabus: Text,
+  prerequisites: Text,
+  switch_years: Text,
+  reviews: Text? = none,
+}
 
-pub data Changeover { curriculum: Curriculum, pairing: Pairing, schedule: Schedule }
+pub data Changeover {
+  curriculum: Curriculum,
+  verdicts: Verdicts,
+  pairing: Pairing,
+  schedule: Schedule,
+}
   where pairing.counterparts.size == curriculum.goals.size,
     every topic in curriculum.topics { schedule.first_grade <= topic.grade <= schedule.last_grade }
 
@@ -19,9 +31,11 @@ pub fn Changeover.read(sources: Sources) -> Changeover {
   both = syllabus_files.read_curriculum(
     sources.old_syllabus, sources.new_syllabus, sources.prerequisites,
   )
+  verdicts: Verdicts = if sources.reviews is some(text) { reviews.read(text, both) } else { Map() }
   Changeover {
     schedule: read_schedule(sources.switch_years, both),
-    pairing: matching.pair_goals(both),
+    pairing: matching.pair_goals(both, verdicts),
+    verdicts,
     curriculum: both,
   }
 }

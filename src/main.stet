@@ -5,6 +5,7 @@ import system
 import ./changeover { Changeover, Sources }
 import ./class_report
 import ./pairs_report
+import ./reviews { reviews_file }
 import ./sheet { Problem }
 import ./syllabus_files { prerequisites_file, syllabus_file }
 
@@ -15,6 +16,7 @@ data Options { command: Command }
 
 type Command =
   | pairs(folder: cli.File)   // show how the old topics pair with the new ones
+  | review(folder: cli.File)  // print the uncertain matches as CSV, to fill in as reviews.csv
   | report(folder: cli.File)  // list what each class misses or repeats, and its bridging lessons
 
 Options is cli.Cli { command as "COMMAND" }
@@ -25,12 +27,21 @@ fn load(folder: Path) -> Changeover {
     new_syllabus: io.read_text("{folder}/{syllabus_file(:incoming)}"),
     prerequisites: io.read_text("{folder}/{prerequisites_file}"),
     switch_years: io.read_text("{folder}/{changeover.switch_file}"),
+    reviews: read_if_present("{folder}/{reviews_file}"),
   })
+}
+
+fn read_if_present(file: Path) -> Text? {
+  io.read_text(file) catch io.Error { reason: :missing, .. } { return none }
 }
 
 fn run(command: Command) -> Text {
   match command {
     :pairs(folder) => pairs_report.render(load(folder.path()))
+    :review(folder) => {
+      loaded = load(folder.path())
+      reviews.write(loaded.curriculum, loaded.verdicts, loaded.pairing.matches)
+    }
     :report(folder) => class_report.render(load(folder.path()))
   }
 }

@@ -30,6 +30,23 @@ test "report lists what each of the example's classes needs" with scenarios {
   })
 }
 
+test "confirming a match on the review sheet closes its gap" with scenarios {
+  with_example(() => {
+    triangles = "8,Triangles,Find the area of a triangle,8,Area,Calculate the area of a triangle,"
+    blank = run_command("review in").stdout
+    expect blank.lines().size == 3 and blank.lines()[1] == triangles
+
+    write_file("in/reviews.csv", blank)
+    expect run_command("report in") == CommandResult { stdout: expected_report.utf8_lossy() }
+
+    filled = blank.replace(triangles, "{triangles}same")
+    write_file("in/reviews.csv", filled)
+    report = run_command("report in").stdout
+    expect report.contains("Starts grade 7 in 2025     3 ") and not report.contains("area of a")
+    expect run_command("review in") == CommandResult { stdout: filled }
+  })
+}
+
 test "report says so if no class is caught" with scenarios {
   with_example(() => {
     write_file("in/switch.csv", "grade,year\n7,2027\n8,2028\n9,2029\n10,2030\n")

@@ -1,12 +1,21 @@
 // Finds which goals of the old syllabus match goals of the new one.
 import ./curriculum { Curriculum }
 import ./pairing { Match, Pairing }
+import ./reviews { Verdicts }
 import ./suggestions
 import ./wording
 
-pub fn pair_goals(curriculum: Curriculum) -> Pairing {
-  certain = same_wording_matches(curriculum)
-  Pairing(curriculum.goals.size, certain + suggestions.suggest(curriculum, certain))
+// A verdict from staff overrules whatever the wording suggests.
+pub fn pair_goals(curriculum: Curriculum, verdicts: Verdicts = Map()) -> Pairing {
+  var certain = same_wording_matches(curriculum)
+    .filter(pair => not verdicts.has((pair.old_goal, pair.new_goal)))
+  for (old_goal, new_goal), verdict in verdicts {
+    if verdict == :same {
+      certain.push(Match { old_goal, new_goal, basis: :confirmed })
+    }
+  }
+
+  Pairing(curriculum.goals.size, certain + suggestions.suggest(curriculum, certain, verdicts))
 }
 
 // Goals that have something in common, from each syllabus, in order of grade.

@@ -3,6 +3,8 @@ import ./changeover { Changeover, Sources }
 import ./curriculum { Curriculum }
 import ./syllabus_files
 
+pub const reviews_heading = "old grade,old topic,old goal,new grade,new topic,new goal,verdict"
+
 pub fn curriculum_of(old_rows: Str, new_rows: Str, prerequisites: Str = "") -> Curriculum {
   syllabus_files.read_curriculum(
     "grade,topic,goal\n{old_rows}",

@@ -1,6 +1,7 @@
 // Suggests matches between goals that are worded alike, for staff to review.
 import ./curriculum { Curriculum }
 import ./pairing { Match }
+import ./reviews { Verdicts }
 import ./schedule { Edition }
 import ./wording
 
@@ -12,7 +13,7 @@ data Candidate { goal: Size, grade: Int, topic_key: Text, terms: Set<Text> }
 
 // Each goal with no certain match gets the likeliest goal of the other syllabus, if any is alike
 // enough. A goal that has a match with the same wording is spoken for, and isn't suggested.
-pub fn suggest(curriculum: Curriculum, certain: [Match]) -> List<Match> {
+pub fn suggest(curriculum: Curriculum, certain: [Match], verdicts: Verdicts) -> List<Match> {
   // However alike two goals are, a suggestion is only ever uncertain.
   claim every pair in result { pair.basis is :uncertain(_) }
 
@@ -24,14 +25,16 @@ pub fn suggest(curriculum: Curriculum, certain: [Match]) -> List<Match> {
   var percents = Map<(Size, Size), Int>()
   for seeker in old_pool.candidates {
     if matched.has(seeker.goal) { continue }
-    if new_pool.likeliest(seeker) is some((goal, percent)) {
+    if new_pool.likeliest(seeker, other => verdicts.has((seeker.goal, other)))
+        is some((goal, percent)) {
       percents[(seeker.goal, goal)] = percent
     }
   }
 
   for seeker in new_pool.candidates {
     if matched.has(seeker.goal) { continue }
-    if old_pool.likeliest(seeker) is some((goal, percent)) {
+    if old_pool.likeliest(seeker, other => verdicts.has((other, seeker.goal)))
+        is some((goal, percent)) {
       percents[(goal, seeker.goal)] = percent
     }
   }
@@ -71,7 +74,7 @@ fn Pool.new(curriculum: Curriculum, edition: Edition, spoken_for: Set<Size>) -> 
 
 // Returns a goal and the percentage of the two goals' terms that they share. A tie goes to a topic
 // of the same name, then to the nearest grade, and then to the earlier goal.
-fn Pool.likeliest(self, seeker: Candidate) -> (Size, Int)? {
+fn Pool.likeliest(self, seeker: Candidate, is_reviewed: fn(Size) -> Bool) -> (Size, Int)? {
   var shared = List.filled(@candidates.size, 0)
   for term in seeker.terms {
     for at in @with_term.get(term) else continue { shared[at] += 1 }
@@ -85,7 +88,7 @@ fn Pool.likeliest(self, seeker: Candidate) -> (Size, Int)? {
     if percent < if is_namesake { least_percent_for_namesakes } else { least_percent } { continue }
 
     rank = (percent, is_namesake, -(other.grade - seeker.grade).abs())
-    if rank > best_rank {
+    if rank > best_rank and not is_reviewed(other.goal) {
       best = (other.goal, percent)
       best_rank = rank
     }
