@@ -24,17 +24,102 @@ pub fn can_need(topic: Topic, prerequisite: Topic) -> Bool {
 
 pub fn Curriculum.topic_of(self, goal: Size) -> read Topic { @topics[@goals[goal].topic] }
 
+// Whether a topic needs another, directly or through others.
+pub spec fn Curriculum.depends_on(self, topic: Int, other: Int) -> Bool {
+  decreases topic
+  claim if result {
+    0 <= other < topic and can_need(@topics[topic], @topics[other])
+  }
+
+  0 <= topic < @topics.size
+    and any need in @topics[topic].needs { need == other or @depends_on(need, other) }
+}
+
 // Given a flag for each topic, flags all that those topics need, directly or through others.
 pub fn Curriculum.prerequisites_of(self, is_wanted: [Bool]) -> List<Bool> {
   require is_wanted.size == @topics.size
+  claim result.size == @topics.size
+  claim every other in 0..@topics.size { result[other] == @any_depends_on(is_wanted, other) }
 
   var is_needed = List.filled(@topics.size, false)
   for at in reverse 0..@topics.size {
+    invariant is_needed.size == @topics.size and @has_needs_from(at, is_wanted, is_needed)
+    invariant every other in 0..@topics.size {
+      if is_needed[other] { @any_depends_on(is_wanted, other) }
+    }
+
     if not is_wanted[at] and not is_needed[at] { continue }
+    prove every need in @topics[at].needs { @any_depends_on(is_wanted, need) } by {
+      prove every topic in 0..@topics.size {
+        if @depends_on(topic, at) { @depends_on(topic, need) }
+      } by {
+        dependence_is_transitive(self, topic, at, need)
+      }
+    }
+
     for need in @topics[at].needs { is_needed[need] = true }
   }
 
+  prove every topic in 0..@topics.size {
+    every other in 0..@topics.size {
+      if is_wanted[topic] and @depends_on(topic, other) { is_needed[other] }
+    }
+  } by {
+    indirect_needs_are_flagged(self, is_wanted, is_needed, topic)
+  }
+
   is_needed
+}
+
+pub spec fn Curriculum.any_depends_on(self, is_wanted: [Bool], other: Int) -> Bool {
+  any topic in 0..is_wanted.size { is_wanted[topic] and @depends_on(topic, other) }
+}
+
+// Whether each flagged topic from `first` on has its direct prerequisites flagged as needed.
+spec fn Curriculum.has_needs_from(self, first: Int, is_wanted: [Bool], is_needed: [Bool]) -> Bool {
+  is_wanted.size == @topics.size and is_needed.size == @topics.size and every at, topic in @topics {
+    if at >= first and (is_wanted[at] or is_needed[at]) {
+      every need in topic.needs { is_needed[need] }
+    }
+  }
+}
+
+proof fn dependence_is_transitive(curriculum: Curriculum, a: Int, b: Int, c: Int) {
+  decreases a
+  claim if curriculum.depends_on(a, b) and curriculum.depends_on(b, c) {
+    curriculum.depends_on(a, c)
+  }
+
+  if curriculum.depends_on(a, b) and curriculum.depends_on(b, c) {
+    prove every need in curriculum.topics[a].needs {
+      if curriculum.depends_on(need, b) { curriculum.depends_on(need, c) }
+    } by {
+      dependence_is_transitive(curriculum, need, b, c)
+    }
+  }
+}
+
+proof fn indirect_needs_are_flagged(
+  curriculum: Curriculum,
+  is_wanted: [Bool],
+  is_needed: [Bool],
+  topic: Int,
+) {
+  require curriculum.has_needs_from(0, is_wanted, is_needed), 0 <= topic < curriculum.topics.size
+  decreases topic
+  claim every other in 0..curriculum.topics.size {
+    if (is_wanted[topic] or is_needed[topic]) and curriculum.depends_on(topic, other) {
+      is_needed[other]
+    }
+  }
+
+  prove every need in curriculum.topics[topic].needs {
+    every other in 0..curriculum.topics.size {
+      if is_needed[need] and curriculum.depends_on(need, other) { is_needed[other] }
+    }
+  } by {
+    indirect_needs_are_flagged(curriculum, is_wanted, is_needed, need)
+  }
 }
 
 // A topic as staff gave it, whose prerequisites are positions among the other outlines.

@@ -1,6 +1,6 @@
 // Follows one class through school, to find the goals that it meets, misses and repeats.
 import ./changeover { Changeover }
-import ./curriculum { Curriculum }
+import ./curriculum { Curriculum, Topic }
 import ./pairing { Match, Pairing }
 import ./schedule { Cohort }
 
@@ -24,6 +24,25 @@ pub fn Journey.studies(self, topic: Size) -> Bool {
 
 pub fn Journey.is_taught(self, goal: Size) -> Bool { @studies(@curriculum.goals[goal].topic) }
 
+// Whether a topic's syllabus is in force for its grade in the year that the class takes that grade.
+pub spec fn Journey.is_in_force(self, topic: Topic) -> Bool {
+  (topic.edition == :incoming) == @cohort.schedule.has_switched(@cohort.start_year, topic.grade)
+}
+
+pub spec fn Journey.meets_before(self, grade: Int, goal: Int) -> Bool {
+  if not 0 <= goal < @curriculum.goals.size { return false }
+  topic = @curriculum.topics[@curriculum.goals[goal].topic]
+  topic.grade < grade and @is_in_force(topic)
+}
+
+// Whether the class meets a goal before this grade, or else all that it certainly matches.
+pub spec fn Journey.covers_before(self, grade: Int, goal: Int) -> Bool {
+  if not 0 <= goal < @curriculum.goals.size { return false }
+  others = @pairing.counterparts[goal]
+  @meets_before(grade, goal)
+    or (others.size > 0 and every other in others { @meets_before(grade, other) })
+}
+
 // A flag for each topic, which is set if the class studies it in this grade.
 pub fn Journey.studied_in(self, grade: Int) -> List<Bool> {
   List.filled_by(
@@ -34,6 +53,9 @@ pub fn Journey.studied_in(self, grade: Int) -> List<Bool> {
 
 // A flag for each goal, which is set if the class is taught it in an earlier grade than this one.
 pub fn Journey.taught_before(self, grade: Int) -> List<Bool> {
+  claim result.size == @curriculum.goals.size
+  claim every goal, is_taught in result { is_taught == @meets_before(grade, goal) }
+
   List.filled_by(
     @curriculum.goals.size,
     goal => @curriculum.topic_of(goal).grade < grade and @is_taught(goal),
@@ -42,6 +64,13 @@ pub fn Journey.taught_before(self, grade: Int) -> List<Bool> {
 
 // The goals of the syllabus that the class finishes under, which its ordinary lessons never cover.
 pub fn Journey.gaps(self) -> List<Size> {
+  claim every goal in result { goal < @curriculum.goals.size }
+  claim every goal in 0..@curriculum.goals.size {
+    result.has(goal)
+      == (@curriculum.topic_of(goal).edition == @cohort.final_edition()
+        and not @covers_before(@cohort.schedule.last_grade + 1, goal))
+  }
+
   taught = @taught_before(@cohort.schedule.last_grade + 1)
   owed = @cohort.final_edition()
   var gaps = List<Size>()
@@ -56,6 +85,15 @@ pub fn Journey.gaps(self) -> List<Size> {
 
 // The goals that the class is taught under both syllabuses.
 pub fn Journey.repeats(self) -> List<Match> {
+  spec end = @cohort.schedule.last_grade + 1
+  claim every pair: Match {
+    result.has(pair)
+      == (@pairing.matches.has(pair)
+        and pair.basis is not :uncertain(_)
+        and @meets_before(end, pair.old_goal)
+        and @meets_before(end, pair.new_goal))
+  }
+
   @pairing.matches.filter(
     pair => pair.is_certain() and @is_taught(pair.old_goal) and @is_taught(pair.new_goal)
   )
@@ -64,23 +102,85 @@ pub fn Journey.repeats(self) -> List<Match> {
 // A goal that the class hasn't covered by the first grade in which a topic depends on it.
 pub data MissingPrerequisite { goal: Size, needed_in: Int }
 
-// What's missing if there are no bridging lessons. A prerequisite in the same grade as its topic is
-// taught that year, under the same syllabus, so it's never missing.
+// Whether a topic that the class studies in this grade depends on a goal of an earlier grade.
+pub spec fn Journey.needs_by(self, grade: Int, goal: Int) -> Bool {
+  0 <= goal < @curriculum.goals.size
+    and @curriculum.topics[@curriculum.goals[goal].topic].grade < grade
+    and any at, topic in @curriculum.topics {
+      topic.grade == grade
+        and @is_in_force(topic)
+        and @curriculum.depends_on(at, @curriculum.goals[goal].topic)
+    }
+}
+
+pub spec fn Journey.lacks(self, grade: Int, goal: Int) -> Bool {
+  @needs_by(grade, goal) and not @covers_before(grade, goal)
+}
+
+// What's missing if there are no bridging lessons.
 pub fn Journey.missing_prerequisites(self) -> List<MissingPrerequisite> {
+  // All that's listed is missing, and all that's missing is listed by the time that it's needed.
+  claim every each in result { @lacks(each.needed_in, each.goal) }
+  claim every grade in @cohort.schedule.first_grade..@cohort.schedule.last_grade + 1 {
+    every goal in 0..@curriculum.goals.size {
+      if @lacks(grade, goal) { is_listed_by(result, grade, goal) }
+    }
+  }
+
   var missing = List<MissingPrerequisite>(), is_listed = List.filled(@curriculum.goals.size, false)
   for grade in @cohort.schedule.first_grade..@cohort.schedule.last_grade + 1 {
-    taught = @taught_before(grade)
-    is_needed = @curriculum.prerequisites_of(@studied_in(grade))
-    for goal in 0..@curriculum.goals.size {
-      is_due = is_needed[@curriculum.goals[goal].topic] and @curriculum.topic_of(goal).grade < grade
-      if is_due and not is_listed[goal] and not @pairing.is_covered(goal, taught) {
-        missing.push(MissingPrerequisite { goal, needed_in: grade })
-        is_listed[goal] = true
+    invariant every goal, flag in is_listed {
+      if flag { is_listed_by(missing, grade, goal) }
+    }
+
+    invariant every done in @cohort.schedule.first_grade..grade {
+      every goal in 0..@curriculum.goals.size {
+        if @lacks(done, goal) { is_listed_by(missing, done, goal) }
+      }
+    }
+
+    for at, is_lacking in @lacking_in(grade) {
+      invariant every goal, flag in is_listed {
+        if flag { is_listed_by(missing, grade, goal) }
+      }
+
+      invariant every goal in 0..at {
+        if @lacks(grade, goal) { is_listed[goal] }
+      }
+
+      invariant every done in @cohort.schedule.first_grade..grade {
+        every goal in 0..@curriculum.goals.size {
+          if @lacks(done, goal) { is_listed_by(missing, done, goal) }
+        }
+      }
+
+      if is_lacking and not is_listed[at] {
+        missing.push(MissingPrerequisite { goal: at, needed_in: grade })
+        is_listed[at] = true
       }
     }
   }
 
   missing
+}
+
+spec fn is_listed_by(missing: [MissingPrerequisite], grade: Int, goal: Int) -> Bool {
+  any each in missing { each.goal == goal and each.needed_in <= grade }
+}
+
+// Flags the goals that this grade's topics need and the class hasn't covered. A prerequisite in the
+// same grade as its topic is taught that year, under the same syllabus, so it's never lacking.
+fn Journey.lacking_in(self, grade: Int) -> List<Bool> {
+  claim result.size == @curriculum.goals.size
+  claim every goal, is_lacking in result { is_lacking == @lacks(grade, goal) }
+
+  taught = @taught_before(grade)
+  is_needed = @curriculum.prerequisites_of(@studied_in(grade))
+  List.filled_by(@curriculum.goals.size, goal => {
+    is_needed[@curriculum.goals[goal].topic]
+      and @curriculum.topic_of(goal).grade < grade
+      and not @pairing.is_covered(goal, taught)
+  })
 }
 
 // For each topic, the topics that name it as a prerequisite and that the class studies in this
