@@ -4,13 +4,102 @@ import ./journey { Journey }
 // A goal to teach at the start of a grade, ahead of that year's topics.
 pub data Lesson { goal: Size, grade: Int }
 
+// Whether the class has met a goal, by these lessons or its ordinary ones, when a grade's topics
+// begin.
+pub spec fn has_met(class: Journey, lessons: [Lesson], grade: Int, goal: Int) -> Bool {
+  class.meets_before(grade, goal)
+    or any lesson in lessons { lesson.goal == goal and lesson.grade <= grade }
+}
+
+// Whether by then it has met the goal, or else all that the goal certainly matches.
+pub spec fn has_covered(class: Journey, lessons: [Lesson], grade: Int, goal: Int) -> Bool {
+  if not 0 <= goal < class.curriculum.goals.size { return false }
+  others = class.pairing.counterparts[goal]
+  has_met(class, lessons, grade, goal)
+    or (others.size > 0 and every other in others { has_met(class, lessons, grade, other) })
+}
+
+// Whether a lesson can follow these. It has to be in one of the class's grades, teach something
+// that the class hasn't covered, and come after all of its prerequisites.
+pub spec fn can_follow(class: Journey, earlier: [Lesson], lesson: Lesson) -> Bool {
+  lesson.goal < class.curriculum.goals.size
+    and class.cohort.schedule.first_grade <= lesson.grade <= class.cohort.schedule.last_grade
+    and (every other in earlier { other.grade <= lesson.grade })
+    and not has_covered(class, earlier, lesson.grade, lesson.goal)
+    and every goal in 0..class.curriculum.goals.size {
+      if class.curriculum.goal_depends_on(lesson.goal, goal) {
+        has_covered(class, earlier, lesson.grade, goal)
+      }
+    }
+}
+
+pub spec fn is_in_order(class: Journey, lessons: [Lesson]) -> Bool {
+  every at, lesson in lessons { can_follow(class, lessons[..at], lesson) }
+}
+
+// Whether the class has covered all that this grade's topics need when they begin.
+pub spec fn is_ready_for(class: Journey, lessons: [Lesson], grade: Int) -> Bool {
+  every goal in 0..class.curriculum.goals.size {
+    if class.needs_by(grade, goal) { has_covered(class, lessons, grade, goal) }
+  }
+}
+
+// Whether a goal is a gap whose time has come. A gap is filled in the first later grade that's
+// under its syllabus. Any sooner, and that syllabus might not be in use yet, or the pupils might be
+// younger than it intends.
+spec fn is_ripe(class: Journey, is_gap: [Bool], grade: Int, goal: Int) -> Bool {
+  0 <= goal < is_gap.size
+    and goal < class.curriculum.goals.size
+    and is_gap[goal]
+    and class.curriculum.topics[class.curriculum.goals[goal].topic].grade < grade
+    and class.cohort.schedule.has_switched(class.cohort.start_year, grade)
+      == class.cohort.schedule.has_switched(
+        class.cohort.start_year, class.cohort.schedule.last_grade,
+      )
+}
+
 // Returns the lessons in the order in which to teach them.
 pub fn plan(class: Journey) -> List<Lesson> {
+  spec first = class.cohort.schedule.first_grade
+  spec last = class.cohort.schedule.last_grade
+  claim is_in_order(class, result)
+  claim every grade in first..=last { is_ready_for(class, result, grade) }
+
+  // No lesson comes after an ordinary topic or another lesson that depends on it.
+  claim every lesson in result {
+    every grade in first..lesson.grade { not class.needs_by(grade, lesson.goal) }
+  }
+
+  claim every at, lesson in result {
+    every earlier in result[..at] {
+      not class.curriculum.goal_depends_on(earlier.goal, lesson.goal)
+    }
+  }
+
+  // The class leaves school with no gap.
+  claim every goal in 0..class.curriculum.goals.size {
+    if class.curriculum.topic_of(goal).edition == class.cohort.final_edition() {
+      has_covered(class, result, last + 1, goal)
+    }
+  }
+
   var is_gap = List.filled(class.curriculum.goals.size, false)
-  for goal in class.gaps() { is_gap[goal] = true }
+  gaps = class.gaps()
+  for at, goal in gaps {
+    invariant is_gap.size == class.curriculum.goals.size
+      and every done in gaps[..at] { is_gap[done] }
+
+    is_gap[goal] = true
+  }
 
   var lessons = List<Lesson>()
   for grade in class.cohort.schedule.first_grade..class.cohort.schedule.last_grade + 1 {
+    invariant is_in_order(class, lessons) and every lesson in lessons { lesson.grade < grade }
+    invariant every done in first..grade { is_ready_for(class, lessons, done) }
+    invariant grade == first or every goal in 0..is_gap.size {
+      if is_ripe(class, is_gap, grade - 1, goal) { has_covered(class, lessons, grade - 1, goal) }
+    }
+
     add_lessons(class, grade, is_gap, edit lessons)
   }
 
@@ -20,35 +109,84 @@ pub fn plan(class: Journey) -> List<Lesson> {
 // Adds the lessons for the start of one grade. Goals are numbered so that prerequisites come first,
 // so taking them in order is all that it takes to order the lessons.
 fn add_lessons(class: Journey, grade: Int, is_gap: [Bool], edit lessons: List<Lesson>) {
-  var has_met = class.taught_before(grade)
-  for lesson in lessons { has_met[lesson.goal] = true }
+  proved require is_gap.size == class.curriculum.goals.size
+  proved require class.cohort.schedule.first_grade <= grade <= class.cohort.schedule.last_grade
+  proved require is_in_order(class, lessons) and every lesson in lessons { lesson.grade < grade }
+  claim is_in_order(class, lessons) and every lesson in lessons { lesson.grade <= grade }
+  claim every lesson in old lessons { lessons.has(lesson) }
+  claim is_ready_for(class, lessons, grade)
+  claim every goal in 0..is_gap.size {
+    if is_ripe(class, is_gap, grade, goal) { has_covered(class, lessons, grade, goal) }
+  }
 
-  is_due = goals_due(class, grade, is_gap, has_met)
+  var is_met = class.taught_before(grade)
+  for at, lesson in lessons {
+    invariant is_met.size == is_gap.size
+      and every goal, flag in is_met { flag == has_met(class, lessons[..at], grade, goal) }
+
+    is_met[lesson.goal] = true
+  }
+
+  is_due = goals_due(class, grade, is_gap, is_met)
   for goal in 0..class.curriculum.goals.size {
-    if is_due[goal] and not class.pairing.is_covered(goal, has_met) {
+    invariant is_met.size == is_gap.size
+      and every other, flag in is_met { flag == has_met(class, lessons, grade, other) }
+    invariant is_in_order(class, lessons) and every lesson in lessons { lesson.grade <= grade }
+    invariant every lesson in old lessons { lessons.has(lesson) }
+    invariant every done in 0..goal {
+      if is_due[done] { has_covered(class, lessons, grade, done) }
+    }
+
+    if is_due[goal] and not class.pairing.is_covered(goal, is_met) {
       lessons.push(Lesson { goal, grade })
-      has_met[goal] = true
+      is_met[goal] = true
     }
   }
 }
 
 // Flags the goals that the class must have covered before this grade's topics begin. Those are the
 // gaps whose time has come, and the prerequisites of those gaps and of the grade's topics.
-fn goals_due(class: Journey, grade: Int, is_gap: [Bool], has_met: [Bool]) -> List<Bool> {
-  curriculum = class.curriculum
+fn goals_due(class: Journey, grade: Int, is_gap: [Bool], is_met: [Bool]) -> List<Bool> {
+  spec count = class.curriculum.goals.size
+  proved require is_gap.size == count and is_met.size == count
+  claim result.size == count
+  claim every goal in 0..count {
+    if class.needs_by(grade, goal) { result[goal] }
+  }
 
-  // A gap is filled in the first later grade that's under its syllabus. Any sooner, and that
-  // syllabus might not be in use yet, or the pupils might be younger than it intends.
+  claim every goal in 0..count {
+    if is_ripe(class, is_gap, grade, goal) {
+      result[goal] or class.pairing.is_covered(goal, is_met)
+    }
+  }
+
+  claim every goal in 0..count {
+    every other in 0..count {
+      if result[goal] and class.curriculum.goal_depends_on(goal, other) { result[other] }
+    }
+  }
+
+  curriculum = class.curriculum
   is_owed_now = class.cohort.edition_in(grade) == class.cohort.final_edition()
   is_due_gap = List.filled_by(curriculum.goals.size, goal => {
     is_owed_now
       and is_gap[goal]
       and curriculum.topic_of(goal).grade < grade
-      and not class.pairing.is_covered(goal, has_met)
+      and not class.pairing.is_covered(goal, is_met)
   })
 
   var is_wanted = class.studied_in(grade)
   for at, goal in curriculum.goals {
+    invariant is_wanted.size == curriculum.topics.size
+    invariant every done in 0..at {
+      if is_due_gap[done] { is_wanted[curriculum.goals[done].topic] }
+    }
+
+    invariant every index, topic in curriculum.topics {
+      (if topic.grade == grade and class.is_in_force(topic) { is_wanted[index] })
+        and (if is_wanted[index] { topic.grade <= grade })
+    }
+
     if is_due_gap[at] { is_wanted[goal.topic] = true }
   }
 

@@ -35,11 +35,25 @@ pub spec fn Curriculum.depends_on(self, topic: Int, other: Int) -> Bool {
     and any need in @topics[topic].needs { need == other or @depends_on(need, other) }
 }
 
+// A goal depends on every goal of each topic that its own topic depends on.
+pub spec fn Curriculum.goal_depends_on(self, goal: Int, other: Int) -> Bool {
+  claim if result { other < goal }
+
+  0 <= goal < @goals.size
+    and 0 <= other < @goals.size
+    and @depends_on(@goals[goal].topic, @goals[other].topic)
+}
+
 // Given a flag for each topic, flags all that those topics need, directly or through others.
 pub fn Curriculum.prerequisites_of(self, is_wanted: [Bool]) -> List<Bool> {
   require is_wanted.size == @topics.size
   claim result.size == @topics.size
   claim every other in 0..@topics.size { result[other] == @any_depends_on(is_wanted, other) }
+  claim every topic in 0..@topics.size {
+    every other in 0..@topics.size {
+      if result[topic] and @depends_on(topic, other) { result[other] }
+    }
+  }
 
   var is_needed = List.filled(@topics.size, false)
   for at in reverse 0..@topics.size {
@@ -62,7 +76,7 @@ pub fn Curriculum.prerequisites_of(self, is_wanted: [Bool]) -> List<Bool> {
 
   prove every topic in 0..@topics.size {
     every other in 0..@topics.size {
-      if is_wanted[topic] and @depends_on(topic, other) { is_needed[other] }
+      if (is_wanted[topic] or is_needed[topic]) and @depends_on(topic, other) { is_needed[other] }
     }
   } by {
     indirect_needs_are_flagged(self, is_wanted, is_needed, topic)
