@@ -1,0 +1,42 @@
+#!/bin/sh
+# Runs the built program, $PROGRAM, on more than a state's whole curriculum: 12 grades, with 6,000
+# topics and 24,000 goals in each syllabus, and one chain of prerequisites through all the topics.
+set -eu
+
+# The new syllabus has every topic one grade earlier, except in grade 1. It also rewords every
+# second goal, with words that all goals share, which is the slowest case for suggesting matches.
+mkdir in
+awk 'BEGIN {
+  print "grade,topic,goal" > "in/old.csv"
+  print "grade,topic,goal" > "in/new.csv"
+  print "syllabus,topic,prerequisite" > "in/prerequisites.csv"
+  print "grade,year" > "in/switch.csv"
+  for (grade = 1; grade <= 12; grade++) print grade ",2027" > "in/switch.csv"
+  for (topic = 0; topic < 6000; topic++) {
+    grade = 1 + int(topic / 500)
+    for (goal = 0; goal < 4; goal++) {
+      text = "Explain and apply idea t" topic "g" goal
+      print grade ",T" topic "," text > "in/old.csv"
+      print (grade > 1 ? grade - 1 : 1) ",T" topic "," text (goal % 2 ? " well" : "") > "in/new.csv"
+    }
+    if (topic > 0) print "old,T" topic ",T" topic - 1 "\nnew,T" topic ",T" topic - 1 > "in/prerequisites.csv"
+  }
+}'
+
+expect_count() {
+  count=$(grep -c -- "$2" "$1" || true)
+  [ "$count" = "$3" ] || { echo "expected $3 of '$2' in $1, but got $count"; exit 1; }
+}
+
+"$PROGRAM" pairs in > pairs
+expect_count pairs '^moved ' 5500
+expect_count pairs '% alike' 12000
+
+"$PROGRAM" review in > sheet
+tr -d '\r' < sheet | sed 's/,$/,same/' > in/reviews.csv
+expect_count in/reviews.csv ',same$' 12000
+
+# With every match confirmed, each class misses just the one grade's topics that moved past it.
+"$PROGRAM" report in > report
+expect_count report '^Starts grade 1 in 20[12][0-9]  *2000  *0  *[0-9]*  *2000$' 11
+expect_count report 'At the start of grade' 5500
