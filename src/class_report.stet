@@ -41,7 +41,14 @@ pub fn render(changeover: Changeover) -> Text {
 
   "These classes meet both syllabuses. The numbers count learning goals.\n\n"
     + unicode.format_table(summary, [:left, :right, :right, :right, :right])
+    + review_reminder(changeover)
     + details
+}
+
+fn review_reminder(changeover: Changeover) -> Text {
+  count = changeover.pairing.matches.count(pair => not pair.is_certain())
+  if count == 0 { return "" }
+  "\nNot counted as coverage: {count.with_noun("uncertain match", "uncertain matches")} (see changeover review).\n"
 }
 
 fn class_name(cohort: Cohort) -> Text {

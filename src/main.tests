@@ -43,7 +43,11 @@ test "confirming a match on the review sheet closes its gap" with scenarios {
     write_file("in/reviews.csv", filled)
     report = run_command("report in").stdout
     expect report.contains("Starts grade 7 in 2025     3 ") and not report.contains("area of a")
+    expect report.contains("Not counted as coverage: 1 uncertain match (")
     expect run_command("review in") == CommandResult { stdout: filled }
+
+    write_file("in/reviews.csv", filled.replace(",\r\n", ",same\r\n"))
+    expect not run_command("report in").stdout.contains("uncertain")
   })
 }
 

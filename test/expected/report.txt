@@ -4,6 +4,8 @@ Class                   Gaps  Repeats  Missing prerequisites  To bridge
 Starts grade 7 in 2025     4        1                      3          4
 Starts grade 7 in 2026     1        1                      1          1
 
+Not counted as coverage: 2 uncertain matches (see changeover review).
+
 == Starts grade 7 in 2025 ==
 
 Grade     7     8     9     10
