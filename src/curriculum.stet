@@ -57,6 +57,7 @@ pub fn Curriculum.prerequisites_of(self, is_wanted: [Bool]) -> List<Bool> {
 
   var is_needed = List.filled(@topics.size, false)
   for at in reverse 0..@topics.size {
+    // Prerequisites come before their topics, so one pass from the end reaches them all.
     invariant is_needed.size == @topics.size and @has_needs_from(at, is_wanted, is_needed)
     invariant every other in 0..@topics.size {
       if is_needed[other] { @any_depends_on(is_wanted, other) }

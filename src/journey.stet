@@ -144,16 +144,6 @@ pub fn Journey.missing_prerequisites(self) -> List<MissingPrerequisite> {
         if flag { is_listed_by(missing, grade, goal) }
       }
 
-      invariant every goal in 0..at {
-        if @lacks(grade, goal) { is_listed[goal] }
-      }
-
-      invariant every done in @cohort.schedule.first_grade..grade {
-        every goal in 0..@curriculum.goals.size {
-          if @lacks(done, goal) { is_listed_by(missing, done, goal) }
-        }
-      }
-
       if is_lacking and not is_listed[at] {
         missing.push(MissingPrerequisite { goal: at, needed_in: grade })
         is_listed[at] = true

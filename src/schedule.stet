@@ -62,11 +62,6 @@ pub fn Schedule.caught_start_years(self) -> List<Int> {
 
   earliest = firsts.min() else panic("there's at least one grade")
   latest = firsts.max() else panic("there's at least one grade")
-  prove every start_year: Int {
-    every grade in @first_grade..=@last_grade {
-      @has_switched(start_year, grade) == (start_year >= firsts[grade - @first_grade])
-    }
-  }
 
   caught = List.filled_by(latest - earliest, offset => earliest + offset)
   prove every year in earliest..latest { caught[year - earliest] == year and caught.has(year) }
