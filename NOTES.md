@@ -21,3 +21,29 @@
 5. A bridging lesson comes before anything that depends on it.
 6. With its bridging lessons, a class leaves school with no gap.
 7. No bridging lesson teaches what the class has already covered.
+
+## Other rules
+
+- A class moves up one grade a year, from the lowest grade in either syllabus to the highest.
+  switch.csv needs a year for each of those, and its other grades are ignored.
+- The report has only the classes that meet both syllabuses.
+- A gap is bridged at the start of the first later grade that the class takes under the gap's
+  syllabus. Any other lesson is given at the start of the first grade that needs it. There's no limit
+  on the lessons in one year.
+- Gaps, repeats and missing prerequisites describe the class with no bridging. A goal that's bridged
+  because it would come too late isn't listed as a repeat.
+- A missing prerequisite is listed once, for the first grade that needs it.
+- To need a topic is to need all of its goals. A topic has only the prerequisites that its own
+  syllabus gives it, and not those of the topic that it's paired with.
+- A prerequisite in the same grade as its topic is taken to be taught first. One in a later grade, or
+  a circle of them, is refused.
+- Names and goals are compared without regard to case, spacing or a final full stop. A goal that's
+  listed twice in one topic counts once.
+- If several topics of one syllabus have a goal with the same wording, it only matches within topics
+  of the same name. If there are several of those too, their grades must be unchanged.
+- A goal with no certain match is offered the likeliest goal of the other syllabus, leaving out those
+  matched by the same wording. They must share half of their words, or a quarter if their topics have
+  the same name. Only English filler words and plurals are set aside.
+- A verdict on a goal that's no longer in its syllabus is refused, and so are opposite verdicts.
+- Columns may be in any order, and unknown ones and blank rows are ignored. A cell under no heading
+  is refused. Only the first mistake is reported.
