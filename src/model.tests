@@ -1,212 +1,213 @@
-// Checks random changeovers against a slow model of the rules in NOTES.md. The model knows goals
-// only by their wording and topics by their names, and shares no code with the program.
-import random
+// Checks random changeovers against a slow model of the rules in NOTES.md. The model knows topics
+// and goals only by their names, grades and wording, and shares no code with the program.
 import ./bridging
-import ./changeover { Changeover, Sources }
+import ./changeover { Changeover }
+import ./curriculum { Topic }
 import ./journey { Journey }
-import ./samples { reviews_heading }
-
-const grades = [7, 8, 9, 10]
-
-data Unit { syllabus: Text, grade: Int, name: Text, needs: List<Text> }
-data Aim { unit: Unit, wording: Text }
-
-data World {
-  units: List<Unit> = [],
-  aims: List<Aim> = [],
-  switch_years: List<Int> = [],
-  same: List<(Aim, Aim)> = [],  // An old goal and a new one that are certainly the same.
-  reviews: Text = "",
-}
-
-fn Aim.cells(self) -> Text { "{@unit.grade},{@unit.name},{@wording}" }
-
-// Making a world
-
-fn random_world(seed: u64) -> World {
-  var rng = random.new(seed), world = World {}
-  world.switch_years = grades.map(_ => 2025 + rng.below(7))
-  for syllabus in ["old", "new"] { world.add_units(syllabus, edit rng) }
-
-  for unit in copy world.units { world.aims.push(Aim { unit, wording: "own {unit.name}" }) }
-  for idea in 0..10 { world.add_shared_goal(idea, edit rng) }
-  for _ in 0..3 {
-    pair = (world.random_aim("old", edit rng), world.random_aim("new", edit rng))
-    if pair.0.wording != pair.1.wording and not world.same.has(pair) { world.confirm(pair) }
-  }
-
-  rng.shuffle(edit world.aims)
-  world
-}
-
-// The first four units give each grade one.
-fn World.add_units(edit self, syllabus: Str, edit rng: random.Rng) {
-  for at in 0..8 {
-    grade = grades[if at < 4 { at } else { rng.below(4) }]
-    var needs = List<Text>()
-    for other in @units {
-      if other.syllabus == syllabus and other.grade <= grade and rng.below(4) == 0 {
-        needs.push(other.name)
-      }
-    }
-
-    @units.push(Unit { syllabus, grade, name: "{syllabus}{at}", needs })
-  }
-}
-
-fn World.add_shared_goal(edit self, idea: Int, edit rng: random.Rng) {
-  is_reworded = rng.below(3) == 0
-  from = Aim { unit: @units[rng.below(8)], wording: "idea{idea}" }
-  to = Aim {
-    unit: @units[8 + rng.below(8)],
-    wording: if is_reworded { "the idea{idea}" } else { "idea{idea}" },
-  }
-
-  @aims += [from, to]
-  match rng.below(5) {
-    0 => @confirm((from, to))
-    1 => @reviews += "{from.cells()},{to.cells()},different\n"
-    else => if not is_reworded { @same.push((from, to)) }
-  }
-}
-
-fn World.confirm(edit self, pair: (Aim, Aim)) {
-  row = "{pair.0.cells()},{pair.1.cells()}"
-  if @reviews.contains("{row},different") { return }
-  @reviews += "{row},same\n"
-  @same.push(pair)
-}
-
-fn World.random_aim(self, syllabus: Str, edit rng: random.Rng) -> Aim {
-  choices = @aims.filter(aim => aim.unit.syllabus == syllabus)
-  choices[rng.below(choices.size)]
-}
-
-fn World.syllabus_csv(self, syllabus: Str) -> Text {
-  "grade,topic,goal\n"
-    + @aims.filter(aim => aim.unit.syllabus == syllabus).map(aim => aim.cells()).join("\n")
-}
-
-fn World.sources(self) -> Sources {
-  needs = @units.flat_map(unit => unit.needs.map(need => "{unit.syllabus},{unit.name},{need}"))
-  years = grades.map(grade => "{grade},{@switch_years[grade - 7]}")
-  Sources {
-    old_syllabus: @syllabus_csv("old"),
-    new_syllabus: @syllabus_csv("new"),
-    prerequisites: "syllabus,topic,prerequisite\n{needs.join("\n")}",
-    switch_years: "grade,year\n{years.join("\n")}",
-    reviews: "{reviews_heading}\n{@reviews}",
-  }
-}
+import ./worlds { Aim, Unit, World, plain, random_world }
 
 // The rules
 
-fn World.syllabus_for(self, start_year: Int, grade: Int) -> Text {
-  if start_year + (grade - 7) >= @switch_years[grade - 7] { "new" } else { "old" }
+data Model {
+  world: World,
+  grades: List<Int>,
+  same: List<(Aim, Aim)>,  // An old aim and a new one that are certainly the same.
 }
 
-fn World.taught_in(self, start_year: Int, grade: Int) -> List<Aim> {
-  @aims.filter(
-    aim => aim.unit.grade == grade and aim.unit.syllabus == @syllabus_for(start_year, grade)
-  )
+fn Model.new(world: World) -> Model {
+  used = world.units.map(unit => unit.grade).sorted()
+  var same = List<(Aim, Aim)>()
+  for from in world.aims_of("old") {
+    for to in world.aims_of("new") {
+      if is_certain(world, from, to) { same.push((from, to)) }
+    }
+  }
+
+  grades = List.filled_by(used[used.size - 1] - used[0] + 1, at => used[0] + at)
+  Model { world, grades, same }
 }
 
-fn World.covers(self, met: [Aim], aim: Aim) -> Bool {
-  others = @same.filter(pair => pair.0 == aim).map(pair => pair.1)
+fn is_certain(world: World, from: Aim, to: Aim) -> Bool {
+  if world.verdicts.get((from, to)) is some(verdict) { return verdict == "same" }
+  if from.wording != to.wording { return false }
+  if world.aims.count(aim => aim.wording == from.wording) == 2 { return true }
+  if from.unit.name != to.unit.name { return false }
+
+  before = namesake_grades(world, from)
+  after = namesake_grades(world, to)
+  (before.size == 1 and after.size == 1) or (before == after and from.unit.grade == to.unit.grade)
+}
+
+// The grades in which an aim's syllabus has its wording, in a unit of the same name as its own.
+fn namesake_grades(world: World, aim: Aim) -> List<Int> {
+  world.aims_of(aim.unit.syllabus)
+    .filter(other => other.wording == aim.wording and other.unit.name == aim.unit.name)
+    .map(other => other.unit.grade)
+    .sorted()
+}
+
+fn Model.syllabus_for(self, start_year: Int, grade: Int) -> Text {
+  if start_year + (grade - @grades[0]) >= @world.switch_years[grade] { "new" } else { "old" }
+}
+
+fn Model.final_syllabus(self, start_year: Int) -> Text {
+  @syllabus_for(start_year, @grades[@grades.size - 1])
+}
+
+fn Model.taught_in(self, start_year: Int, grade: Int) -> List<Aim> {
+  @world.aims_of(@syllabus_for(start_year, grade)).filter(aim => aim.unit.grade == grade)
+}
+
+fn Model.counterparts(self, aim: Aim) -> List<Aim> {
+  @same.filter(pair => pair.0 == aim).map(pair => pair.1)
     + @same.filter(pair => pair.1 == aim).map(pair => pair.0)
-  met.has(aim) or (others.size > 0 and others.all(other => met.has(other)))
 }
 
-fn World.depends_on(self, unit: Unit, other: Unit) -> Bool {
-  unit.needs.has(other.name)
-    or @units.any(between => unit.needs.has(between.name) and @depends_on(between, other))
+fn Model.covers(self, met: [Aim], aim: Aim) -> Bool {
+  if met.has(aim) { return true }
+  others = @counterparts(aim)
+  others.size > 0 and others.all(other => met.has(other))
 }
 
-fn World.needed_for(self, aim: Aim) -> List<Aim> {
-  @aims.filter(other => @depends_on(aim.unit, other.unit))
+fn Model.depends_on(self, unit: Unit, other: Unit) -> Bool {
+  @world.needs.any(((from, need)) => from == unit and (need == other or @depends_on(need, other)))
+}
+
+fn Model.needed_for(self, aims: [Aim]) -> List<Aim> {
+  units = Set.of(aims.map(aim => aim.unit))
+  needed = @world.units.filter(other => units.any(unit => @depends_on(unit, other)))
+  @world.aims.filter(aim => needed.has(aim.unit))
+}
+
+fn Model.taught(self, start_year: Int) -> List<Aim> {
+  @grades.flat_map(grade => @taught_in(start_year, grade))
+}
+
+fn Model.gaps(self, start_year: Int) -> List<Aim> {
+  taught = @taught(start_year)
+  @world.aims_of(@final_syllabus(start_year)).filter(aim => not @covers(taught, aim))
+}
+
+fn Model.repeats(self, start_year: Int) -> List<(Aim, Aim)> {
+  taught = @taught(start_year)
+  @same.filter(pair => taught.has(pair.0) and taught.has(pair.1))
+}
+
+// Each missing prerequisite, with the first grade that needs it.
+fn Model.missing(self, start_year: Int) -> List<(Aim, Int)> {
+  var met = List<Aim>(), missing = List<(Aim, Int)>()
+  for grade in @grades {
+    taught = @taught_in(start_year, grade)
+    met += taught
+    for need in @needed_for(taught) {
+      if not @covers(met, need) and not missing.any(each => each.0 == need) {
+        missing.push((need, grade))
+      }
+    }
+  }
+
+  missing
+}
+
+// These include every class that a random world can catch, and one more at each end.
+const start_years: List<Int> = List.filled_by(13, at => 2019 + at)
+
+fn Model.is_caught(self, start_year: Int) -> Bool {
+  @grades.any(grade => @syllabus_for(start_year, grade) != @final_syllabus(start_year))
 }
 
 // Comparing
 
-fn World.aim_of(self, changeover: Changeover, goal: Size) -> Aim {
-  name = changeover.curriculum.topic_of(goal).name
-  wording = changeover.curriculum.goals[goal].wording
-  @aims.first_where(aim => aim.unit.name == name and aim.wording == wording)
-    else panic("an unknown goal")
+fn unit_of(topic: Topic) -> Unit {
+  Unit { syllabus: topic.edition.word, grade: topic.grade, name: plain(topic.name) }
 }
 
-fn listed(aims: [Aim]) -> List<Text> { aims.map(aim => aim.cells()).sorted() }
+// The aim that each of the program's goals stands for.
+fn aims_in(changeover: Changeover) -> List<Aim> {
+  changeover.curriculum.goals.map(goal => {
+    Aim { unit: unit_of(changeover.curriculum.topics[goal.topic]), wording: plain(goal.wording) }
+  })
+}
 
-// Returns the model's gaps.
-fn World.check_findings(self, changeover: Changeover, start_year: Int) -> List<Aim> {
-  var met = List<Aim>(), missing = Map<Text, Int>()
-  for grade in grades {
-    taught = @taught_in(start_year, grade)
-    met += taught
-    for need in taught.flat_map(aim => @needed_for(aim)) {
-      if not @covers(met, need) and not missing.has(need.cells()) { missing[need.cells()] = grade }
+// Lets two lists be compared without regard to their order.
+fn listed<T: Shown>(items: [T]) -> List<Text> { items.map(item => "{item}").sorted() }
+
+fn Model.check_reading(self, changeover: Changeover) {
+  topics = changeover.curriculum.topics
+  needs = topics.flat_map(topic => topic.needs.map(need => (unit_of(topic), unit_of(topics[need]))))
+  expect listed(topics.map(unit_of)) == listed(@world.units)
+  expect listed(needs) == listed(@world.needs)
+  expect listed(aims_in(changeover)) == listed(@world.aims)
+  expect changeover.schedule.caught_start_years() == start_years.filter(year => @is_caught(year))
+}
+
+fn Model.check_matches(self, changeover: Changeover) {
+  aims = aims_in(changeover)
+  var certain = List<(Aim, Aim)>()
+  for found in changeover.pairing.matches {
+    pair = (aims[found.old_goal], aims[found.new_goal])
+    if found.basis is :uncertain(_) {
+      expect not @same.has(pair) and not @world.verdicts.has(pair)
+    } else {
+      certain.push(pair)
     }
   }
 
-  gaps = @aims.filter(
-    aim => aim.unit.syllabus == @syllabus_for(start_year, 10) and not @covers(met, aim)
-  )
-  repeats = @same.filter(pair => met.has(pair.0) and met.has(pair.1))
-
-  class = Journey(changeover, start_year)
-  expect listed(class.gaps().map(goal => @aim_of(changeover, goal))) == listed(gaps)
-  expect class.repeats().size == repeats.size
-  for pair in class.repeats() {
-    expect repeats.has((@aim_of(changeover, pair.old_goal), @aim_of(changeover, pair.new_goal)))
-  }
-
-  found = class.missing_prerequisites()
-  expect found.size == missing.size
-  expect Map.of(found, each => (@aim_of(changeover, each.goal).cells(), each.needed_in)) == missing
-
-  if not changeover.schedule.caught_start_years().has(start_year) {
-    expect gaps.is_empty() and repeats.is_empty() and missing.is_empty()
-  }
-
-  gaps
+  expect listed(certain) == listed(@same)
 }
 
-// Takes the class through school with its bridging lessons, and returns how many it had.
-fn World.check_lessons(self, changeover: Changeover, start_year: Int, gaps: [Aim]) -> Int {
-  lessons = bridging.plan(Journey(changeover, start_year))
-  expect lessons.map(lesson => lesson.grade).is_sorted()
-    and lessons.all(lesson => grades.has(lesson.grade))
+fn Model.check_findings(self, changeover: Changeover, start_year: Int) {
+  aims = aims_in(changeover)
+  class = Journey(changeover, start_year)
+  gaps = class.gaps().map(goal => aims[goal])
+  repeats = class.repeats().map(pair => (aims[pair.old_goal], aims[pair.new_goal]))
+  missing = class.missing_prerequisites().map(each => (aims[each.goal], each.needed_in))
+  expect listed(gaps) == listed(@gaps(start_year))
+  expect listed(repeats) == listed(@repeats(start_year))
+  expect listed(missing) == listed(@missing(start_year))
+  expect @is_caught(start_year) or (gaps.is_empty() and repeats.is_empty() and missing.is_empty())
+}
 
+// Takes the class through school with these lessons, each of which is an aim and its grade.
+fn Model.check_lessons(self, start_year: Int, lessons: [(Aim, Int)]) {
+  expect lessons.map(lesson => lesson.1).is_sorted()
+    and lessons.all(lesson => @grades.has(lesson.1))
+
+  gaps = @gaps(start_year)
   var met = List<Aim>()
-  for grade in grades {
-    bridged = lessons
-      .filter(lesson => lesson.grade == grade)
-      .map(lesson => @aim_of(changeover, lesson.goal))
+  for grade in @grades {
+    bridged = lessons.filter(lesson => lesson.1 == grade).map(lesson => lesson.0)
     taught = @taught_in(start_year, grade)
     for aim in bridged {
       expect aim.unit.syllabus == @syllabus_for(start_year, grade) and aim.unit.grade < grade
       expect not @covers(met, aim)
-      expect @needed_for(aim).all(need => @covers(met, need))
+      expect @needed_for([aim]).all(need => @covers(met, need))
       expect not met.any(earlier => @depends_on(earlier.unit, aim.unit))
       expect gaps.has(aim) or (bridged + taught).any(later => @depends_on(later.unit, aim.unit))
       met.push(aim)
     }
 
     met += taught
-    expect taught.all(aim => @needed_for(aim).all(need => @covers(met, need)))
+    expect @needed_for(taught).all(need => @covers(met, need))
   }
 
-  expect @aims.all(aim => aim.unit.syllabus != @syllabus_for(start_year, 10) or @covers(met, aim))
-  lessons.size
+  expect @world.aims_of(@final_syllabus(start_year)).all(aim => @covers(met, aim))
 }
 
+// Returns how many lessons the world's classes had.
 fn check_world(seed: u64) -> Int {
-  world = random_world(seed)
-  changeover = Changeover.read(world.sources())
+  model = Model(random_world(seed))
+  changeover = Changeover.read(model.world.sources(seed))
+  model.check_reading(changeover)
+  model.check_matches(changeover)
+
+  aims = aims_in(changeover)
   var lesson_count = 0
-  for start_year in 2021..=2031 {
-    gaps = world.check_findings(changeover, start_year)
-    lesson_count += world.check_lessons(changeover, start_year, gaps)
+  for start_year in start_years {
+    model.check_findings(changeover, start_year)
+    lessons = bridging.plan(Journey(changeover, start_year))
+    model.check_lessons(start_year, lessons.map(lesson => (aims[lesson.goal], lesson.grade)))
+    lesson_count += lessons.size
   }
 
   lesson_count
@@ -219,4 +220,28 @@ test "every class's findings and lessons agree with the model" (seed: u64) {
 
 test "the random worlds do need bridging" {
   expect List.filled_by(10, seed => check_world(u64(seed))).sum() > 100
+}
+
+test "the random worlds have every kind of grade range, and of repeated wording" {
+  models = List.filled_by(40, seed => Model(random_world(u64(seed))))
+  expect models.any(model => model.grades.has(0)) and models.any(model => model.grades.has(99))
+  expect models.any(model => model.grades.size == 1) and models.any(model => model.grades.size == 6)
+  expect models.any(model => model.taught_in(2040, model.grades[0]).is_empty())
+
+  // For each two aims that are worded the same and have no verdict: whether their units have the
+  // same name, whether the old one's has that wording in several grades, and whether they match.
+  var kinds = Set<(Bool, Bool, Bool)>()
+  for model in models {
+    for from in model.world.aims_of("old") {
+      for to in model.world.aims_of("new") {
+        if from.wording != to.wording or model.world.verdicts.has((from, to)) { continue }
+        is_in_several_grades = namesake_grades(model.world, from).size > 1
+        kinds.add(
+          (from.unit.name == to.unit.name, is_in_several_grades, model.same.has((from, to)))
+        )
+      }
+    }
+  }
+
+  expect kinds.size == 7 and not kinds.has((false, true, true))
 }

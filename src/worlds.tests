@@ -1,0 +1,158 @@
+// Random changeovers, as plain lists and as the files that staff would supply.
+import random
+import ./changeover { Sources }
+import ./samples { reviews_heading }
+
+// A topic and a goal, under names that can't be mistaken for the program's own types.
+pub data Unit { syllabus: Text, grade: Int, name: Text }
+pub data Aim { unit: Unit, wording: Text }
+
+pub fn Aim.cells(self) -> Text { "{@unit.grade},{@unit.name},{@wording}" }
+
+pub data World {
+  units: List<Unit> = [],
+  aims: List<Aim> = [],
+  needs: List<(Unit, Unit)> = [],           // A unit and one of its prerequisites.
+  verdicts: Map<(Aim, Aim), Text> = Map(),  // On an old aim and a new one.
+  switch_years: Map<Int, Int> = Map(),
+}
+
+// Real syllabuses use the same few names and wordings in grade after grade.
+const common_names: List<Text> = ["number", "shape"]
+const common_wordings: List<Text> = ["solve problems", "explain a method"]
+
+// A world has from one to six grades, anywhere from 0 to 99. Either syllabus may skip some of them.
+pub fn random_world(seed: u64) -> World {
+  var rng = random.new(seed), world = World {}
+  span = pick([1, 2, 3, 4, 4, 4, 5, 6], edit rng)
+  lowest = pick([0, 1, 7, 100 - span], edit rng)
+  grades = List.filled_by(span, at => lowest + at)
+  for grade in grades { world.switch_years[grade] = 2025 + rng.below(7) }
+
+  for at in 0..8 { world.add_old_and_new_unit(at, grades, edit rng) }
+  for idea in 0..10 { world.add_shared_aim(idea, edit rng) }
+  for _ in 0..3 { world.add_random_verdicts(edit rng) }
+  world
+}
+
+fn pick<T: Copy>(choices: [T], edit rng: random.Rng) -> T { choices[rng.below(choices.size)] }
+
+// The new unit often has the old one's name or grade, and usually has its common wordings.
+fn World.add_old_and_new_unit(edit self, at: Int, grades: [Int], edit rng: random.Rng) {
+  name = if rng.below(3) == 0 { "unit{at}" } else { pick(common_names, edit rng) }
+  from = Unit { syllabus: "old", grade: pick(grades, edit rng), name }
+  to = Unit {
+    syllabus: "new",
+    grade: if rng.below(3) == 0 { pick(grades, edit rng) } else { from.grade },
+    name: if rng.below(4) == 0 { "renamed{at}" } else { name },
+  }
+
+  wordings = common_wordings.filter(_ => rng.below(2) == 0)
+  for unit in [from, to] {
+    if not @units.has(unit) { @add_unit(unit, edit rng) }
+    for wording in wordings {
+      if rng.below(6) > 0 { @aims.push_unique(Aim { unit, wording }) }
+    }
+
+    // Without an aim of its own, a unit may be wholly covered by the other syllabus.
+    if rng.below(2) == 0 or not @aims.any(aim => aim.unit == unit) {
+      @aims.push(Aim { unit, wording: "{unit.syllabus}{at}" })
+    }
+  }
+}
+
+// Within a grade, a unit only needs those that were made before it, so there's no circle.
+fn World.add_unit(edit self, unit: Unit, edit rng: random.Rng) {
+  for other in @units {
+    if other.syllabus != unit.syllabus or rng.below(4) > 0 { continue }
+    @needs.push(if other.grade <= unit.grade { (unit, other) } else { (other, unit) })
+  }
+
+  @units.push(unit)
+}
+
+fn World.add_shared_aim(edit self, idea: Int, edit rng: random.Rng) {
+  from = Aim { unit: pick(@units_of("old"), edit rng), wording: "idea{idea}" }
+  to = Aim {
+    unit: pick(@units_of("new"), edit rng),
+    wording: if rng.below(3) == 0 { "the idea{idea}" } else { "idea{idea}" },
+  }
+
+  @aims += [from, to]
+  if rng.below(5) < 2 {
+    @verdicts[(from, to)] = pick(["same", "different"], edit rng)
+  }
+}
+
+// Confirms any two aims, which splits or combines those that already have a match. It also judges
+// two that have the same wording, whether or not they would match without that.
+fn World.add_random_verdicts(edit self, edit rng: random.Rng) {
+  @verdicts[(pick(@aims_of("old"), edit rng), pick(@aims_of("new"), edit rng))] = "same"
+
+  from = pick(@aims_of("old"), edit rng)
+  alike = @aims_of("new").filter(aim => aim.wording == from.wording)
+  if not alike.is_empty() {
+    @verdicts[(from, pick(alike, edit rng))] = pick(["same", "different"], edit rng)
+  }
+}
+
+fn World.units_of(self, syllabus: Str) -> List<Unit> {
+  @units.filter(unit => unit.syllabus == syllabus)
+}
+
+pub fn World.aims_of(self, syllabus: Str) -> List<Aim> {
+  @aims.filter(aim => aim.unit.syllabus == syllabus)
+}
+
+// The files are as untidy as NOTES.md allows. Their rows are in any order, some are there twice,
+// and names and goals vary in case, in spacing and by a final full stop.
+pub fn World.sources(self, seed: u64) -> Sources {
+  var rng = random.new(seed)
+  old_rows = @aims_of("old").map(aim => typed_cells(aim, edit rng))
+  new_rows = @aims_of("new").map(aim => typed_cells(aim, edit rng))
+  needs = @needs.map(((unit, need)) => {
+    "{unit.syllabus},{@naming_cells(unit, edit rng)},{@naming_cells(need, edit rng)}"
+  })
+
+  reviews = @verdicts.map(((from, to), verdict) => {
+    "{typed_cells(from, edit rng)},{typed_cells(to, edit rng)},{typed(verdict, edit rng)}"
+  })
+
+  needs_heading = "syllabus,topic,topic grade,prerequisite,prerequisite grade"
+  Sources {
+    old_syllabus: untidy_file("grade,topic,goal", old_rows, edit rng),
+    new_syllabus: untidy_file("grade,topic,goal", new_rows, edit rng),
+    prerequisites: untidy_file(needs_heading, needs, edit rng),
+    switch_years: "grade,year\n{@switch_years.map((grade, year) => "{grade},{year}").join("\n")}",
+    reviews: untidy_file(reviews_heading, reviews, edit rng),
+  }
+}
+
+fn untidy_file(heading: Str, rows: [Text], edit rng: random.Rng) -> Text {
+  var all_rows = rows + rows.filter(_ => rng.below(10) == 0)
+  rng.shuffle(edit all_rows)
+  "{heading}\n{all_rows.join("\n")}"
+}
+
+fn typed_cells(aim: Aim, edit rng: random.Rng) -> Text {
+  "{aim.unit.grade},{typed(aim.unit.name, edit rng)},{typed(aim.wording, edit rng)}"
+}
+
+// A unit's name and grade. The grade may be left blank if the name is enough.
+fn World.naming_cells(self, unit: Unit, edit rng: random.Rng) -> Text {
+  is_unique = @units_of(unit.syllabus).count(other => other.name == unit.name) == 1
+  grade = if is_unique and rng.below(2) == 0 { "" } else { "{unit.grade}" }
+  "{typed(unit.name, edit rng)},{grade}"
+}
+
+fn typed(text: Str, edit rng: random.Rng) -> Text {
+  match rng.below(8) {
+    0 => text.upper_ascii()
+    1 => " {text.replace(" ", "  ")} "
+    2 => "{text}."
+    else => text
+  }
+}
+
+// Undoes what's left of that in the program's results, which keep the first spelling that was read.
+pub fn plain(text: Str) -> Text { text.lower_ascii().replace(".", "") }
