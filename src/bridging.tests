@@ -49,3 +49,15 @@ test "a dropped goal is bridged only if a topic needs it" {
   expect lessons_of(changeover_of("8,A,x\n9,B,y", "", "", years)) == ""
   expect lessons_of(changeover_of("8,A,x\n9,B,y", "", "old,B,A", years)) == "x in 9"
 }
+
+test "each gap waits for the first later grade that's under its syllabus, and no longer" {
+  // The class takes grades 8 and 10 under the new syllabus.
+  years = "7,2030\n8,2025\n9,2030\n10,2025"
+  expect lessons_of(changeover_of("", "7,A,x\n9,B,y", "", years)) == "x in 8, y in 10"
+}
+
+test "a gap that another lesson has closed gets none of its own" {
+  // The class takes grades 7 and 9 under the new syllabus. The old x would be due in grade 10.
+  years = "7,2025\n8,2030\n9,2025\n10,2030"
+  expect lessons_of(changeover_of("9,A,x", "8,A,x\n9,C,z", "new,C,A", years)) == "x in 9"
+}

@@ -109,6 +109,29 @@ fn Model.missing(self, start_year: Int) -> List<(Aim, Int)> {
   missing
 }
 
+// A gap is bridged in the first later grade that's under its syllabus.
+fn Model.grade_to_fill(self, start_year: Int, gap: Aim) -> Int {
+  @grades.first_where(
+    grade => grade > gap.unit.grade and @syllabus_for(start_year, grade) == gap.unit.syllabus
+  ) else panic("the last grade is under a gap's syllabus, and isn't the gap's own")
+}
+
+// Each aim to bridge and its grade, in no particular order within that grade.
+fn Model.lessons(self, start_year: Int) -> List<(Aim, Int)> {
+  gaps = @gaps(start_year)
+  var met = List<Aim>(), lessons = List<(Aim, Int)>()
+  for grade in @grades {
+    due = gaps.filter(gap => @grade_to_fill(start_year, gap) == grade and not @covers(met, gap))
+    taught = @taught_in(start_year, grade)
+    met += taught
+    lacking = @needed_for(due + taught).filter(need => not @covers(met, need) and not due.has(need))
+    met += due + lacking
+    lessons += (due + lacking).map(aim => (aim, grade))
+  }
+
+  lessons
+}
+
 // These include every class that a random world can catch, and one more at each end.
 const start_years: List<Int> = List.filled_by(13, at => 2019 + at)
 
@@ -168,8 +191,11 @@ fn Model.check_findings(self, changeover: Changeover, start_year: Int) {
   expect @is_caught(start_year) or (gaps.is_empty() and repeats.is_empty() and missing.is_empty())
 }
 
-// Takes the class through school with these lessons, each of which is an aim and its grade.
+// Each lesson is an aim and its grade. Besides comparing them with the model's, this takes the
+// class through school with them, to see that they keep the rules whatever the model would have
+// planned.
 fn Model.check_lessons(self, start_year: Int, lessons: [(Aim, Int)]) {
+  expect listed(lessons) == listed(@lessons(start_year))
   expect lessons.map(lesson => lesson.1).is_sorted()
     and lessons.all(lesson => @grades.has(lesson.1))
 
