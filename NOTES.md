@@ -32,6 +32,8 @@
   on the lessons in one year.
 - Gaps, repeats and missing prerequisites describe the class with no bridging. A goal that's bridged
   because it would come too late isn't listed as a repeat.
+- A goal that combines several is listed as a repeat for each part that the class was taught earlier,
+  and is marked `[in part: …]` with that part's wording.
 - A missing prerequisite is listed once, for the first grade that needs it.
 - To need a topic is to need all of its goals. A topic has only the prerequisites that its own
   syllabus gives it, and not those of the topic that it's paired with.

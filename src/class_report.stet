@@ -59,7 +59,7 @@ fn class_details(class: Journey, found: Findings) -> Text {
   "\n== {class_name(class.cohort)} ==\n\n"
     + path_table(class.cohort)
     + section("Gaps", gap_entries(class, found.gaps))
-    + section("Repeats", repeat_entries(class.curriculum, found.repeats))
+    + section("Repeats", repeat_entries(class, found.repeats))
     + section("Missing prerequisites", missing_entries(class, found.missing))
     + section("Bridging lessons", lesson_entries(class, found.lessons))
 }
@@ -123,7 +123,8 @@ fn places(curriculum: Curriculum, goals: [Size]) -> Text {
   Set.of(goals.map(goal => place(curriculum, goal))).keys().join(", ")
 }
 
-fn repeat_entries(curriculum: Curriculum, repeats: [Match]) -> List<Entry> {
+fn repeat_entries(class: Journey, repeats: [Match]) -> List<Entry> {
+  curriculum = class.curriculum
   in_order = repeats
     .map(pair => {
       is_old_first =
@@ -134,8 +135,16 @@ fn repeat_entries(curriculum: Curriculum, repeats: [Match]) -> List<Entry> {
 
   in_order.map(((first, again)) => Entry {
     heading: "{place(curriculum, again)}, already taught in {place(curriculum, first)}",
-    line: curriculum.goals[again].wording,
+    line: repeat_line(class, first, again),
   })
+}
+
+// A goal with several counterparts may be their sum. Staff who saw it called taught, when just one
+// part was, could skip it and so leave a gap.
+fn repeat_line(class: Journey, first: Size, again: Size) -> Text {
+  goals = class.curriculum.goals
+  if class.pairing.counterparts[again].size == 1 { return goals[again].wording }
+  "{goals[again].wording} [in part: {goals[first].wording}]"
 }
 
 fn missing_entries(class: Journey, missing: [MissingPrerequisite]) -> List<Entry> {

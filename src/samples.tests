@@ -20,6 +20,7 @@ pub fn changeover_of(
   new_rows: Str,
   prerequisites: Str = "",
   years: Str = "7,2027\n8,2027\n9,2027\n10,2027",
+  reviews: Str = "",
 ) -> Changeover {
   // Both syllabuses span grades 7 to 10, whatever else they have.
   ends = "7,First,begin\n10,Last,end"
@@ -28,6 +29,7 @@ pub fn changeover_of(
     new_syllabus: "grade,topic,goal\n{ends}\n{new_rows}",
     prerequisites: "syllabus,topic,prerequisite\n{prerequisites}",
     switch_years: "grade,year\n{years}",
+    reviews: "{reviews_heading}\n{reviews}",
   })
 }
 
