@@ -8,13 +8,13 @@ import ./worlds { Aim, Unit, World, plain, random_world }
 
 // The rules
 
-data Model {
+pub data Model {
   world: World,
   grades: List<Int>,
   same: List<(Aim, Aim)>,  // An old aim and a new one that are certainly the same.
 }
 
-fn Model.new(world: World) -> Model {
+pub fn Model.new(world: World) -> Model {
   used = world.units.map(unit => unit.grade).sorted()
   var same = List<(Aim, Aim)>()
   for from in world.aims_of("old") {
@@ -46,7 +46,7 @@ fn namesake_grades(world: World, aim: Aim) -> List<Int> {
     .sorted()
 }
 
-fn Model.syllabus_for(self, start_year: Int, grade: Int) -> Text {
+pub fn Model.syllabus_for(self, start_year: Int, grade: Int) -> Text {
   if start_year + (grade - @grades[0]) >= @world.switch_years[grade] { "new" } else { "old" }
 }
 
@@ -54,11 +54,11 @@ fn Model.final_syllabus(self, start_year: Int) -> Text {
   @syllabus_for(start_year, @grades[@grades.size - 1])
 }
 
-fn Model.taught_in(self, start_year: Int, grade: Int) -> List<Aim> {
+pub fn Model.taught_in(self, start_year: Int, grade: Int) -> List<Aim> {
   @world.aims_of(@syllabus_for(start_year, grade)).filter(aim => aim.unit.grade == grade)
 }
 
-fn Model.counterparts(self, aim: Aim) -> List<Aim> {
+pub fn Model.counterparts(self, aim: Aim) -> List<Aim> {
   @same.filter(pair => pair.0 == aim).map(pair => pair.1)
     + @same.filter(pair => pair.1 == aim).map(pair => pair.0)
 }
@@ -73,28 +73,28 @@ fn Model.depends_on(self, unit: Unit, other: Unit) -> Bool {
   @world.needs.any(((from, need)) => from == unit and (need == other or @depends_on(need, other)))
 }
 
-fn Model.needed_for(self, aims: [Aim]) -> List<Aim> {
+pub fn Model.needed_for(self, aims: [Aim]) -> List<Aim> {
   units = Set.of(aims.map(aim => aim.unit))
   needed = @world.units.filter(other => units.any(unit => @depends_on(unit, other)))
   @world.aims.filter(aim => needed.has(aim.unit))
 }
 
-fn Model.taught(self, start_year: Int) -> List<Aim> {
+pub fn Model.taught(self, start_year: Int) -> List<Aim> {
   @grades.flat_map(grade => @taught_in(start_year, grade))
 }
 
-fn Model.gaps(self, start_year: Int) -> List<Aim> {
+pub fn Model.gaps(self, start_year: Int) -> List<Aim> {
   taught = @taught(start_year)
   @world.aims_of(@final_syllabus(start_year)).filter(aim => not @covers(taught, aim))
 }
 
-fn Model.repeats(self, start_year: Int) -> List<(Aim, Aim)> {
+pub fn Model.repeats(self, start_year: Int) -> List<(Aim, Aim)> {
   taught = @taught(start_year)
   @same.filter(pair => taught.has(pair.0) and taught.has(pair.1))
 }
 
 // Each missing prerequisite, with the first grade that needs it.
-fn Model.missing(self, start_year: Int) -> List<(Aim, Int)> {
+pub fn Model.missing(self, start_year: Int) -> List<(Aim, Int)> {
   var met = List<Aim>(), missing = List<(Aim, Int)>()
   for grade in @grades {
     taught = @taught_in(start_year, grade)
@@ -117,7 +117,7 @@ fn Model.grade_to_fill(self, start_year: Int, gap: Aim) -> Int {
 }
 
 // Each aim to bridge and its grade, in no particular order within that grade.
-fn Model.lessons(self, start_year: Int) -> List<(Aim, Int)> {
+pub fn Model.lessons(self, start_year: Int) -> List<(Aim, Int)> {
   gaps = @gaps(start_year)
   var met = List<Aim>(), lessons = List<(Aim, Int)>()
   for grade in @grades {
@@ -133,9 +133,9 @@ fn Model.lessons(self, start_year: Int) -> List<(Aim, Int)> {
 }
 
 // These include every class that a random world can catch, and one more at each end.
-const start_years: List<Int> = List.filled_by(13, at => 2019 + at)
+pub const start_years: List<Int> = List.filled_by(13, at => 2019 + at)
 
-fn Model.is_caught(self, start_year: Int) -> Bool {
+pub fn Model.is_caught(self, start_year: Int) -> Bool {
   @grades.any(grade => @syllabus_for(start_year, grade) != @final_syllabus(start_year))
 }
 
@@ -146,14 +146,14 @@ fn unit_of(topic: Topic) -> Unit {
 }
 
 // The aim that each of the program's goals stands for.
-fn aims_in(changeover: Changeover) -> List<Aim> {
+pub fn aims_in(changeover: Changeover) -> List<Aim> {
   changeover.curriculum.goals.map(goal => {
     Aim { unit: unit_of(changeover.curriculum.topics[goal.topic]), wording: plain(goal.wording) }
   })
 }
 
 // Lets two lists be compared without regard to their order.
-fn listed<T: Shown>(items: [T]) -> List<Text> { items.map(item => "{item}").sorted() }
+pub fn listed<T: Shown>(items: [T]) -> List<Text> { items.map(item => "{item}").sorted() }
 
 fn Model.check_reading(self, changeover: Changeover) {
   topics = changeover.curriculum.topics
@@ -194,7 +194,7 @@ fn Model.check_findings(self, changeover: Changeover, start_year: Int) {
 // Each lesson is an aim and its grade. Besides comparing them with the model's, this takes the
 // class through school with them, to see that they keep the rules whatever the model would have
 // planned.
-fn Model.check_lessons(self, start_year: Int, lessons: [(Aim, Int)]) {
+pub fn Model.check_lessons(self, start_year: Int, lessons: [(Aim, Int)]) {
   expect listed(lessons) == listed(@lessons(start_year))
   expect lessons.map(lesson => lesson.1).is_sorted()
     and lessons.all(lesson => @grades.has(lesson.1))

@@ -1,0 +1,166 @@
+// Reads back what staff are given for random changeovers, and checks every line against the model.
+import ./changeover { Changeover }
+import ./class_report
+import ./model { Model, aims_in, listed, start_years }
+import ./worlds { Aim, Unit, plain, random_world }
+
+fn label(unit: Unit) -> Text { "{unit.name} ({unit.syllabus} grade {unit.grade})" }
+
+fn labels(aims: [Aim]) -> Text {
+  Set.of(aims.map(aim => label(aim.unit))).keys().sorted().join(", ")
+}
+
+// The rows of a table, with one space between their cells.
+fn rows_in(table: Str) -> List<Text> { table.lines().map(line => line.words().list().join(" ")) }
+
+// Reading the report
+
+// A line about a goal, and the heading that it's under.
+data Item { heading: Text, line: Text }
+
+fn items_in(section: Str, title: Str) -> List<Item> {
+  if section == "{title}: none" { return [] }
+  lines = section.lines()
+  expect lines[0] == title and lines.size > 1
+
+  var items = List<Item>(), heading = ""
+  for line in lines[1..] {
+    if line.strip_prefix("    - ") is some(goal) {
+      items.push(Item { heading, line: with_sorted_labels(goal) })
+    } else {
+      heading = with_sorted_labels(line.trim())
+    }
+  }
+
+  items
+}
+
+// No rule gives the order of the topics that one line names.
+fn with_sorted_labels(line: Str) -> Text {
+  for lead in [" for ", "[also misses ", "[uncertain match with "] {
+    (before, some(rest)) = line.cut_text(lead) else continue
+    (names, some(after)) = rest.cut_last(')') else continue
+    return "{before}{lead}{"{names})".split_text(", ").list().sorted().join(", ")}{after}"
+  }
+
+  line
+}
+
+// What the report should say
+
+fn gap_item(model: Model, start_year: Int, gap: Aim, uncertain: [(Aim, Aim)]) -> Item {
+  taught = model.taught(start_year)
+  missed = model.counterparts(gap).filter(other => not taught.has(other))
+  alike = taught.filter(other => uncertain.has((gap, other)) or uncertain.has((other, gap)))
+  reason = if not missed.is_empty() {
+    "also misses {labels(missed)}"
+  } else if not alike.is_empty() {
+    "uncertain match with {labels(alike)}, not counted"
+  } else {
+    "no certain match in the other syllabus"
+  }
+
+  Item { heading: label(gap.unit), line: "{gap.wording} [{reason}]" }
+}
+
+fn repeat_item(model: Model, pair: (Aim, Aim)) -> Item {
+  (first, again) = if pair.0.unit.grade < pair.1.unit.grade { pair } else { (pair.1, pair.0) }
+  part = if model.counterparts(again) == [first] { "" } else { " [in part: {first.wording}]" }
+  Item {
+    heading: "{label(again.unit)}, already taught in {label(first.unit)}",
+    line: again.wording + part,
+  }
+}
+
+fn missing_item(model: Model, start_year: Int, need: Aim, grade: Int) -> Item {
+  taught = model.taught_in(start_year, grade)
+  dependents =
+    (taught + model.needed_for(taught)).filter(aim => model.world.needs.has((aim.unit, need.unit)))
+  Item {
+    heading: "{label(need.unit)}, needed by grade {grade} for {labels(dependents)}",
+    line: need.wording,
+  }
+}
+
+// Finds the aim and the grade that each item stands for, and checks its number and its year.
+fn lessons_in(model: Model, start_year: Int, items: [Item]) -> List<(Aim, Int)> {
+  var lessons = List<(Aim, Int)>()
+  for at, together in items.chunks_by(item => item.heading) {
+    for item in together {
+      for years_on, grade in model.grades {
+        start = "{at + 1} at the start of grade {grade}, in {start_year + years_on}: "
+        topic = item.heading.strip_prefix(start) else continue
+        for aim in model.world.aims {
+          if aim.wording == item.line and label(aim.unit) == topic { lessons.push((aim, grade)) }
+        }
+      }
+    }
+  }
+
+  expect lessons.size == items.size
+  lessons
+}
+
+fn check_class(model: Model, start_year: Int, uncertain: [(Aim, Aim)], details: Str) {
+  [name, path, gaps, repeats, missing, lessons] = details.trim().split_text("\n\n").list()
+    else panic("a class has a name, a path and four sections")
+  expect name == "starts grade {model.grades[0]} in {start_year} =="
+  expect rows_in(path) == [
+    "grade {model.grades.map(grade => "{grade}").join(" ")}",
+    "year {model.grades.map(grade => "{start_year + grade - model.grades[0]}").join(" ")}",
+    "syllabus {model.grades.map(grade => model.syllabus_for(start_year, grade)).join(" ")}",
+  ]
+
+  expect listed(items_in(gaps, "gaps"))
+    == listed(model.gaps(start_year).map(gap => gap_item(model, start_year, gap, uncertain)))
+  expect listed(items_in(repeats, "repeats"))
+    == listed(model.repeats(start_year).map(pair => repeat_item(model, pair)))
+  expect listed(items_in(missing, "missing prerequisites")) == listed(
+    model.missing(start_year).map(((need, grade)) => missing_item(model, start_year, need, grade))
+  )
+
+  // The lessons have to keep the rules in the order in which they're printed.
+  model.check_lessons(
+    start_year,
+    lessons_in(model, start_year, items_in(lessons, "bridging lessons")),
+  )
+}
+
+fn summary_row(model: Model, start_year: Int) -> Text {
+  "starts grade {model.grades[0]} in {start_year} {model.gaps(start_year).size} "
+    + "{model.repeats(start_year).size} {model.missing(start_year).size} "
+    + "{model.lessons(start_year).size}"
+}
+
+// The model doesn't make suggestions, so it takes the program's.
+fn uncertain_in(changeover: Changeover) -> List<(Aim, Aim)> {
+  aims = aims_in(changeover)
+  changeover.pairing.matches
+    .filter(pair => pair.basis is :uncertain(_))
+    .map(pair => (aims[pair.old_goal], aims[pair.new_goal]))
+}
+
+test "the printed report says just what the model does" (seed: u64) {
+  set_time_limit(120s)
+  model = Model(random_world(seed))
+  changeover = Changeover.read(model.world.sources(seed))
+  report = plain(class_report.render(changeover))
+  caught = start_years.filter(year => model.is_caught(year))
+  if caught.is_empty() {
+    expect report == "no class meets both syllabuses, so none needs bridging\n"
+    return
+  }
+
+  parts = report.split_text("\n== ").list()
+  summary = parts[0].split_text("\n\n").list()
+  expect rows_in(summary[1])[1..] == caught.map(year => summary_row(model, year))
+
+  uncertain = uncertain_in(changeover)
+  expect summary.size == if uncertain.is_empty() { 2 } else { 3 }
+  expect summary[2..].all(
+    reminder => reminder.starts_with("not counted as coverage: {uncertain.size} uncertain match")
+  )
+
+  expect parts.size == 1 + caught.size
+  for at, start_year in caught { check_class(model, start_year, uncertain, parts[1 + at]) }
+}
