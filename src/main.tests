@@ -30,6 +30,19 @@ test "report lists what each of the example's classes needs" with scenarios {
   })
 }
 
+const back_and_forth = embed "../test/back_and_forth/"
+const expected_back_and_forth: [u8] = embed "../test/expected/back_and_forth.txt"
+
+// Both classes finish under the old syllabus. One has lessons in two grades, and its lesson on
+// Fractions needs the one on Decimals, which old.csv lists later.
+test "report follows classes that go back and forth between the syllabuses" with scenarios {
+  scenarios.run(main, autostart: false, () => {
+    for (name, contents) in back_and_forth { write_file("in/{name}", contents) }
+    expect run_command("report in")
+      == CommandResult { stdout: expected_back_and_forth.utf8_lossy() }
+  })
+}
+
 test "confirming a match on the review sheet closes its gap" with scenarios {
   with_example(() => {
     triangles = "8,Triangles,Find the area of a triangle,8,Area,Calculate the area of a triangle,"
