@@ -1,7 +1,10 @@
 // Reads back what staff are given for random changeovers, and checks every line against the model.
+import csv
 import ./changeover { Changeover }
 import ./class_report
 import ./model { Model, aims_in, listed, start_years }
+import ./pairs_report
+import ./reviews
 import ./worlds { Aim, Unit, plain, random_world }
 
 fn label(unit: Unit) -> Text { "{unit.name} ({unit.syllabus} grade {unit.grade})" }
@@ -163,4 +166,66 @@ test "the printed report says just what the model does" (seed: u64) {
 
   expect parts.size == 1 + caught.size
   for at, start_year in caught { check_class(model, start_year, uncertain, parts[1 + at]) }
+}
+
+// The pairs and the review sheet
+
+fn partners(model: Model, unit: Unit) -> List<Unit> {
+  model.world.units.filter(other => shared_aims(model, unit, other) > 0)
+}
+
+fn shared_aims(model: Model, unit: Unit, other: Unit) -> Int {
+  model.world.aims.count(
+    aim => aim.unit == unit and model.counterparts(aim).any(same => same.unit == other)
+  )
+}
+
+fn share(model: Model, unit: Unit, count: Int) -> Text {
+  "{unit.grade} {unit.name} {count} of {model.world.aims.count(aim => aim.unit == unit)}"
+}
+
+fn pair_row(model: Model, from: Unit, to: Unit) -> Text {
+  change = match (partners(model, from).size > 1, partners(model, to).size > 1) {
+    (true, true) => "split and combined"
+    (true, false) => "split"
+    (false, true) => "combined"
+    (false, false) => if from.grade == to.grade { "same grade" } else { "moved" }
+  }
+
+  "{change} {share(model, from, shared_aims(model, from, to))} "
+    + share(model, to, shared_aims(model, to, from))
+}
+
+test "the printed pairs are the topics that certainly share goals" (seed: u64) {
+  set_time_limit(120s)
+  model = Model(random_world(seed))
+  var expected = List<Text>()
+  for unit in model.world.units {
+    others = partners(model, unit)
+    if others.is_empty() {
+      expected.push("{unit.syllabus} only {share(model, unit, 0)}")
+    }
+
+    if unit.syllabus == "old" {
+      expected += others.map(other => pair_row(model, unit, other))
+    }
+  }
+
+  printed = plain(pairs_report.render(Changeover.read(model.world.sources(seed))))
+  expect rows_in(printed.cut_text("\n\n").0)[1..].sorted() == expected.sorted()
+}
+
+test "the review sheet keeps every verdict, and confirms nothing by itself" (seed: u64) {
+  set_time_limit(120s)
+  world = random_world(seed)
+  var sources = world.sources(seed)
+  before = Changeover.read(sources)
+  sheet = reviews.write(before.curriculum, before.verdicts, before.pairing.matches)
+  judged = world.verdicts.map(((from, to), verdict) => "{from.cells()},{to.cells()},{verdict}")
+  open = uncertain_in(before).map(((from, to)) => "{from.cells()},{to.cells()},")
+  rows = csv.rows(sheet, ',').map(cells => plain(cells.join(",")))
+  expect listed(rows[1..]) == listed(judged + open)
+
+  sources.reviews = sheet
+  expect class_report.render(Changeover.read(sources)) == class_report.render(before)
 }
