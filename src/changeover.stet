@@ -6,6 +6,7 @@ import ./reviews { Verdicts }
 import ./schedule { Schedule, Year }
 import ./sheet { Problem }
 import ./syllabus_files
+import ./wording
 
 pub const switch_file = "switch.csv"
 
@@ -28,6 +29,21 @@ pub data Changeover {
     every topic in curriculum.topics { schedule.first_grade <= topic.grade <= schedule.last_grade }
 
 pub fn Changeover.read(sources: Sources) -> Changeover {
+  // No two goals stand in for each other unless staff said that they're the same, or else they
+  // have the same wording and staff didn't say that they're different.
+  claim if succeeds {
+    every pair in result.pairing.matches {
+      goals = result.curriculum.goals
+      if pair.basis is not :uncertain(_) {
+        match result.verdicts.get((pair.old_goal, pair.new_goal)) {
+          some(verdict) => verdict == :same
+          none =>
+            wording.key(goals[pair.old_goal].wording) == wording.key(goals[pair.new_goal].wording)
+        }
+      }
+    }
+  }
+
   both = syllabus_files.read_curriculum(
     sources.old_syllabus, sources.new_syllabus, sources.prerequisites,
   )

@@ -24,6 +24,15 @@ pub fn can_need(topic: Topic, prerequisite: Topic) -> Bool {
 
 pub fn Curriculum.topic_of(self, goal: Size) -> read Topic { @topics[@goals[goal].topic] }
 
+// Whether these are a goal of the old syllabus and a goal of the new one, in that order.
+pub spec fn Curriculum.is_old_and_new(self, old_goal: Int, new_goal: Int) -> Bool {
+  @is_goal_of(:outgoing, old_goal) and @is_goal_of(:incoming, new_goal)
+}
+
+pub spec fn Curriculum.is_goal_of(self, edition: Edition, goal: Int) -> Bool {
+  0 <= goal < @goals.size and @topics[@goals[goal].topic].edition == edition
+}
+
 // Whether a topic needs another, directly or through others.
 pub spec fn Curriculum.depends_on(self, topic: Int, other: Int) -> Bool {
   decreases topic

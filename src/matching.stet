@@ -1,21 +1,118 @@
 // Finds which goals of the old syllabus match goals of the new one.
 import ./curriculum { Curriculum }
-import ./pairing { Match, Pairing }
+import ./pairing { Match, Pairing, are_same }
 import ./reviews { Verdicts }
+import ./schedule { Edition }
 import ./suggestions
 import ./wording
 
 // A verdict from staff overrules whatever the wording suggests.
 pub fn pair_goals(curriculum: Curriculum, verdicts: Verdicts = Map()) -> Pairing {
-  var certain = same_wording_matches(curriculum)
-    .filter(pair => not verdicts.has((pair.old_goal, pair.new_goal)))
+  proved require every pair, _ in verdicts { curriculum.is_old_and_new(pair.0, pair.1) }
+  claim result.counterparts.size == curriculum.goals.size
+  claim every pair in result.matches { curriculum.is_old_and_new(pair.old_goal, pair.new_goal) }
+
+  // Only the verdict `same`, or else a clear match of wording, earns a certain basis.
+  spec keys = keys_of(curriculum)
+  claim every pair in result.matches {
+    pair.basis is :uncertain(_) or is_earned(keys, verdicts, pair)
+  }
+
+  // Staff have the last word, either way.
+  claim every pair, verdict in verdicts {
+    are_same(result.matches, pair.0, pair.1) == (verdict == :same)
+  }
+
+  certain = certain_matches(keys_of(curriculum), verdicts)
+  prove every pair in certain { curriculum.is_old_and_new(pair.old_goal, pair.new_goal) }
+  Pairing(curriculum.goals.size, certain + suggestions.suggest(curriculum, certain, verdicts))
+}
+
+pub spec fn is_earned(keys: [GoalKey], verdicts: Verdicts, pair: Match) -> Bool {
+  match verdicts.get((pair.old_goal, pair.new_goal)) {
+    some(verdict) => verdict == :same and pair.basis == :confirmed
+    none => is_clear_match(keys, pair.old_goal, pair.new_goal) and pair.basis == :same_wording
+  }
+}
+
+fn certain_matches(keys: [GoalKey], verdicts: Verdicts) -> List<Match> {
+  claim every pair in result { is_earned(keys, verdicts, pair) }
+  claim every pair, verdict in verdicts {
+    if verdict == :same { has_pair(result, pair.0, pair.1) }
+  }
+
+  var certain =
+    same_wording_matches(keys).filter(pair => not verdicts.has((pair.old_goal, pair.new_goal)))
   for (old_goal, new_goal), verdict in verdicts {
+    invariant every pair in certain { is_earned(keys, verdicts, pair) }
+
     if verdict == :same {
       certain.push(Match { old_goal, new_goal, basis: :confirmed })
     }
   }
 
-  Pairing(curriculum.goals.size, certain + suggestions.suggest(curriculum, certain, verdicts))
+  certain
+}
+
+spec fn has_pair(matches: [Match], old_goal: Int, new_goal: Int) -> Bool {
+  any pair in matches { pair.old_goal == old_goal and pair.new_goal == new_goal }
+}
+
+// All that a goal is compared by. `topic` and `wording` are keys, and not the text that was typed.
+pub data GoalKey { edition: Edition, grade: Int, topic: Text, wording: Text }
+
+pub fn keys_of(curriculum: Curriculum) -> List<GoalKey> {
+  claim result.size == curriculum.goals.size
+  claim every at, goal in curriculum.goals {
+    topic = curriculum.topics[goal.topic]
+    result[at].edition == topic.edition
+      and result[at].grade == topic.grade
+      and result[at].topic == wording.key(topic.name)
+      and result[at].wording == wording.key(goal.wording)
+  }
+
+  curriculum.goals.map(goal => {
+    topic = curriculum.topics[goal.topic]
+    GoalKey {
+      edition: topic.edition,
+      grade: topic.grade,
+      topic: wording.key(topic.name),
+      wording: wording.key(goal.wording),
+    }
+  })
+}
+
+// Whether an old goal and a new one have the same wording, and it's clear that they go together.
+pub spec fn is_clear_match(keys: [GoalKey], old_goal: Int, new_goal: Int) -> Bool {
+  if not (0 <= old_goal < keys.size and 0 <= new_goal < keys.size) { return false }
+  from = keys[old_goal]
+  to = keys[new_goal]
+  is_only_pair = every at, key in keys {
+    if key.wording == from.wording { at == old_goal or at == new_goal }
+  }
+
+  is_only_pair_of_namesakes = every at, key in keys {
+    if key.wording == from.wording and key.topic == from.topic { at == old_goal or at == new_goal }
+  }
+
+  is_unmoved = from.grade == to.grade and every key in keys {
+    if key.wording == from.wording and key.topic == from.topic { has_twin(keys, key) }
+  }
+
+  from.edition == :outgoing
+    and to.edition == :incoming
+    and from.wording == to.wording
+    and (is_only_pair or (from.topic == to.topic and (is_only_pair_of_namesakes or is_unmoved)))
+}
+
+// Whether the other syllabus has this goal in the same grade, and in a topic of the same name.
+pub spec fn has_twin(keys: [GoalKey], key: GoalKey) -> Bool {
+  any other in keys {
+    other.edition != key.edition
+      and other.grade == key.grade
+      and other.topic == key.topic
+      and other.wording == key.wording
+  }
 }
 
 // Goals that have something in common, from each syllabus, in order of grade.
@@ -34,42 +131,94 @@ fn Sides.pairs(self) -> List<Match> {
 // A syllabus may use a goal such as "Solve word problems" in many topics, to mean different things.
 // Such a goal only matches within topics of the same name. If there are several of those too, it
 // only matches if it's in the same grades as before.
-fn same_wording_matches(curriculum: Curriculum) -> List<Match> {
-  all_goals = List.filled_by(curriculum.goals.size, goal => Size(goal))
+fn same_wording_matches(keys: [GoalKey]) -> List<Match> {
+  claim are_clear(keys, result)
+
+  all_goals = List.filled_by(keys.size, goal => Size(goal))
+  prove every goal in 0..keys.size { all_goals[goal] == goal and all_goals.has(goal) }
   var matches = List<Match>()
-  for alike in group(curriculum, all_goals, goal => curriculum.goals[goal].wording) {
+  for text, alike in group(keys, all_goals, key => key.wording) {
+    invariant are_clear(keys, matches)
+
+    prove alike.are_just(keys, goal => keys[goal].wording == text)
     if alike.is_one_to_one() {
       matches += alike.pairs()
       continue
     }
 
-    for namesakes in group(
-      curriculum,
-      alike.old_goals + alike.new_goals,
-      goal => curriculum.topic_of(goal).name,
-    ) {
-      is_unmoved =
-        grades(curriculum, namesakes.old_goals) == grades(curriculum, namesakes.new_goals)
-      if namesakes.is_one_to_one() or is_unmoved { matches += namesakes.pairs() }
+    for name, namesakes in group(keys, alike.old_goals + alike.new_goals, key => key.topic) {
+      invariant are_clear(keys, matches)
+
+      prove namesakes.are_just(
+        keys,
+        goal => keys[goal].wording == text and keys[goal].topic == name,
+      )
+      is_unmoved = grades(keys, namesakes.old_goals) == grades(keys, namesakes.new_goals)
+      if namesakes.is_one_to_one() or is_unmoved {
+        proof namesakes_are_clear(keys, namesakes, text, name)
+        matches += namesakes.pairs()
+      }
     }
   }
 
   matches
 }
 
-fn group(curriculum: Curriculum, goals: [Size], text_of: fn(Size) -> Text) -> List<Sides> {
+spec fn are_clear(keys: [GoalKey], matches: [Match]) -> Bool {
+  every pair in matches {
+    pair.basis == :same_wording and is_clear_match(keys, pair.old_goal, pair.new_goal)
+  }
+}
+
+// Whether these are just the goals that pass a test, each on its own syllabus's side.
+spec fn Sides.are_just(self, keys: [GoalKey], belongs: fn(Int) -> Bool) -> Bool {
+  (every goal in @old_goals {
+    goal < keys.size and keys[goal].edition == :outgoing and belongs(goal)
+  })
+    and (every goal in @new_goals {
+      goal < keys.size and keys[goal].edition == :incoming and belongs(goal)
+    })
+    and every goal in 0..keys.size {
+      if belongs(goal) { @old_goals.has(goal) or @new_goals.has(goal) }
+    }
+}
+
+proof fn namesakes_are_clear(keys: [GoalKey], sides: Sides, text: Text, name: Text) {
+  require sides.are_just(keys, goal => keys[goal].wording == text and keys[goal].topic == name)
+  require sides.old_goals.size == sides.new_goals.size
+  require sides.old_goals.size == 1
+    or every at, goal in sides.old_goals { keys[goal].grade == keys[sides.new_goals[at]].grade }
+  claim every at, goal in sides.old_goals { is_clear_match(keys, goal, sides.new_goals[at]) }
+}
+
+fn group(keys: [GoalKey], goals: [Size], text_of: fn(GoalKey) -> Text) -> Map<Text, Sides> {
+  proved require every goal in goals { goal < keys.size }
+  claim are_grouped(keys, goals, text_of, result)
+
   var groups = Map<Text, Sides>()
-  for goal in goals {
-    edit sides = groups.get_or_insert(wording.key(text_of(goal)), Sides {})
-    match curriculum.topic_of(goal).edition {
+  for at, goal in goals {
+    invariant are_grouped(keys, goals[..at], text_of, groups)
+
+    edit sides = groups.get_or_insert(text_of(keys[goal]), Sides {})
+    match keys[goal].edition {
       :outgoing => sides.old_goals.push(goal)
       :incoming => sides.new_goals.push(goal)
     }
   }
 
-  groups.values()
+  groups
 }
 
-fn grades(curriculum: Curriculum, goals: [Size]) -> List<Int> {
-  goals.map(goal => Int(curriculum.topic_of(goal).grade))
+spec fn are_grouped(
+  keys: [GoalKey],
+  goals: [Size],
+  text_of: fn(GoalKey) -> Text,
+  groups: Map<Text, Sides>,
+) -> Bool {
+  (every goal in goals { goal < keys.size and groups.has(text_of(keys[goal])) })
+    and every text, sides in groups {
+      sides.are_just(keys, goal => goals.has(goal) and text_of(keys[goal]) == text)
+    }
 }
+
+fn grades(keys: [GoalKey], goals: [Size]) -> List<Int> { goals.map(goal => keys[goal].grade) }

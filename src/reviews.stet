@@ -22,8 +22,14 @@ data Address { edition: Edition, grade: Int, topic: Text, goal: Text }
 
 // A row with a blank verdict hasn't been reviewed yet, and is skipped.
 pub fn read(text: Str, curriculum: Curriculum) -> Verdicts {
+  claim if succeeds {
+    every pair, _ in result { curriculum.is_old_and_new(pair.0, pair.1) }
+  }
+
   var goals = Map<Address, Size>()
   for at, goal in curriculum.goals {
+    invariant every address, listed in goals { curriculum.is_goal_of(address.edition, listed) }
+
     topic = curriculum.topic_of(at)
     goals[
       Address {
@@ -37,6 +43,8 @@ pub fn read(text: Str, curriculum: Curriculum) -> Verdicts {
 
   var verdicts: Verdicts = Map()
   for row in sheet.read(reviews_file, text, columns) {
+    invariant every pair, _ in verdicts { curriculum.is_old_and_new(pair.0, pair.1) }
+
     word = row.optional_text("verdict") else continue
     verdict = Verdict.from_name(wording.key(word))
       else fail row.problem("the verdict must be same, different or blank, not \"{word}\"")
@@ -50,6 +58,10 @@ pub fn read(text: Str, curriculum: Curriculum) -> Verdicts {
 }
 
 fn find_goal(row: Row, edition: Edition, goals: Map<Address, Size>) -> Size {
+  claim if succeeds {
+    any address, goal in goals { address.edition == edition and goal == result }
+  }
+
   grade = row.grade("{edition.word} grade")
   topic = csv.unescape_formula(row.text("{edition.word} topic"))
   goal = csv.unescape_formula(row.text("{edition.word} goal"))

@@ -16,6 +16,7 @@ data Candidate { goal: Size, grade: Int, topic_key: Text, terms: Set<Text> }
 pub fn suggest(curriculum: Curriculum, certain: [Match], verdicts: Verdicts) -> List<Match> {
   // However alike two goals are, a suggestion is only ever uncertain.
   claim every pair in result { pair.basis is :uncertain(_) }
+  claim every pair in result { curriculum.is_old_and_new(pair.old_goal, pair.new_goal) }
 
   matched = goals_in(certain)
   spoken_for = goals_in(certain.filter(pair => pair.basis == :same_wording))
@@ -24,6 +25,8 @@ pub fn suggest(curriculum: Curriculum, certain: [Match], verdicts: Verdicts) -> 
 
   var percents = Map<(Size, Size), Int>()
   for seeker in old_pool.candidates {
+    invariant every pair, _ in percents { curriculum.is_old_and_new(pair.0, pair.1) }
+
     if matched.has(seeker.goal) { continue }
     if new_pool.likeliest(seeker, other => verdicts.has((seeker.goal, other)))
         is some((goal, percent)) {
@@ -32,6 +35,8 @@ pub fn suggest(curriculum: Curriculum, certain: [Match], verdicts: Verdicts) -> 
   }
 
   for seeker in new_pool.candidates {
+    invariant every pair, _ in percents { curriculum.is_old_and_new(pair.0, pair.1) }
+
     if matched.has(seeker.goal) { continue }
     if old_pool.likeliest(seeker, other => verdicts.has((other, seeker.goal)))
         is some((goal, percent)) {
@@ -52,6 +57,8 @@ fn goals_in(matches: [Match]) -> Set<Size> {
 type Pool { candidates: List<Candidate> = [], with_term: Map<Text, List<Size>> = Map() }
 
 fn Pool.new(curriculum: Curriculum, edition: Edition, spoken_for: Set<Size>) -> Pool {
+  claim every each in result.candidates { curriculum.is_goal_of(edition, each.goal) }
+
   var pool = Pool {}
   for at, goal in curriculum.goals {
     topic = curriculum.topic_of(at)
@@ -75,6 +82,10 @@ fn Pool.new(curriculum: Curriculum, edition: Edition, spoken_for: Set<Size>) -> 
 // Returns a goal and the percentage of the two goals' terms that they share. A tie goes to a topic
 // of the same name, then to the nearest grade, and then to the earlier goal.
 fn Pool.likeliest(self, seeker: Candidate, is_reviewed: fn(Size) -> Bool) -> (Size, Int)? {
+  claim if result is some((goal, _)) {
+    any each in @candidates { each.goal == goal }
+  }
+
   var shared = List.filled(@candidates.size, 0)
   for term in seeker.terms {
     for at in @with_term.get(term) else continue { shared[at] += 1 }
