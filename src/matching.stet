@@ -18,6 +18,15 @@ pub fn pair_goals(curriculum: Curriculum, verdicts: Verdicts = Map()) -> Pairing
     pair.basis is :uncertain(_) or is_earned(keys, verdicts, pair)
   }
 
+  // Two goals that are the only candidates for each other do match, unless staff have judged them.
+  claim every old_goal in 0..keys.size {
+    every new_goal in 0..keys.size {
+      if are_only_candidates(keys, old_goal, new_goal) and not verdicts.has((old_goal, new_goal)) {
+        are_same(result.matches, old_goal, new_goal)
+      }
+    }
+  }
+
   // Staff have the last word, either way.
   claim every pair, verdict in verdicts {
     are_same(result.matches, pair.0, pair.1) == (verdict == :same)
@@ -28,6 +37,7 @@ pub fn pair_goals(curriculum: Curriculum, verdicts: Verdicts = Map()) -> Pairing
   Pairing(curriculum.goals.size, certain + suggestions.suggest(curriculum, certain, verdicts))
 }
 
+// Whether a match has the certain basis that its verdict, or else its wording, gives it.
 pub spec fn is_earned(keys: [GoalKey], verdicts: Verdicts, pair: Match) -> Bool {
   match verdicts.get((pair.old_goal, pair.new_goal)) {
     some(verdict) => verdict == :same and pair.basis == :confirmed
@@ -37,6 +47,14 @@ pub spec fn is_earned(keys: [GoalKey], verdicts: Verdicts, pair: Match) -> Bool 
 
 fn certain_matches(keys: [GoalKey], verdicts: Verdicts) -> List<Match> {
   claim every pair in result { is_earned(keys, verdicts, pair) }
+  claim every old_goal in 0..keys.size {
+    every new_goal in 0..keys.size {
+      if are_only_candidates(keys, old_goal, new_goal) and not verdicts.has((old_goal, new_goal)) {
+        has_pair(result, old_goal, new_goal)
+      }
+    }
+  }
+
   claim every pair, verdict in verdicts {
     if verdict == :same { has_pair(result, pair.0, pair.1) }
   }
@@ -52,10 +70,6 @@ fn certain_matches(keys: [GoalKey], verdicts: Verdicts) -> List<Match> {
   }
 
   certain
-}
-
-spec fn has_pair(matches: [Match], old_goal: Int, new_goal: Int) -> Bool {
-  any pair in matches { pair.old_goal == old_goal and pair.new_goal == new_goal }
 }
 
 // All that a goal is compared by. `topic` and `wording` are keys, and not the text that was typed.
@@ -84,25 +98,35 @@ pub fn keys_of(curriculum: Curriculum) -> List<GoalKey> {
 
 // Whether an old goal and a new one have the same wording, and it's clear that they go together.
 pub spec fn is_clear_match(keys: [GoalKey], old_goal: Int, new_goal: Int) -> Bool {
-  if not (0 <= old_goal < keys.size and 0 <= new_goal < keys.size) { return false }
+  are_only_candidates(keys, old_goal, new_goal) or are_unmoved(keys, old_goal, new_goal)
+}
+
+pub spec fn have_same_wording(keys: [GoalKey], old_goal: Int, new_goal: Int) -> Bool {
+  0 <= old_goal < keys.size
+    and 0 <= new_goal < keys.size
+    and keys[old_goal].edition == :outgoing
+    and keys[new_goal].edition == :incoming
+    and keys[old_goal].wording == keys[new_goal].wording
+}
+
+// Whether they have the same wording, and any other goal that has it too is ruled out because their
+// topics share a name and its topic doesn't.
+pub spec fn are_only_candidates(keys: [GoalKey], old_goal: Int, new_goal: Int) -> Bool {
+  have_same_wording(keys, old_goal, new_goal) and every at, other in keys {
+    if other.wording == keys[old_goal].wording and at != old_goal and at != new_goal {
+      keys[old_goal].topic == keys[new_goal].topic and other.topic != keys[old_goal].topic
+    }
+  }
+}
+
+// Whether they have one grade and one topic name, and topics of that name have their wording in
+// just the same grades in both syllabuses.
+pub spec fn are_unmoved(keys: [GoalKey], old_goal: Int, new_goal: Int) -> Bool {
+  if not have_same_wording(keys, old_goal, new_goal) { return false }
   from = keys[old_goal]
-  to = keys[new_goal]
-  is_only_pair = every at, key in keys {
-    if key.wording == from.wording { at == old_goal or at == new_goal }
-  }
-
-  is_only_pair_of_namesakes = every at, key in keys {
-    if key.wording == from.wording and key.topic == from.topic { at == old_goal or at == new_goal }
-  }
-
-  is_unmoved = from.grade == to.grade and every key in keys {
+  from.grade == keys[new_goal].grade and from.topic == keys[new_goal].topic and every key in keys {
     if key.wording == from.wording and key.topic == from.topic { has_twin(keys, key) }
   }
-
-  from.edition == :outgoing
-    and to.edition == :incoming
-    and from.wording == to.wording
-    and (is_only_pair or (from.topic == to.topic and (is_only_pair_of_namesakes or is_unmoved)))
 }
 
 // Whether the other syllabus has this goal in the same grade, and in a topic of the same name.
@@ -133,66 +157,53 @@ fn Sides.pairs(self) -> List<Match> {
 // only matches if it's in the same grades as before.
 fn same_wording_matches(keys: [GoalKey]) -> List<Match> {
   claim are_clear(keys, result)
+  claim has_only_candidates(keys, result, _ => true)
 
   all_goals = List.filled_by(keys.size, goal => Size(goal))
   prove every goal in 0..keys.size { all_goals[goal] == goal and all_goals.has(goal) }
   var matches = List<Match>()
-  for text, alike in group(keys, all_goals, key => key.wording) {
+  by_wording = group(keys, all_goals, key => key.wording)
+  for text, alike in by_wording {
     invariant are_clear(keys, matches)
+    invariant has_only_candidates(keys, matches, key => not _rest.has(key.wording))
 
-    prove alike.are_just(keys, goal => keys[goal].wording == text)
-    if alike.is_one_to_one() {
-      matches += alike.pairs()
-      continue
-    }
+    matches += matches_among(keys, alike, proof_only(text))
+  }
 
-    for name, namesakes in group(keys, alike.old_goals + alike.new_goals, key => key.topic) {
-      invariant are_clear(keys, matches)
+  matches
+}
 
-      prove namesakes.are_just(
-        keys,
-        goal => keys[goal].wording == text and keys[goal].topic == name,
-      )
-      is_unmoved = grades(keys, namesakes.old_goals) == grades(keys, namesakes.new_goals)
-      if namesakes.is_one_to_one() or is_unmoved {
-        proof namesakes_are_clear(keys, namesakes, text, name)
-        matches += namesakes.pairs()
-      }
+// Pairs up the goals that have one wording.
+fn matches_among(keys: [GoalKey], alike: Sides, text: ProofOnly<Text>) -> List<Match> {
+  proved require alike.are_just(keys, goal => keys[goal].wording == text)
+  claim are_clear(keys, result)
+  claim has_only_candidates(keys, result, key => key.wording == text)
+
+  if alike.is_one_to_one() { return alike.pairs() }
+
+  var matches = List<Match>()
+  by_topic = group(keys, alike.old_goals + alike.new_goals, key => key.topic)
+  for name, namesakes in by_topic {
+    invariant are_clear(keys, matches)
+    invariant has_only_candidates(
+      keys,
+      matches,
+      key => key.wording == text and not _rest.has(key.topic),
+    )
+
+    prove namesakes.are_just(keys, goal => keys[goal].wording == text and keys[goal].topic == name)
+    is_unmoved = grades(keys, namesakes.old_goals) == grades(keys, namesakes.new_goals)
+    if namesakes.is_one_to_one() or is_unmoved {
+      proof namesakes_are_clear(keys, namesakes, text, name)
+      matches += namesakes.pairs()
     }
   }
 
   matches
 }
 
-spec fn are_clear(keys: [GoalKey], matches: [Match]) -> Bool {
-  every pair in matches {
-    pair.basis == :same_wording and is_clear_match(keys, pair.old_goal, pair.new_goal)
-  }
-}
-
-// Whether these are just the goals that pass a test, each on its own syllabus's side.
-spec fn Sides.are_just(self, keys: [GoalKey], belongs: fn(Int) -> Bool) -> Bool {
-  (every goal in @old_goals {
-    goal < keys.size and keys[goal].edition == :outgoing and belongs(goal)
-  })
-    and (every goal in @new_goals {
-      goal < keys.size and keys[goal].edition == :incoming and belongs(goal)
-    })
-    and every goal in 0..keys.size {
-      if belongs(goal) { @old_goals.has(goal) or @new_goals.has(goal) }
-    }
-}
-
-proof fn namesakes_are_clear(keys: [GoalKey], sides: Sides, text: Text, name: Text) {
-  require sides.are_just(keys, goal => keys[goal].wording == text and keys[goal].topic == name)
-  require sides.old_goals.size == sides.new_goals.size
-  require sides.old_goals.size == 1
-    or every at, goal in sides.old_goals { keys[goal].grade == keys[sides.new_goals[at]].grade }
-  claim every at, goal in sides.old_goals { is_clear_match(keys, goal, sides.new_goals[at]) }
-}
-
 fn group(keys: [GoalKey], goals: [Size], text_of: fn(GoalKey) -> Text) -> Map<Text, Sides> {
-  proved require every goal in goals { goal < keys.size }
+  proved require goals.all_distinct(goal => goal) and every goal in goals { goal < keys.size }
   claim are_grouped(keys, goals, text_of, result)
 
   var groups = Map<Text, Sides>()
@@ -209,6 +220,58 @@ fn group(keys: [GoalKey], goals: [Size], text_of: fn(GoalKey) -> Text) -> Map<Te
   groups
 }
 
+fn grades(keys: [GoalKey], goals: [Size]) -> List<Int> { goals.map(goal => keys[goal].grade) }
+
+// The rest only serves the proofs.
+
+spec fn has_pair(matches: [Match], old_goal: Int, new_goal: Int) -> Bool {
+  any pair in matches { pair.old_goal == old_goal and pair.new_goal == new_goal }
+}
+
+// Whether each chosen old goal that has an only candidate is matched with it.
+spec fn has_only_candidates(
+  keys: [GoalKey],
+  matches: [Match],
+  is_chosen: fn(GoalKey) -> Bool,
+) -> Bool {
+  every old_goal, key in keys {
+    every new_goal in 0..keys.size {
+      if is_chosen(key) and are_only_candidates(keys, old_goal, new_goal) {
+        has_pair(matches, old_goal, new_goal)
+      }
+    }
+  }
+}
+
+spec fn are_clear(keys: [GoalKey], matches: [Match]) -> Bool {
+  every pair in matches {
+    pair.basis == :same_wording and is_clear_match(keys, pair.old_goal, pair.new_goal)
+  }
+}
+
+// Whether these are just the goals that pass a test, each on its own syllabus's side.
+spec fn Sides.are_just(self, keys: [GoalKey], belongs: fn(Int) -> Bool) -> Bool {
+  (every goal in @old_goals {
+    goal < keys.size and keys[goal].edition == :outgoing and belongs(goal)
+  })
+    and (every goal in @new_goals {
+      goal < keys.size and keys[goal].edition == :incoming and belongs(goal)
+    })
+    and @old_goals.all_distinct(goal => goal)
+    and @new_goals.all_distinct(goal => goal)
+    and every goal in 0..keys.size {
+      if belongs(goal) { @old_goals.has(goal) or @new_goals.has(goal) }
+    }
+}
+
+proof fn namesakes_are_clear(keys: [GoalKey], sides: Sides, text: Text, name: Text) {
+  require sides.are_just(keys, goal => keys[goal].wording == text and keys[goal].topic == name)
+  require sides.old_goals.size == sides.new_goals.size
+  require sides.old_goals.size == 1
+    or every at, goal in sides.old_goals { keys[goal].grade == keys[sides.new_goals[at]].grade }
+  claim every at, goal in sides.old_goals { is_clear_match(keys, goal, sides.new_goals[at]) }
+}
+
 spec fn are_grouped(
   keys: [GoalKey],
   goals: [Size],
@@ -220,5 +283,3 @@ spec fn are_grouped(
       sides.are_just(keys, goal => goals.has(goal) and text_of(keys[goal]) == text)
     }
 }
-
-fn grades(keys: [GoalKey], goals: [Size]) -> List<Int> { goals.map(goal => keys[goal].grade) }
