@@ -154,6 +154,61 @@ pub data Circle { topics: List<Topic> }
 
 // Orders the topics by syllabus and grade, and within a grade so that prerequisites come first.
 pub fn Curriculum.of(outlines: [Outline]) -> Curriculum {
+  // Only the order changes. No topic, goal or prerequisite is lost, added or given to another
+  // topic.
+  claim if succeeds {
+    any position: List<Size> { result.is_arranged_from(outlines, position) }
+  }
+
+  order = teaching_order(outlines)
+  position = positions_in(order)
+  var topics = List<Topic>(), goals = List<Goal>()
+  for to, from in order {
+    invariant topics.size == to and every goal in goals { goal.topic < to }
+    invariant every done in 0..to {
+      is_moved(outlines[order[done]].topic, position, topics[done])
+        and wordings_in(goals, done) == outlines[order[done]].goals
+    }
+
+    outline = outlines[from]
+    goals += outline.goals.map(wording => Goal { topic: to, wording })
+    topics.push(Topic { ..outline.topic, needs: outline.topic.needs.map(need => position[need]) })
+  }
+
+  arranged = Curriculum { topics, goals }
+  prove arranged.is_arranged_from(outlines, position)
+  arranged
+}
+
+// Whether each outline has a topic to itself at its position, with just its goals and its
+// prerequisites, and there are no other topics.
+pub spec fn Curriculum.is_arranged_from(self, outlines: [Outline], position: [Size]) -> Bool {
+  @topics.size == outlines.size
+    and position.size == outlines.size
+    and position.all_distinct(to => to)
+    and every from, to in position {
+      to < @topics.size
+        and is_moved(outlines[from].topic, position, @topics[to])
+        and wordings_in(@goals, to) == outlines[from].goals
+    }
+}
+
+// Whether a topic is as it was given, apart from the new positions of its prerequisites.
+pub spec fn is_moved(given: Topic, position: [Size], topic: Topic) -> Bool {
+  topic.edition == given.edition
+    and topic.grade == given.grade
+    and topic.name == given.name
+    and topic.needs.size == given.needs.size
+    and every at, need in given.needs { need < position.size and topic.needs[at] == position[need] }
+}
+
+pub spec fn wordings_in(goals: [Goal], topic: Int) -> [Text] {
+  goals.filter(goal => goal.topic == topic).map(goal => goal.wording)
+}
+
+fn teaching_order(outlines: [Outline]) -> List<u32> {
+  claim if succeeds { result.size == outlines.size and has_every_position(result) }
+
   needs = graph.Graph.of(outlines, (edges, outline) => {
     for need in outline.topic.needs { edges.add(need) }
   })
@@ -162,18 +217,33 @@ pub fn Curriculum.of(outlines: [Outline]) -> Curriculum {
     fail Circle { topics: cycle.nodes.map(at => outlines[at].topic) }
   }
 
+  prove has_every_position(order)
+
   // This is stable, and no prerequisite is in a later grade, so they still come first.
   order.sort_by(at => (Int(outlines[at].topic.edition), outlines[at].topic.grade))
+  order
+}
 
-  var position = List.filled(outlines.size, Size(0))
-  for to, from in order { position[from] = to }
+spec fn has_every_position(order: [u32]) -> Bool {
+  every from in 0..order.size {
+    any each in order { each == from }
+  }
+}
 
-  var topics = List<Topic>(), goals = List<Goal>()
-  for from in order {
-    outline = outlines[from]
-    for wording in outline.goals { goals.push(Goal { topic: topics.size, wording }) }
-    topics.push(Topic { ..outline.topic, needs: outline.topic.needs.map(need => position[need]) })
+fn positions_in(order: [u32]) -> List<Size> {
+  proved require has_every_position(order)
+  claim result.size == order.size
+  claim every from, to in result { to < order.size and order[to] == from }
+
+  var position = List.filled(order.size, Size(0))
+  for to, from in order {
+    invariant position.size == order.size
+    invariant every done in order[..to] {
+      done < order.size and position[done] < order.size and order[position[done]] == done
+    }
+
+    position[from] = to
   }
 
-  Curriculum { topics, goals }
+  position
 }
