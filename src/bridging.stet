@@ -44,18 +44,23 @@ pub spec fn is_ready_for(class: Journey, lessons: [Lesson], grade: Int) -> Bool 
   }
 }
 
-// Whether a goal is a gap whose time has come. A gap is filled in the first later grade that's
-// under its syllabus. Any sooner, and that syllabus might not be in use yet, or the pupils might be
-// younger than it intends.
-spec fn is_ripe(class: Journey, is_gap: [Bool], grade: Int, goal: Int) -> Bool {
-  0 <= goal < is_gap.size
-    and goal < class.curriculum.goals.size
-    and is_gap[goal]
+// Whether a goal may be bridged in this grade, which has to be after its own and under its
+// syllabus. Any sooner, and that syllabus might not be in use yet, or the pupils might be younger
+// than it intends.
+pub spec fn can_bridge(class: Journey, grade: Int, goal: Int) -> Bool {
+  class.is_under_syllabus_of(goal, grade)
     and class.curriculum.topics[class.curriculum.goals[goal].topic].grade < grade
-    and class.cohort.schedule.has_switched(class.cohort.start_year, grade)
-      == class.cohort.schedule.has_switched(
-        class.cohort.start_year, class.cohort.schedule.last_grade,
-      )
+}
+
+// Whether a goal is a gap whose time has come.
+pub spec fn is_ripe(class: Journey, grade: Int, goal: Int) -> Bool {
+  class.is_gap(goal) and can_bridge(class, grade, goal)
+}
+
+pub spec fn has_filled_gaps(class: Journey, lessons: [Lesson], grade: Int) -> Bool {
+  every goal in 0..class.curriculum.goals.size {
+    if is_ripe(class, grade, goal) { has_covered(class, lessons, grade, goal) }
+  }
 }
 
 // Returns the lessons in the order in which to teach them.
@@ -78,16 +83,22 @@ pub fn plan(class: Journey) -> List<Lesson> {
 
   // The class leaves school with no gap.
   claim every goal in 0..class.curriculum.goals.size {
-    if class.curriculum.topic_of(goal).edition == class.cohort.final_edition() {
-      has_covered(class, result, last + 1, goal)
-    }
+    if class.is_under_syllabus_of(goal, last) { has_covered(class, result, last + 1, goal) }
+  }
+
+  // A gap is filled in the first later grade that's under its syllabus. No lesson is sooner than
+  // that, no gap is still open after it, and so no gap's lesson is later.
+  claim every lesson in result { can_bridge(class, lesson.grade, lesson.goal) }
+  claim every grade in first..=last { has_filled_gaps(class, result, grade) }
+  claim every lesson in result {
+    every grade in first..lesson.grade { not is_ripe(class, grade, lesson.goal) }
   }
 
   var is_gap = List.filled(class.curriculum.goals.size, false)
   gaps = class.gaps()
   for at, goal in gaps {
     invariant is_gap.size == class.curriculum.goals.size
-      and every done in gaps[..at] { is_gap[done] }
+      and every other, flag in is_gap { flag == gaps[..at].has(other) }
 
     is_gap[goal] = true
   }
@@ -96,9 +107,8 @@ pub fn plan(class: Journey) -> List<Lesson> {
   for grade in class.cohort.schedule.first_grade..class.cohort.schedule.last_grade + 1 {
     invariant is_in_order(class, lessons) and every lesson in lessons { lesson.grade < grade }
     invariant every done in first..grade { is_ready_for(class, lessons, done) }
-    invariant grade == first or every goal in 0..is_gap.size {
-      if is_ripe(class, is_gap, grade - 1, goal) { has_covered(class, lessons, grade - 1, goal) }
-    }
+    invariant every done in first..grade { has_filled_gaps(class, lessons, done) }
+    invariant every lesson in lessons { can_bridge(class, lesson.grade, lesson.goal) }
 
     add_lessons(class, grade, is_gap, edit lessons)
   }
@@ -106,17 +116,23 @@ pub fn plan(class: Journey) -> List<Lesson> {
   lessons
 }
 
+spec fn are_gaps(class: Journey, is_gap: [Bool]) -> Bool {
+  is_gap.size == class.curriculum.goals.size
+    and every goal, flag in is_gap { flag == class.is_gap(goal) }
+}
+
 // Adds the lessons for the start of one grade. Goals are numbered so that prerequisites come first,
 // so taking them in order is all that it takes to order the lessons.
 fn add_lessons(class: Journey, grade: Int, is_gap: [Bool], edit lessons: List<Lesson>) {
-  proved require is_gap.size == class.curriculum.goals.size
+  proved require are_gaps(class, is_gap)
   proved require class.cohort.schedule.first_grade <= grade <= class.cohort.schedule.last_grade
   proved require is_in_order(class, lessons) and every lesson in lessons { lesson.grade < grade }
   claim is_in_order(class, lessons) and every lesson in lessons { lesson.grade <= grade }
   claim every lesson in old lessons { lessons.has(lesson) }
   claim is_ready_for(class, lessons, grade)
-  claim every goal in 0..is_gap.size {
-    if is_ripe(class, is_gap, grade, goal) { has_covered(class, lessons, grade, goal) }
+  claim has_filled_gaps(class, lessons, grade)
+  claim every lesson in lessons {
+    (old lessons).has(lesson) or can_bridge(class, lesson.grade, lesson.goal)
   }
 
   var is_met = class.taught_before(grade)
@@ -133,6 +149,10 @@ fn add_lessons(class: Journey, grade: Int, is_gap: [Bool], edit lessons: List<Le
       and every other, flag in is_met { flag == has_met(class, lessons, grade, other) }
     invariant is_in_order(class, lessons) and every lesson in lessons { lesson.grade <= grade }
     invariant every lesson in old lessons { lessons.has(lesson) }
+    invariant every lesson in lessons {
+      (old lessons).has(lesson) or (lesson.grade == grade and is_due[lesson.goal])
+    }
+
     invariant every done in 0..goal {
       if is_due[done] { has_covered(class, lessons, grade, done) }
     }
@@ -148,16 +168,18 @@ fn add_lessons(class: Journey, grade: Int, is_gap: [Bool], edit lessons: List<Le
 // gaps whose time has come, and the prerequisites of those gaps and of the grade's topics.
 fn goals_due(class: Journey, grade: Int, is_gap: [Bool], is_met: [Bool]) -> List<Bool> {
   spec count = class.curriculum.goals.size
-  proved require is_gap.size == count and is_met.size == count
+  proved require are_gaps(class, is_gap) and is_met.size == count
   claim result.size == count
+  claim every goal in 0..count {
+    if result[goal] { can_bridge(class, grade, goal) }
+  }
+
   claim every goal in 0..count {
     if class.needs_by(grade, goal) { result[goal] }
   }
 
   claim every goal in 0..count {
-    if is_ripe(class, is_gap, grade, goal) {
-      result[goal] or class.pairing.is_covered(goal, is_met)
-    }
+    if is_ripe(class, grade, goal) { result[goal] or class.pairing.is_covered(goal, is_met) }
   }
 
   claim every goal in 0..count {
@@ -184,7 +206,11 @@ fn goals_due(class: Journey, grade: Int, is_gap: [Bool], is_met: [Bool]) -> List
 
     invariant every index, topic in curriculum.topics {
       (if topic.grade == grade and class.is_in_force(topic) { is_wanted[index] })
-        and (if is_wanted[index] { topic.grade <= grade })
+        and (if is_wanted[index] {
+          topic.grade <= grade
+            and (topic.edition == :incoming)
+              == class.cohort.schedule.has_switched(class.cohort.start_year, grade)
+        })
     }
 
     if is_due_gap[at] { is_wanted[goal.topic] = true }

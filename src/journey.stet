@@ -43,6 +43,18 @@ pub spec fn Journey.covers_before(self, grade: Int, goal: Int) -> Bool {
     or (others.size > 0 and every other in others { @meets_before(grade, other) })
 }
 
+// Whether a goal's syllabus is the one that the class takes this grade under.
+pub spec fn Journey.is_under_syllabus_of(self, goal: Int, grade: Int) -> Bool {
+  0 <= goal < @curriculum.goals.size
+    and @curriculum.is_goal_of(:incoming, goal)
+      == @cohort.schedule.has_switched(@cohort.start_year, grade)
+}
+
+pub spec fn Journey.is_gap(self, goal: Int) -> Bool {
+  last = @cohort.schedule.last_grade
+  @is_under_syllabus_of(goal, last) and not @covers_before(last + 1, goal)
+}
+
 // A flag for each topic, which is set if the class studies it in this grade.
 pub fn Journey.studied_in(self, grade: Int) -> List<Bool> {
   List.filled_by(
@@ -65,16 +77,17 @@ pub fn Journey.taught_before(self, grade: Int) -> List<Bool> {
 // The goals of the syllabus that the class finishes under, which its ordinary lessons never cover.
 pub fn Journey.gaps(self) -> List<Size> {
   claim every goal in result { goal < @curriculum.goals.size }
-  claim every goal in 0..@curriculum.goals.size {
-    result.has(goal)
-      == (@curriculum.topic_of(goal).edition == @cohort.final_edition()
-        and not @covers_before(@cohort.schedule.last_grade + 1, goal))
-  }
+  claim every goal in 0..@curriculum.goals.size { result.has(goal) == @is_gap(goal) }
 
   taught = @taught_before(@cohort.schedule.last_grade + 1)
   owed = @cohort.final_edition()
   var gaps = List<Size>()
   for goal in 0..@curriculum.goals.size {
+    invariant every listed in gaps { listed < goal and @is_gap(listed) }
+    invariant every done in 0..goal {
+      if @is_gap(done) { gaps.has(done) }
+    }
+
     if @curriculum.topic_of(goal).edition == owed and not @pairing.is_covered(goal, taught) {
       gaps.push(goal)
     }
