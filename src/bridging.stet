@@ -63,12 +63,23 @@ pub spec fn has_filled_gaps(class: Journey, lessons: [Lesson], grade: Int) -> Bo
   }
 }
 
+// Whether a lesson fills a gap, or else one of that grade's topics depends on it, or a lesson that
+// fills a gap in that grade does.
+pub spec fn is_needed(class: Journey, lessons: [Lesson], lesson: Lesson) -> Bool {
+  class.is_gap(lesson.goal) or class.needs_by(lesson.grade, lesson.goal) or any other in lessons {
+    other.grade == lesson.grade
+      and class.is_gap(other.goal)
+      and class.curriculum.goal_depends_on(other.goal, lesson.goal)
+  }
+}
+
 // Returns the lessons in the order in which to teach them.
 pub fn plan(class: Journey) -> List<Lesson> {
   spec first = class.cohort.schedule.first_grade
   spec last = class.cohort.schedule.last_grade
   claim is_in_order(class, result)
   claim every grade in first..=last { is_ready_for(class, result, grade) }
+  claim every lesson in result { is_needed(class, result, lesson) }
 
   // No lesson comes after an ordinary topic or another lesson that depends on it.
   claim every lesson in result {
@@ -109,16 +120,34 @@ pub fn plan(class: Journey) -> List<Lesson> {
     invariant every done in first..grade { is_ready_for(class, lessons, done) }
     invariant every done in first..grade { has_filled_gaps(class, lessons, done) }
     invariant every lesson in lessons { can_bridge(class, lesson.grade, lesson.goal) }
+    invariant every lesson in lessons { is_needed(class, lessons, lesson) }
 
     add_lessons(class, grade, is_gap, edit lessons)
   }
 
+  proof dependents_come_later(class, lessons)
   lessons
+}
+
+// A lesson's prerequisites were covered before it, so none of them can have a later lesson.
+proof fn dependents_come_later(class: Journey, lessons: [Lesson]) {
+  require is_in_order(class, lessons)
+  claim every at, lesson in lessons {
+    every earlier in lessons[..at] {
+      not class.curriculum.goal_depends_on(earlier.goal, lesson.goal)
+    }
+  }
 }
 
 spec fn are_gaps(class: Journey, is_gap: [Bool]) -> Bool {
   is_gap.size == class.curriculum.goals.size
     and every goal, flag in is_gap { flag == class.is_gap(goal) }
+}
+
+spec fn is_flagged_covered(class: Journey, is_met: [Bool], goal: Int) -> Bool {
+  if not 0 <= goal < is_met.size or is_met.size != class.curriculum.goals.size { return false }
+  others = class.pairing.counterparts[goal]
+  is_met[goal] or (others.size > 0 and every other in others { is_met[other] })
 }
 
 // Adds the lessons for the start of one grade. Goals are numbered so that prerequisites come first,
@@ -132,7 +161,8 @@ fn add_lessons(class: Journey, grade: Int, is_gap: [Bool], edit lessons: List<Le
   claim is_ready_for(class, lessons, grade)
   claim has_filled_gaps(class, lessons, grade)
   claim every lesson in lessons {
-    (old lessons).has(lesson) or can_bridge(class, lesson.grade, lesson.goal)
+    (old lessons).has(lesson)
+      or (can_bridge(class, lesson.grade, lesson.goal) and is_needed(class, lessons, lesson))
   }
 
   var is_met = class.taught_before(grade)
@@ -144,6 +174,7 @@ fn add_lessons(class: Journey, grade: Int, is_gap: [Bool], edit lessons: List<Le
   }
 
   is_due = goals_due(class, grade, is_gap, is_met)
+  spec was_met = is_met
   for goal in 0..class.curriculum.goals.size {
     invariant is_met.size == is_gap.size
       and every other, flag in is_met { flag == has_met(class, lessons, grade, other) }
@@ -153,8 +184,23 @@ fn add_lessons(class: Journey, grade: Int, is_gap: [Bool], edit lessons: List<Le
       (old lessons).has(lesson) or (lesson.grade == grade and is_due[lesson.goal])
     }
 
+    // The lessons of one grade are all of one syllabus, so none of them covers another's goal.
+    invariant every other, flag in is_met {
+      flag == was_met[other] or (other < goal and is_due[other])
+    }
+
+    invariant every done in 0..goal {
+      if is_due[done] and not is_flagged_covered(class, was_met, done) {
+        any lesson in lessons { lesson.goal == done and lesson.grade == grade }
+      }
+    }
+
     invariant every done in 0..goal {
       if is_due[done] { has_covered(class, lessons, grade, done) }
+    }
+
+    prove if is_due[goal] {
+      every other in class.pairing.counterparts[goal] { not is_due[other] }
     }
 
     if is_due[goal] and not class.pairing.is_covered(goal, is_met) {
@@ -179,12 +225,23 @@ fn goals_due(class: Journey, grade: Int, is_gap: [Bool], is_met: [Bool]) -> List
   }
 
   claim every goal in 0..count {
-    if is_ripe(class, grade, goal) { result[goal] or class.pairing.is_covered(goal, is_met) }
+    if is_ripe(class, grade, goal) { result[goal] or is_flagged_covered(class, is_met, goal) }
   }
 
   claim every goal in 0..count {
     every other in 0..count {
       if result[goal] and class.curriculum.goal_depends_on(goal, other) { result[other] }
+    }
+  }
+
+  claim every goal in 0..count {
+    if result[goal] and not class.is_gap(goal) and not class.needs_by(grade, goal) {
+      any gap in 0..count {
+        result[gap]
+          and class.is_gap(gap)
+          and not is_flagged_covered(class, is_met, gap)
+          and class.curriculum.goal_depends_on(gap, goal)
+      }
     }
   }
 
@@ -213,12 +270,18 @@ fn goals_due(class: Journey, grade: Int, is_gap: [Bool], is_met: [Bool]) -> List
         })
     }
 
+    invariant every index, topic in curriculum.topics {
+      if is_wanted[index] and not (topic.grade == grade and class.is_in_force(topic)) {
+        any gap in 0..at { is_due_gap[gap] and curriculum.goals[gap].topic == index }
+      }
+    }
+
     if is_due_gap[at] { is_wanted[goal.topic] = true }
   }
 
-  is_needed = curriculum.prerequisites_of(is_wanted)
+  is_prerequisite = curriculum.prerequisites_of(is_wanted)
   List.filled_by(curriculum.goals.size, goal => {
     is_due_gap[goal]
-      or (is_needed[curriculum.goals[goal].topic] and curriculum.topic_of(goal).grade < grade)
+      or (is_prerequisite[curriculum.goals[goal].topic] and curriculum.topic_of(goal).grade < grade)
   })
 }

@@ -6,6 +6,9 @@ import ./schedule { Cohort }
 
 pub data Journey { curriculum: read Curriculum, pairing: read Pairing, cohort: Cohort }
   where pairing.counterparts.size == curriculum.goals.size,
+    every pair in pairing.matches {
+      curriculum.topic_of(pair.old_goal).edition != curriculum.topic_of(pair.new_goal).edition
+    },
     every topic in curriculum.topics {
       cohort.schedule.first_grade <= topic.grade <= cohort.schedule.last_grade
     }
