@@ -143,12 +143,17 @@ pub fn Journey.missing_prerequisites(self) -> List<MissingPrerequisite> {
     }
   }
 
+  // Each goal is listed once, and so for the first grade that needs it.
+  claim result.all_distinct(each => each.goal)
+
   var missing = List<MissingPrerequisite>(), is_listed = List.filled(@curriculum.goals.size, false)
   for grade in @cohort.schedule.first_grade..@cohort.schedule.last_grade + 1 {
     invariant every goal, flag in is_listed {
       if flag { is_listed_by(missing, grade, goal) }
     }
 
+    invariant missing.all_distinct(each => each.goal)
+      and every each in missing { each.goal < is_listed.size and is_listed[each.goal] }
     invariant every done in @cohort.schedule.first_grade..grade {
       every goal in 0..@curriculum.goals.size {
         if @lacks(done, goal) { is_listed_by(missing, done, goal) }
@@ -159,6 +164,9 @@ pub fn Journey.missing_prerequisites(self) -> List<MissingPrerequisite> {
       invariant every goal, flag in is_listed {
         if flag { is_listed_by(missing, grade, goal) }
       }
+
+      invariant missing.all_distinct(each => each.goal)
+        and every each in missing { each.goal < is_listed.size and is_listed[each.goal] }
 
       if is_lacking and not is_listed[at] {
         missing.push(MissingPrerequisite { goal: at, needed_in: grade })
@@ -172,6 +180,23 @@ pub fn Journey.missing_prerequisites(self) -> List<MissingPrerequisite> {
 
 spec fn is_listed_by(missing: [MissingPrerequisite], grade: Int, goal: Int) -> Bool {
   any each in missing { each.goal == goal and each.needed_in <= grade }
+}
+
+// A class that's left out of the report loses nothing by it.
+pub proof fn unlisted_class_needs_nothing(class: Journey) {
+  spec schedule = class.cohort.schedule
+  claim if schedule.caught_start_years() returns listed
+      and not listed.has(class.cohort.start_year) {
+    (every goal in 0..class.curriculum.goals.size {
+      not class.is_gap(goal) and every grade in schedule.first_grade..=schedule.last_grade {
+        not class.lacks(grade, goal)
+      }
+    })
+      and every pair in class.pairing.matches {
+        not class.meets_before(schedule.last_grade + 1, pair.old_goal)
+          or not class.meets_before(schedule.last_grade + 1, pair.new_goal)
+      }
+  }
 }
 
 // Flags the goals that this grade's topics need and the class hasn't covered. A prerequisite in the

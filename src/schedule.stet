@@ -48,6 +48,14 @@ pub fn Schedule.caught_start_years(self) -> List<Int> {
     }
   }
 
+  // Each one that's listed does meet both, and is listed once.
+  claim every start_year in result {
+    (any grade in @first_grade..=@last_grade { @has_switched(start_year, grade) })
+      and any grade in @first_grade..=@last_grade { not @has_switched(start_year, grade) }
+  }
+
+  claim every at in 1..result.size { result[at - 1] < result[at] }
+
   // For each grade, the start year of the first cohort to take it under the new syllabus.
   var firsts = List<Int>()
   for grade in @first_grade..@last_grade + 1 {
