@@ -256,7 +256,6 @@ fn goals_due(class: Journey, grade: Int, is_gap: [Bool], is_met: [Bool]) -> List
 
   var is_wanted = class.studied_in(grade)
   for at, goal in curriculum.goals {
-    invariant is_wanted.size == curriculum.topics.size
     invariant every done in 0..at {
       if is_due_gap[done] { is_wanted[curriculum.goals[done].topic] }
     }

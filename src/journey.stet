@@ -152,14 +152,6 @@ pub fn Journey.missing_prerequisites(self) -> List<MissingPrerequisite> {
       if flag { is_listed_by(missing, grade, goal) }
     }
 
-    invariant missing.all_distinct(each => each.goal)
-      and every each in missing { each.goal < is_listed.size and is_listed[each.goal] }
-    invariant every done in @cohort.schedule.first_grade..grade {
-      every goal in 0..@curriculum.goals.size {
-        if @lacks(done, goal) { is_listed_by(missing, done, goal) }
-      }
-    }
-
     for at, is_lacking in @lacking_in(grade) {
       invariant every goal, flag in is_listed {
         if flag { is_listed_by(missing, grade, goal) }

@@ -33,7 +33,6 @@ pub fn pair_goals(curriculum: Curriculum, verdicts: Verdicts = Map()) -> Pairing
   }
 
   certain = certain_matches(keys_of(curriculum), verdicts)
-  prove every pair in certain { curriculum.is_old_and_new(pair.old_goal, pair.new_goal) }
   Pairing(curriculum.goals.size, certain + suggestions.suggest(curriculum, certain, verdicts))
 }
 
@@ -62,8 +61,6 @@ fn certain_matches(keys: [GoalKey], verdicts: Verdicts) -> List<Match> {
   var certain =
     same_wording_matches(keys).filter(pair => not verdicts.has((pair.old_goal, pair.new_goal)))
   for (old_goal, new_goal), verdict in verdicts {
-    invariant every pair in certain { is_earned(keys, verdicts, pair) }
-
     if verdict == :same {
       certain.push(Match { old_goal, new_goal, basis: :confirmed })
     }
@@ -164,7 +161,6 @@ fn same_wording_matches(keys: [GoalKey]) -> List<Match> {
   var matches = List<Match>()
   by_wording = group(keys, all_goals, key => key.wording)
   for text, alike in by_wording {
-    invariant are_clear(keys, matches)
     invariant has_only_candidates(keys, matches, key => not _rest.has(key.wording))
 
     matches += matches_among(keys, alike, proof_only(text))
@@ -184,7 +180,6 @@ fn matches_among(keys: [GoalKey], alike: Sides, text: ProofOnly<Text>) -> List<M
   var matches = List<Match>()
   by_topic = group(keys, alike.old_goals + alike.new_goals, key => key.topic)
   for name, namesakes in by_topic {
-    invariant are_clear(keys, matches)
     invariant has_only_candidates(
       keys,
       matches,

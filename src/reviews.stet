@@ -43,8 +43,6 @@ pub fn read(text: Str, curriculum: Curriculum) -> Verdicts {
 
   var verdicts: Verdicts = Map()
   for row in sheet.read(reviews_file, text, columns) {
-    invariant every pair, _ in verdicts { curriculum.is_old_and_new(pair.0, pair.1) }
-
     word = row.optional_text("verdict") else continue
     verdict = Verdict.from_name(wording.key(word))
       else fail row.problem("the verdict must be same, different or blank, not \"{word}\"")

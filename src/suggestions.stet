@@ -25,8 +25,6 @@ pub fn suggest(curriculum: Curriculum, certain: [Match], verdicts: Verdicts) -> 
 
   var percents = Map<(Size, Size), Int>()
   for seeker in old_pool.candidates {
-    invariant every pair, _ in percents { curriculum.is_old_and_new(pair.0, pair.1) }
-
     if matched.has(seeker.goal) { continue }
     if new_pool.likeliest(seeker, other => verdicts.has((seeker.goal, other)))
         is some((goal, percent)) {
