@@ -1,5 +1,5 @@
 import ./changeover { Changeover }
-import ./samples { back_to_old, changeover_of }
+import ./samples { alternating, back_to_old, changeover_of }
 
 fn lessons_of(changeover: Changeover, start_year: Int = 2025) -> Text {
   plan(Journey(changeover, start_year))
@@ -60,4 +60,11 @@ test "a gap that another lesson has closed gets none of its own" {
   // The class takes grades 7 and 9 under the new syllabus. The old x would be due in grade 10.
   years = "7,2025\n8,2030\n9,2025\n10,2030"
   expect lessons_of(changeover_of("9,A,x", "8,A,x\n9,C,z", "new,C,A", years)) == "x in 9"
+}
+
+test "a gap that another lesson has closed doesn't bring its prerequisites forward" {
+  // The old x needs w, which the class will meet in grade 11.
+  old_rows = "7,W,w\n9,A,x\n12,End,leave"
+  closed = changeover_of(old_rows, "8,A,x\n9,C,z\n11,W,w", "new,C,A\nold,A,W", alternating)
+  expect lessons_of(closed) == "x in 9"
 }

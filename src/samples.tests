@@ -36,3 +36,7 @@ pub fn changeover_of(
 // With these years, the class of 2025 takes grades 7 and 8 under the new syllabus, and the rest
 // under the old.
 pub const back_to_old = "7,2025\n8,2025\n9,2030\n10,2030"
+
+// With these years, the class of 2025 takes grades 7, 9 and 11 under the new syllabus, and grades
+// 8, 10 and 12 under the old.
+pub const alternating = "7,2025\n8,2040\n9,2025\n10,2040\n11,2025\n12,2040"
