@@ -26,5 +26,10 @@ expect_text out 'moved       9      Linear equations'
 expect_exit 2 "$PROGRAM" pairs missing
 expect_text err 'no such file or folder'
 
+if [ -w /dev/full ]; then
+  expect_exit 3 sh -c '"$0" report "$1" > /dev/full' "$PROGRAM" "$example"
+  expect_text err 'the output is incomplete'
+fi
+
 expect_exit 0 "$PROGRAM" --help
 expect_text out usage
