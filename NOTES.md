@@ -14,13 +14,16 @@
 
 1. A goal counts as taught only if the class meets it under the syllabus in force for its grade
    that year.
-2. An uncertain match never counts as coverage.
+2. An uncertain match never counts as coverage. Only the same wording or the verdict `same` makes a
+   match certain, and a pair marked `different` is never certain.
 3. No class that's caught between the syllabuses is overlooked, and none of its gaps, repeats or
    missing prerequisites is left out.
 4. A bridging lesson comes after its own prerequisites.
 5. A bridging lesson comes before anything that depends on it.
 6. With its bridging lessons, a class leaves school with no gap.
 7. No bridging lesson teaches what the class has already covered.
+8. Every bridging lesson fills a gap, or is a prerequisite of something that's taught in its grade.
+9. No goal or prerequisite that staff gave is lost, or put under another topic.
 
 ## Other rules
 
@@ -32,8 +35,8 @@
   on the lessons in one year.
 - Gaps, repeats and missing prerequisites describe the class with no bridging. A goal that's bridged
   because it would come too late isn't listed as a repeat.
-- A goal that combines several is listed as a repeat for each part that the class was taught earlier,
-  and is marked `[in part: …]` with that part's wording.
+- A goal that combines several is listed and counted as a repeat once for each part that the class
+  was taught earlier, with that part's wording.
 - A missing prerequisite is listed once, for the first grade that needs it.
 - To need a topic is to need all of its goals. A topic has only the prerequisites that its own
   syllabus gives it, and not those of the topic that it's paired with.

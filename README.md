@@ -57,29 +57,55 @@ so a goal that depends on one stays a gap until staff confirm it.
 3. Save the sheet in the folder as reviews.csv. The next sheet will include these verdicts.
 
 If a goal was split, or several were combined, write `same` for each part, but only if the parts add
-up to the whole goal. A class must meet all of the parts to cover it.
+up to the whole goal. A class must meet all of the parts to cover it, and a repeat of one part is
+marked `[in part: …]`.
 
 ## What's proved, and what's tested
 
-Proved for any topics, matches and switch years, whenever the program returns an answer:
+Proved for any topics, verdicts and switch years, whenever the program returns an answer:
 
-- A goal counts as taught exactly when its syllabus is in force for its grade in the year that the
-  class takes that grade.
-- A goal that isn't taught is covered only through certain matches, and never an uncertain one.
-- Every class that changes syllabus is among those that are followed.
-- A class's gaps are exactly the goals of its final syllabus that it doesn't cover, and its repeats
-  are exactly the certain matches of which it's taught both goals.
-- Every missing prerequisite is found, including indirect ones, and each one that's found is missing.
-- A bridging lesson comes after the class has covered its prerequisites, and never after a lesson or
-  a later grade's topic that depends on it. It never teaches what the class has already covered.
-- With its bridging lessons, a class starts each grade having covered all that the grade's topics
+- **Ordering.** Putting the topics in teaching order keeps every one, with just its own goals and
+  its own prerequisites.
+- **Matches.** A match is certain only if staff said `same`, or if they gave no verdict and the goals
+  have the same wording and clearly go together, as NOTES.md defines that. A pair marked `different`
+  is never certain, and one marked `same` always is. With no verdict, so are two goals that alone
+  have their wording, in the two syllabuses or in topics of their shared name.
+- **Coverage.** A goal counts as taught exactly when its syllabus is in force for its grade in the
+  year that the class takes that grade. Any other goal is covered only through certain matches, and
+  never an uncertain one.
+- **Classes.** The classes that are followed are exactly those that meet both syllabuses. No other
+  class has a gap, a repeat or a missing prerequisite.
+- **Findings.** A class's gaps are exactly the goals of its final syllabus that it doesn't cover, and
+  its repeats are exactly the certain matches of which it's taught both goals. Its missing
+  prerequisites are found exactly, including indirect ones, and each once, for the first grade that
+  needs it.
+- **The order of lessons.** A bridging lesson comes after the class has covered its prerequisites,
+  and never after a lesson or a later grade's topic that depends on it.
+- **Enough lessons.** With them, a class starts each grade having covered all that the grade's topics
   need from earlier grades, and leaves school with no gap.
+- **No needless lesson.** Each one fills a gap, or is a prerequisite of one of that grade's topics or
+  of a lesson that fills a gap in that grade. It never teaches what the class has already covered.
+- **The grade of a lesson.** It's later than the goal's own grade, and under the goal's syllabus. A
+  gap's lesson is in the first such grade, unless other lessons have covered it by then.
 
-Only tested: reading the files, deciding which matches are certain and which to suggest, labeling
-topics as split or combined, the grade in which a gap is filled, that every lesson is needed, and
-printing the results. The findings and lessons are also compared with a slow model on random
-changeovers. With 24,000 goals in each syllabus, a command takes a second or two.
+The proofs start from the topics, verdicts and years as they were read, and stop at the lists of
+findings and lessons. So these are only tested:
 
-Checked on every run: that each topic is ordered after its prerequisites.
+- Reading the files, and refusing their mistakes.
+- Which differences of case, spacing and punctuation still count as the same wording.
+- That a goal which namesake topics have in several unchanged grades does get its matches. It's
+  proved that it gets no wrong ones.
+- Which uncertain matches to suggest, and labeling topics as split or combined.
+- All that's printed.
+
+Random changeovers are compared with a slow model of the rules. They have up to six grades, anywhere
+from 0 to 99, with untidy files, and with names and wordings that recur. The model checks what was
+read, the certain matches, the findings and each lesson's grade. It also reads back the printed
+report, the table of pairs and the review sheet. It takes the program's word for which matches to
+suggest, so those are only tested by examples. With 24,000 goals in each syllabus, a command takes a
+few seconds.
+
+Checked on every run: that each topic is ordered after its prerequisites, and that its grade is one
+of those that a class is followed through.
 
 [NOTES.md](NOTES.md) has the choices that were made where the spec is silent.
