@@ -21,3 +21,8 @@ test "each grade has exactly one switch year" {
 
   expect schedule_from("7,2027\n7,2028") fails Problem { message: "grade 7 is listed twice", .. }
 }
+
+test "a grade that neither syllabus has needs no year yet" {
+  other = each("11,", "11,undecided", "11,2028\n11,2029")
+  expect schedule_from("7,2027\n8,2027\n9,2027\n{other}").caught_start_years() == [2025, 2026]
+}

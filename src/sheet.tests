@@ -39,3 +39,7 @@ test "a year has four digits" {
   expect rows[0].year("year") == 2027
   expect rows[each(1, 2)].year("year") fails Problem { .. }
 }
+
+test "two columns that aren't used may have the same name" {
+  expect goals("grade,notes,goal,Notes\n7,x,Add,y\n") == "2: 7 Add"
+}
