@@ -123,7 +123,7 @@ pub fn World.sources(self, seed: u64) -> Sources {
     old_syllabus: untidy_file("grade,topic,goal", old_rows, edit rng),
     new_syllabus: untidy_file("grade,topic,goal", new_rows, edit rng),
     prerequisites: untidy_file(needs_heading, needs, edit rng),
-    switch_years: "grade,year\n{@switch_years.map((grade, year) => "{grade},{year}").join("\n")}",
+    switch_years: laid_out("grade,year", @switch_rows(edit rng), edit rng),
     reviews: untidy_file(reviews_heading, reviews, edit rng),
   }
 }
@@ -131,8 +131,40 @@ pub fn World.sources(self, seed: u64) -> Sources {
 fn untidy_file(heading: Str, rows: [Text], edit rng: random.Rng) -> Text {
   var all_rows = rows + rows.filter(_ => rng.below(10) == 0)
   rng.shuffle(edit all_rows)
-  "{heading}\n{all_rows.join("\n")}"
+  laid_out(heading, all_rows, edit rng)
 }
+
+// The file may serve other subjects too, whose grades have any years, or none.
+fn World.switch_rows(self, edit rng: random.Rng) -> List<Text> {
+  var rows = @switch_years.map((grade, year) => "{grade},{year}")
+  for _ in 0..rng.below(4) {
+    grade = pick([0, 6, 13, 50, 99], edit rng)
+    if not @switch_years.has(grade) { rows.push("{grade},{pick(other_years, edit rng)}") }
+  }
+
+  rng.shuffle(edit rows)
+  rows
+}
+
+const other_years: List<Text> = ["2020", "2040", "", "undecided"]
+const unused_headings: List<Text> = ["notes", "Notes", "source"]
+const notes: List<Text> = ["", "checked", "7"]
+
+// Adds columns that the program has no use for, and puts all of the columns in any order.
+fn laid_out(heading: Str, rows: [Text], edit rng: random.Rng) -> Text {
+  var grid = [cells_in(heading)] + rows.map(row => cells_in(row))
+  for _ in 0..rng.below(4) {
+    for at in 0..grid.size {
+      grid[at].push(if at == 0 { pick(unused_headings, edit rng) } else { pick(notes, edit rng) })
+    }
+  }
+
+  var order = List.filled_by(grid[0].size, at => at)
+  rng.shuffle(edit order)
+  grid.map(cells => order.map(at => cells[at]).join(",")).join("\n")
+}
+
+fn cells_in(row: Str) -> List<Text> { row.split(',').map(cell => "{cell}") }
 
 fn typed_cells(aim: Aim, edit rng: random.Rng) -> Text {
   "{aim.unit.grade},{typed(aim.unit.name, edit rng)},{typed(aim.wording, edit rng)}"
