@@ -58,16 +58,18 @@ pub fn Changeover.read(sources: Sources) -> Changeover {
 
 // The file may list more grades than the syllabuses have, so that one file serves every subject.
 fn read_schedule(text: Str, curriculum: Curriculum) -> Schedule {
+  grades = curriculum.topics.map(topic => topic.grade)
+  first_grade = grades.min() else panic("an empty syllabus is refused")
+  last_grade = grades.max() else panic("an empty syllabus is refused")
+
   var switch_years = Map<Int, Year>()
   for row in sheet.read(switch_file, text, ["grade", "year"]) {
     grade = row.grade("grade")
+    if not first_grade <= grade <= last_grade { continue }
     if switch_years.has(grade) { fail row.problem("grade {grade} is listed twice") }
     switch_years[grade] = row.year("year")
   }
 
-  grades = curriculum.topics.map(topic => topic.grade)
-  first_grade = grades.min() else panic("an empty syllabus is refused")
-  last_grade = grades.max() else panic("an empty syllabus is refused")
   for grade in first_grade..=last_grade {
     if not switch_years.has(grade) {
       fail Problem { file: switch_file, message: "there's no year for grade {grade}" }

@@ -34,8 +34,8 @@ pub fn Row.year(self, column: Str) -> Year {
 }
 
 // Returns the rows under the heading, leaving out blank ones. The heading must name all of
-// `columns`, in any order, and may name others.
-pub fn read(file: Str, text: Str, columns: [Str]) -> List<Row> {
+// `columns`, in any order. It may name the `optional` ones, and others that aren't used.
+pub fn read(file: Str, text: Str, columns: [Str], optional: [Str] = []) -> List<Row> {
   lines = read_lines(file, text)
   heading = lines.first() else fail Problem {
     file,
@@ -43,7 +43,7 @@ pub fn read(file: Str, text: Str, columns: [Str]) -> List<Row> {
   }
 
   names = heading.cells.map(cell => wording.key(cell.replace("_", " ")))
-  if heading_mistake(names, columns) is some(message) {
+  if heading_mistake(names, columns, optional) is some(message) {
     fail Problem { file, row: heading.number, message }
   }
 
@@ -68,10 +68,11 @@ pub fn read(file: Str, text: Str, columns: [Str]) -> List<Row> {
   rows
 }
 
-fn heading_mistake(names: [Text], columns: [Str]) -> Text? {
+fn heading_mistake(names: [Text], columns: [Str], optional: [Str]) -> Text? {
   var seen = Set<Text>()
   for name in names {
-    if not name.is_empty() and not seen.add(name) { return "two columns are called \"{name}\"" }
+    is_used = columns.has(name) or optional.has(name)
+    if is_used and not seen.add(name) { return "two columns are called \"{name}\"" }
   }
 
   missing = try columns.first_where(column => not seen.has(column))

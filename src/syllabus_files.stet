@@ -18,11 +18,13 @@ pub fn read_curriculum(old_text: Str, new_text: Str, prerequisites_text: Str) ->
   var draft = Draft {}
   draft.add_syllabus(:outgoing, old_text)
   draft.add_syllabus(:incoming, new_text)
-  for row in sheet.read(prerequisites_file, prerequisites_text, [
-    "syllabus", "topic", "prerequisite",
-  ]) {
-    draft.add_prerequisite(row)
-  }
+  rows = sheet.read(
+    prerequisites_file,
+    prerequisites_text,
+    ["syllabus", "topic", "prerequisite"],
+    optional: ["topic grade", "prerequisite grade"],
+  )
+  for row in rows { draft.add_prerequisite(row) }
 
   Curriculum.of(draft.outlines) catch circle { fail circle_problem(circle) }
 }

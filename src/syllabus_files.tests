@@ -56,3 +56,10 @@ test "a syllabus has to be able to meet its own prerequisites" {
 test "an empty syllabus is refused" {
   expect read_rows("", "") fails Problem { file: "old.csv", message: "it has no goals", .. }
 }
+
+test "a column of grades can't be there twice, though it's optional" {
+  column = each("topic grade", "prerequisite grade")
+  goals = "grade,topic,goal\n7,A,x"
+  heading = "syllabus,topic,prerequisite,{column},{column}"
+  expect read_curriculum(goals, goals, heading) fails Problem { row: some(1), .. }
+}
