@@ -106,3 +106,13 @@ test "a reader that goes away ends the tool with 141" with scenarios {
     expect process.wait_for_exit(1m) == 141
   })
 }
+
+test "a goal that's cut at a comma is refused, even beside a column of notes" with scenarios {
+  with_example(() => {
+    with_notes = new_csv.utf8_lossy().replace("\n", ",\n").replace("goal,\n", "goal,notes\n")
+    write_file("in/new.csv", with_notes.replace("a bar chart", "a bar chart, and a pie chart"))
+    result = run_command("report in")
+    expect result.exit_code == 1 and result.stdout == ""
+    expect result.stderr.contains("new.csv, row 11:") and result.stderr.contains("be in quotes")
+  })
+}
