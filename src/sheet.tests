@@ -43,3 +43,31 @@ test "a year has four digits" {
 test "two columns that aren't used may have the same name" {
   expect goals("grade,notes,goal,Notes\n7,x,Add,y\n") == "2: 7 Add"
 }
+
+// The row has a cell for each column, and a comma inside one of them that's missing its quotes.
+test "a stray comma never changes what's read, whatever the columns" {
+  heading = each(
+    "topic,goal",
+    "topic,goal,notes",
+    "topic,notes,goal",
+    "notes,topic,goal",
+    "goal,topic,notes",
+    "topic,goal,notes,source",
+    "topic,notes,goal,source",
+    "topic,goal,notes,",
+  )
+  names = heading.split(',').list()
+  var cells = names.map(name => {
+    is_filled = name is "topic" | "goal" or (not name.is_empty() and each(false, true))
+    if is_filled { "some {name}" } else { "" }
+  })
+
+  at = each(0..cells.size)
+  if cells[at].is_empty() { return }
+  cells[at] += each(", and more", ",and more", ", more, and more")
+
+  rows = read("a.csv", "{heading}\n{cells.join(",")}", ["topic", "goal"]) catch _ { return }
+  for column, name in names {
+    if name is "topic" | "goal" { expect rows[0].text(name) == cells[column] }
+  }
+}
