@@ -51,4 +51,6 @@
   the same name. Only English filler words and plurals are set aside.
 - A verdict on a goal that's no longer in its syllabus is refused, and so are opposite verdicts.
 - Columns may be in any order, and unknown ones and blank rows are ignored. A cell under no heading
-  is refused. Only the first mistake is reported.
+  is refused, and so is a row that has more cells than the heading and text in an unknown column.
+  Both are signs of a comma that's missing its quotes.
+- Only the first mistake is reported.

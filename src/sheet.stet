@@ -43,7 +43,8 @@ pub fn read(file: Str, text: Str, columns: [Str], optional: [Str] = []) -> List<
   }
 
   names = heading.cells.map(cell => wording.key(cell.replace("_", " ")))
-  if heading_mistake(names, columns, optional) is some(message) {
+  used = columns + optional
+  if heading_mistake(names, columns, used) is some(message) {
     fail Problem { file, row: heading.number, message }
   }
 
@@ -59,6 +60,11 @@ pub fn read(file: Str, text: Str, columns: [Str], optional: [Str] = []) -> List<
         fail row.problem("\"{cell}\" is under no heading. Text with a comma must be in quotes")
       }
 
+      // So is one that was pushed into an unused column, leaving the row with a cell too many.
+      if line.cells.size > names.size and not used.has(name) {
+        fail row.problem("it has more cells than the heading. Text with a comma must be in quotes")
+      }
+
       row.cells[name] = cell
     }
 
@@ -68,11 +74,10 @@ pub fn read(file: Str, text: Str, columns: [Str], optional: [Str] = []) -> List<
   rows
 }
 
-fn heading_mistake(names: [Text], columns: [Str], optional: [Str]) -> Text? {
+fn heading_mistake(names: [Text], columns: [Str], used: [Str]) -> Text? {
   var seen = Set<Text>()
   for name in names {
-    is_used = columns.has(name) or optional.has(name)
-    if is_used and not seen.add(name) { return "two columns are called \"{name}\"" }
+    if used.has(name) and not seen.add(name) { return "two columns are called \"{name}\"" }
   }
 
   missing = try columns.first_where(column => not seen.has(column))

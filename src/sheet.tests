@@ -45,7 +45,7 @@ test "two columns that aren't used may have the same name" {
 }
 
 // The row has a cell for each column, and a comma inside one of them that's missing its quotes.
-test "a stray comma never changes what's read, whatever the columns" {
+test "a stray comma is refused, whatever the columns" {
   heading = each(
     "topic,goal",
     "topic,goal,notes",
@@ -66,8 +66,12 @@ test "a stray comma never changes what's read, whatever the columns" {
   if cells[at].is_empty() { return }
   cells[at] += each(", and more", ",and more", ", more, and more")
 
-  rows = read("a.csv", "{heading}\n{cells.join(",")}", ["topic", "goal"]) catch _ { return }
-  for column, name in names {
-    if name is "topic" | "goal" { expect rows[0].text(name) == cells[column] }
-  }
+  text = "{heading}\n{cells.join(",")}"
+  expect read("a.csv", text, ["topic", "goal"]) fails Problem { row: some(2), .. }
+}
+
+test "a comma at the end of a row does no harm, if no text can have been cut" {
+  expect goals("grade,goal\n7,Add,\n") == "2: 7 Add"
+  expect goals("grade,goal,notes\n7,Add,,\n") == "2: 7 Add"
+  expect read("a.csv", "goal,grade\nAdd,7,\n", ["goal"], optional: ["grade"]).size == 1
 }
