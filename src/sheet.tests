@@ -75,3 +75,10 @@ test "a comma at the end of a row does no harm, if no text can have been cut" {
   expect goals("grade,goal,notes\n7,Add,,\n") == "2: 7 Add"
   expect read("a.csv", "goal,grade\nAdd,7,\n", ["goal"], optional: ["grade"]).size == 1
 }
+
+test "semicolons in the goals aren't taken for the separator" {
+  expect goals("grade,goal\n \n7,Add; halve; round\n8,Add; halve\n")
+    == "3: 7 Add; halve; round; 4: 8 Add; halve"
+  expect goals("grade,goal\n7,Add; halve\n8,Add; halve, round\n9,Add; halve, round\n9,Add; round\n")
+    == `a.csv, row 3: "round" is under no heading. Text with a comma must be in quotes`
+}
