@@ -148,11 +148,14 @@ fn World.switch_rows(self, edit rng: random.Rng) -> List<Text> {
 
 const other_years: List<Text> = ["2020", "2040", "", "undecided"]
 const unused_headings: List<Text> = ["notes", "Notes", "source"]
-const notes: List<Text> = ["", "checked", "7"]
+const separators: List<Text> = [",", ";", "\t", "|"]
 
-// Adds columns that the program has no use for, and puts all of the columns in any order.
+// Adds columns that the program has no use for, and puts all of the columns in any order. The file
+// has any separator and some blank rows, and its notes may be full of another separator.
 fn laid_out(heading: Str, rows: [Text], edit rng: random.Rng) -> Text {
   var grid = [cells_in(heading)] + rows.map(row => cells_in(row))
+  mark = pick(separators, edit rng)
+  notes = ["", "7", "read{mark} checked", "read{mark} checked{mark} agreed"]
   for _ in 0..rng.below(4) {
     for at in 0..grid.size {
       grid[at].push(if at == 0 { pick(unused_headings, edit rng) } else { pick(notes, edit rng) })
@@ -161,7 +164,18 @@ fn laid_out(heading: Str, rows: [Text], edit rng: random.Rng) -> Text {
 
   var order = List.filled_by(grid[0].size, at => at)
   rng.shuffle(edit order)
-  grid.map(cells => order.map(at => cells[at]).join(",")).join("\n")
+  separator = pick(separators, edit rng)
+  var lines = List<Text>()
+  for cells in grid {
+    if rng.below(4) == 0 { lines.push(pick(["", " ", separator.repeat(2)], edit rng)) }
+    lines.push(order.map(at => quoted(cells[at], separator)).join(separator))
+  }
+
+  lines.join("\n")
+}
+
+fn quoted(cell: Str, separator: Str) -> Text {
+  if cell.contains(separator) { "\"{cell}\"" } else { cell }
 }
 
 fn cells_in(row: Str) -> List<Text> { row.split(',').map(cell => "{cell}") }
