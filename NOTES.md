@@ -53,4 +53,5 @@
 - Columns may be in any order, and unknown ones and blank rows are ignored. A cell under no heading
   is refused, and so is a row that has more cells than the heading and text in an unknown column.
   Both are signs of a comma that's missing its quotes.
+- Cells may be separated by commas, semicolons, tabs or bars, whichever the heading row uses.
 - Only the first mistake is reported.

@@ -36,13 +36,13 @@ pub fn Row.year(self, column: Str) -> Year {
 // Returns the rows under the heading, leaving out blank ones. The heading must name all of
 // `columns`, in any order. It may name the `optional` ones, and others that aren't used.
 pub fn read(file: Str, text: Str, columns: [Str], optional: [Str] = []) -> List<Row> {
-  lines = read_lines(file, text)
+  lines = read_lines(file, text, separator_of(text, columns))
   heading = lines.first() else fail Problem {
     file,
     message: "it's empty, but needs a heading row with: {columns.join(", ")}",
   }
 
-  names = heading.cells.map(cell => wording.key(cell.replace("_", " ")))
+  names = heading.column_names()
   used = columns + optional
   if heading_mistake(names, columns, used) is some(message) {
     fail Problem { file, row: heading.number, message }
@@ -86,14 +86,36 @@ fn heading_mistake(names: [Text], columns: [Str], used: [Str]) -> Text? {
 
 data Line { number: Int, cells: List<Text> }
 
-fn read_lines(file: Str, text: Str) -> List<Line> {
-  var reader = csv.reader(text, csv.guess_separator(text)), lines = List<Line>()
+fn Line.column_names(self) -> List<Text> { @cells.map(cell => wording.key(cell.replace("_", " "))) }
+
+// The heading decides, since goals may be full of commas and semicolons. A guess from the other
+// rows only settles a tie, as when there's no heading.
+fn separator_of(text: Str, columns: [Str]) -> csv.Separator {
+  separators: List<csv.Separator> = [csv.guess_separator(text), ',', ';', '\t', '|']
+  separators.max_by(separator => columns_found(text, separator, columns))
+    else panic("there's a separator")
+}
+
+fn columns_found(text: Str, separator: csv.Separator, columns: [Str]) -> Int {
+  var reader = csv.reader(text, separator)
+  heading = (next_line(edit reader) catch _ { return 0 }) else return 0
+  heading.column_names().count(name => columns.has(name))
+}
+
+fn read_lines(file: Str, text: Str, separator: csv.Separator) -> List<Line> {
+  var reader = csv.reader(text, separator), lines = List<Line>()
   loop {
-    has_row = reader.next() catch e { fail Problem { file, message: "{e}" } }
-    if not has_row { return lines }
-    cells = reader.row.map(cell => wording.tidy(cell))
-    if cells.any(cell => not cell.is_empty()) {
-      lines.push(Line { number: reader.row_number, cells })
-    }
+    line = next_line(edit reader) catch e { fail Problem { file, message: "{e}" } }
+    lines.push(line else return lines)
   }
+}
+
+// Skips blank rows.
+fn next_line(edit reader: csv.Reader) -> Line? {
+  while reader.next() {
+    cells = reader.row.map(cell => wording.tidy(cell))
+    if cells.any(cell => not cell.is_empty()) { return Line { number: reader.row_number, cells } }
+  }
+
+  none
 }

@@ -82,3 +82,7 @@ test "semicolons in the goals aren't taken for the separator" {
   expect goals("grade,goal\n7,Add; halve\n8,Add; halve, round\n9,Add; halve, round\n9,Add; round\n")
     == `a.csv, row 3: "round" is under no heading. Text with a comma must be in quotes`
 }
+
+test "a file with no heading is told so, whatever its separator" {
+  expect goals("7;\"Add; halve\"\n8;Round\n") == `a.csv, row 1: there's no column called "grade"`
+}
