@@ -68,3 +68,13 @@ test "a gap that another lesson has closed doesn't bring its prerequisites forwa
   closed = changeover_of(old_rows, "8,A,x\n9,C,z\n11,W,w", "new,C,A\nold,A,W", alternating)
   expect lessons_of(closed) == "x in 9"
 }
+
+test "an invisible character in a topic's name doesn't part a goal from its topic" {
+  pasted = changeover_of("", "8,B,z\n8,A,x\n8,A\u{200b},y", "new,B,A")
+  expect lessons_of(pasted) == "x in 9, y in 9, z in 9"
+}
+
+test "nor does one in a goal make it a gap" {
+  goal = each("Add frac\u{ad}tions (x)", "Add fractions (\u{200e}x\u{200e})")
+  expect lessons_of(changeover_of("8,A,{goal}", "8,A,Add fractions (x)")) == ""
+}
