@@ -105,7 +105,7 @@ pub fn World.aims_of(self, syllabus: Str) -> List<Aim> {
 }
 
 // The files are as untidy as NOTES.md allows. Their rows are in any order, some are there twice,
-// and names and goals vary in case, in spacing and by a final full stop.
+// and names and goals vary in case, in spacing, by a final full stop and by invisible characters.
 pub fn World.sources(self, seed: u64) -> Sources {
   var rng = random.new(seed)
   old_rows = @aims_of("old").map(aim => typed_cells(aim, edit rng))
@@ -191,11 +191,17 @@ fn World.naming_cells(self, unit: Unit, edit rng: random.Rng) -> Text {
   "{typed(unit.name, edit rng)},{grade}"
 }
 
+const invisibles: List<Text> = ["\u{200b}", "\u{ad}", "\u{200e}", "\u{feff}"]
+
 fn typed(text: Str, edit rng: random.Rng) -> Text {
   match rng.below(8) {
     0 => text.upper_ascii()
     1 => " {text.replace(" ", "  ")} "
     2 => "{text}."
+    3 => {
+      at = rng.below(text.size + 1)
+      "{text[..at]}{pick(invisibles, edit rng)}{text[at..]}"
+    }
     else => text
   }
 }
