@@ -42,8 +42,8 @@
   syllabus gives it, and not those of the topic that it's paired with.
 - A prerequisite in the same grade as its topic is taken to be taught first. One in a later grade, or
   a circle of them, is refused.
-- Names and goals are compared without regard to case, spacing or a final full stop. A goal that's
-  listed twice in one topic counts once.
+- Names and goals are compared without regard to case, extra spaces, a final full stop or invisible
+  characters such as soft hyphens. A goal that's listed twice in one topic counts once.
 - If several topics of one syllabus have a goal with the same wording, it only matches within topics
   of the same name. If there are several of those too, their grades must be unchanged.
 - A goal with no certain match is offered the likeliest goal of the other syllabus, leaving out those

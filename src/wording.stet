@@ -2,17 +2,32 @@
 import unicode
 
 // Puts the text on one line, with single spaces between its words. Control characters count as
-// spaces, so that whatever has been read is safe to print.
+// spaces, so that whatever has been read is safe to print. Invisible ones, which come with pasted
+// text, are dropped unless they shape a word's letters.
 pub fn tidy(text: Str) -> Text {
+  shown = without(text, c => is_invisible(c) and not shapes_letters(c))
   unicode
-    .split_where(text, c => c.is_space() or c.is_unsafe_to_print())
-    .filter(word => not word.is_empty())
+    .split_where(shown, c => c.is_space() or c.is_unsafe_to_print())
+    .filter(word => word.chars.any(c => not is_invisible(c)))
     .join(" ")
 }
 
-// Two texts have the same key if they differ only in case, in spacing or by a final full stop.
-// Other punctuation counts, since "x < 1" isn't "x > 1".
-pub fn key(text: Str) -> Text { unicode.name_key(tidy(text).trim_suffix(".")) }
+// Two texts have the same key if they differ only in case, in spacing, by a final full stop or by
+// invisible characters. Other punctuation counts, since "x < 1" isn't "x > 1".
+pub fn key(text: Str) -> Text {
+  unicode.name_key(tidy(without(text, is_invisible)).trim_suffix("."))
+}
+
+fn without(text: Str, is_dropped: fn(Char) -> Bool) -> Text {
+  unicode.split_where(text, is_dropped).join("")
+}
+
+fn is_invisible(c: Char) -> Bool { unicode.is_default_ignorable(c) }
+
+// The joiners of Persian and Indian scripts, and the marks that choose a letter's variant.
+fn shapes_letters(c: Char) -> Bool {
+  c is '\u{200c}' | '\u{200d}' or unicode.category(c) == :nonspacing_mark
+}
 
 const filler_words: Set<Text> = Set.of(
   "a an and as at by for from in into is its of on or the their to with".words()
