@@ -41,3 +41,15 @@ test "the same wording is uncertain if several topics have it, and ties go to th
 test "a goal that has its own match isn't suggested for another" {
   expect suggested("7,A,Add fractions", "7,B,Add fractions\n8,C,Add unlike fractions") == ""
 }
+
+test "the same wording is offered before another that has the same terms" {
+  expect suggested(
+    "7,A,Convert decimals to fractions\n7,B,Convert fractions to decimals\n"
+      + "9,C,Convert decimals to fractions\n9,D,Convert fractions to decimals",
+    "8,E,Convert decimals to fractions\n8,F,Convert fractions to decimals",
+  ) == "A 100% E, B 100% F, C 100% E, D 100% F"
+}
+
+test "the same wording is offered even if it has no terms" {
+  expect suggested("7,A,+ and -\n8,B,+ and -", "8,C,+ and -") == "A 100% C, B 100% C"
+}
