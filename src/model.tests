@@ -46,6 +46,40 @@ fn namesake_grades(world: World, aim: Aim) -> List<Int> {
     .sorted()
 }
 
+// The percentage of two aims' words that they share. The filler words are those of worlds.tests.
+fn likeness(aim: Aim, other: Aim) -> Int {
+  if aim.wording == other.wording { return 100 }
+  [own, others] = [aim, other].map(each => {
+    each.wording.words()
+      .filter(word => word is not "a" | "the" | "to" | "and" | "+" | "-")
+      .map(word => "{word.trim_suffix("s")}")
+  }) else panic("there are two")
+
+  200 * own.count(word => others.has(word)) / (own.size + others.size)
+}
+
+// The aims that staff could be offered for one that has no certain match. They're equally likely.
+fn Model.likeliest(self, aim: Aim) -> List<Aim> {
+  if not @counterparts(aim).is_empty() { return [] }
+  open = @world.aims.filter(other => {
+    other.unit.syllabus != aim.unit.syllabus
+      and likeness(aim, other) >= (if other.unit.name == aim.unit.name { 25 } else { 50 })
+      and not @is_judged(aim, other)
+      and @counterparts(other).all(same => @is_judged(other, same))
+  })
+
+  open.filter(other => open.all(rival => rank(aim, rival) <= rank(aim, other)))
+}
+
+fn rank(aim: Aim, other: Aim) -> (Bool, Int, Bool, Int) {
+  distance = (aim.unit.grade - other.unit.grade).abs()
+  (aim.wording == other.wording, likeness(aim, other), aim.unit.name == other.unit.name, -distance)
+}
+
+fn Model.is_judged(self, aim: Aim, other: Aim) -> Bool {
+  @world.verdicts.has((aim, other)) or @world.verdicts.has((other, aim))
+}
+
 pub fn Model.syllabus_for(self, start_year: Int, grade: Int) -> Text {
   if start_year + (grade - @grades[0]) >= @world.switch_years[grade] { "new" } else { "old" }
 }
@@ -179,6 +213,24 @@ fn Model.check_matches(self, changeover: Changeover) {
   expect listed(certain) == listed(@same)
 }
 
+// Each aim is offered one of its likeliest, if it has any, and nothing else is offered.
+fn Model.check_suggestions(self, changeover: Changeover) {
+  aims = aims_in(changeover)
+  var offered = Set<(Aim, Aim)>()
+  for found in changeover.pairing.matches {
+    :uncertain(percent) = found.basis else continue
+    (from, to) = (aims[found.old_goal], aims[found.new_goal])
+    expect percent == likeness(from, to)
+    expect @likeliest(from).has(to) or @likeliest(to).has(from)
+    offered.extend([(from, to), (to, from)])
+  }
+
+  for aim in aims {
+    choices = @likeliest(aim)
+    expect choices.is_empty() or choices.any(other => offered.has((aim, other)))
+  }
+}
+
 fn Model.check_findings(self, changeover: Changeover, start_year: Int) {
   aims = aims_in(changeover)
   class = Journey(changeover, start_year)
@@ -226,6 +278,7 @@ fn check_world(seed: u64) -> Int {
   changeover = Changeover.read(model.world.sources(seed))
   model.check_reading(changeover)
   model.check_matches(changeover)
+  model.check_suggestions(changeover)
 
   aims = aims_in(changeover)
   var lesson_count = 0

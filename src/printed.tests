@@ -135,7 +135,7 @@ fn summary_row(model: Model, start_year: Int) -> Text {
     + "{model.lessons(start_year).size}"
 }
 
-// The model doesn't make suggestions, so it takes the program's.
+// These are the program's own, since the model leaves ties open. model.tests checks them.
 fn uncertain_in(changeover: Changeover) -> List<(Aim, Aim)> {
   aims = aims_in(changeover)
   changeover.pairing.matches
@@ -224,7 +224,9 @@ test "the review sheet keeps every verdict, and confirms nothing by itself" (see
   judged = world.verdicts.map(((from, to), verdict) => "{from.cells()},{to.cells()},{verdict}")
   open = uncertain_in(before).map(((from, to)) => "{from.cells()},{to.cells()},")
   rows = csv.rows(sheet, ',').map(cells => plain(cells.join(",")))
-  expect listed(rows[1..]) == listed(judged + open)
+
+  // A spreadsheet would run a cell that starts with + as a formula, unless it has a ' before it.
+  expect listed(rows[1..]) == listed((judged + open).map(row => row.replace(",+", ",'+")))
 
   sources.reviews = sheet
   expect class_report.render(Changeover.read(sources)) == class_report.render(before)

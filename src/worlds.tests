@@ -17,9 +17,17 @@ pub data World {
   switch_years: Map<Int, Int> = Map(),
 }
 
-// Real syllabuses use the same few names and wordings in grade after grade.
+// Real syllabuses use the same few names and wordings in grade after grade. Some wordings have
+// the same words as another, some have a few of them, and one has none.
 const common_names: List<Text> = ["number", "shape"]
-const common_wordings: List<Text> = ["solve problems", "explain a method"]
+
+const common_wordings: List<Text> = [
+  "solve problems",
+  "problems to solve",
+  "explain a method",
+  "explain each hard problem",
+  "+ and -",
+]
 
 // A world has from one to six grades, anywhere from 0 to 99. Either syllabus may skip some of them.
 pub fn random_world(seed: u64) -> World {
@@ -47,7 +55,7 @@ fn World.add_old_and_new_unit(edit self, at: Int, grades: [Int], edit rng: rando
     name: if rng.below(4) == 0 { "renamed{at}" } else { name },
   }
 
-  wordings = common_wordings.filter(_ => rng.below(2) == 0)
+  wordings = common_wordings.filter(_ => rng.below(5) < 2)
   for unit in [from, to] {
     if not @units.has(unit) { @add_unit(unit, edit rng) }
     for wording in wordings {
