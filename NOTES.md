@@ -48,7 +48,7 @@
   of the same name. If there are several of those too, their grades must be unchanged.
 - A goal with no certain match is offered the likeliest goal of the other syllabus, leaving out those
   matched by the same wording. They must share half of their words, or a quarter if their topics have
-  the same name. Only English filler words and plurals are set aside.
+  the same name. One with its very wording comes first. Only English filler words and plurals are set aside.
 - A verdict on a goal that's no longer in its syllabus is refused, and so are opposite verdicts.
 - Columns may be in any order, and unknown ones and blank rows are ignored. A cell under no heading
   is refused, and so is a row that has more cells than the heading and text in an unknown column.

@@ -9,7 +9,7 @@ import ./wording
 const least_percent = 50
 const least_percent_for_namesakes = 25
 
-data Candidate { goal: Size, grade: Int, topic_key: Text, terms: Set<Text> }
+data Candidate { goal: Size, grade: Int, topic_key: Text, key: Text, terms: Set<Text> }
 
 // Each goal with no certain match gets the likeliest goal of the other syllabus, if any is alike
 // enough. A goal that has a match with the same wording is spoken for, and isn't suggested.
@@ -70,6 +70,7 @@ fn Pool.new(curriculum: Curriculum, edition: Edition, spoken_for: Set<Size>) -> 
       goal: at,
       grade: topic.grade,
       topic_key: wording.key(topic.name),
+      key: wording.key(goal.wording),
       terms,
     })
   }
@@ -77,8 +78,9 @@ fn Pool.new(curriculum: Curriculum, edition: Edition, spoken_for: Set<Size>) -> 
   pool
 }
 
-// Returns a goal and the percentage of the two goals' terms that they share. A tie goes to a topic
-// of the same name, then to the nearest grade, and then to the earlier goal.
+// Returns a goal and the percentage of the two goals' terms that they share. A tie goes to the same
+// wording, then to a topic of the same name, then to the nearest grade, and then to the earlier
+// goal.
 fn Pool.likeliest(self, seeker: Candidate, is_reviewed: fn(Size) -> Bool) -> (Size, Int)? {
   claim if result is some((goal, _)) {
     any each in @candidates { each.goal == goal }
@@ -89,14 +91,15 @@ fn Pool.likeliest(self, seeker: Candidate, is_reviewed: fn(Size) -> Bool) -> (Si
     for at in @with_term.get(term) else continue { shared[at] += 1 }
   }
 
-  var best: (Size, Int)? = none, best_rank = (0, false, 0)
+  var best: (Size, Int)? = none, best_rank = (0, false, false, 0)
   for at, other in @candidates {
     if shared[at] == 0 { continue }
     percent = 200 * shared[at] / (seeker.terms.size + other.terms.size)
     is_namesake = other.topic_key == seeker.topic_key
     if percent < if is_namesake { least_percent_for_namesakes } else { least_percent } { continue }
 
-    rank = (percent, is_namesake, -(other.grade - seeker.grade).abs())
+    is_same_wording = percent == 100 and other.key == seeker.key
+    rank = (percent, is_same_wording, is_namesake, -(other.grade - seeker.grade).abs())
     if rank > best_rank and not is_reviewed(other.goal) {
       best = (other.goal, percent)
       best_rank = rank

@@ -35,7 +35,8 @@ const filler_words: Set<Text> = Set.of(
 )
 
 // The words that carry a text's meaning, roughly, and without a plural's s. They're only used to
-// suggest matches, so a wrong guess here can't hide a gap.
+// suggest matches, so a wrong guess here can't hide a gap. A text with no such words is its own
+// term, so that it's still like itself.
 pub fn terms(text: Str) -> Set<Text> {
   folded = key(text)
   var found = Set<Text>()
@@ -47,6 +48,7 @@ pub fn terms(text: Str) -> Set<Text> {
     found.add(if word.size > 3 { word.trim_suffix("s") } else { word })
   }
 
+  if found.is_empty() { found.add(folded) }
   found
 }
 
