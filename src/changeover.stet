@@ -1,7 +1,7 @@
 // Everything that staff supply, read and checked.
 import ./curriculum { Curriculum }
 import ./matching
-import ./pairing { Pairing }
+import ./pairing { Pairing, are_same }
 import ./reviews { Verdicts }
 import ./schedule { Schedule, Year }
 import ./sheet { Problem }
@@ -41,6 +41,13 @@ pub fn Changeover.read(sources: Sources) -> Changeover {
             wording.key(goals[pair.old_goal].wording) == wording.key(goals[pair.new_goal].wording)
         }
       }
+    }
+  }
+
+  // Every verdict that was read takes effect.
+  claim if succeeds {
+    every pair, verdict in result.verdicts {
+      are_same(result.pairing.matches, pair.0, pair.1) == (verdict == :same)
     }
   }
 
