@@ -27,7 +27,7 @@ Part of the report for one class:
 
 It only reads files. It exits with 0 when it has printed its results, whether or not there are gaps,
 1 for a mistake in a file, 2 for a wrong command or a file that it can't read, and 3 if it couldn't
-write its output.
+write its output. If a pipe closes early, as with `| head`, it exits quietly with 141.
 
 ## What to supply
 
@@ -42,7 +42,8 @@ A folder like [example/](example), of CSV files in UTF-8, each with a heading ro
 
 A grade is a number from 0 to 99, so write kindergarten as 0. Write the school year 2027–28 as 2027.
 If several grades have a topic of the same name, tell them apart in prerequisites.csv with the
-columns `topic grade` and `prerequisite grade`.
+columns `topic grade` and `prerequisite grade`. Give each syllabus its own prerequisites, since one
+never borrows the other's.
 
 ## Reviewing uncertain matches
 
@@ -57,8 +58,9 @@ so a goal that depends on one stays a gap until staff confirm it.
 3. Save the sheet in the folder as reviews.csv. The next sheet will include these verdicts.
 
 If a goal was split, or several were combined, write `same` for each part, but only if the parts add
-up to the whole goal. A class must meet all of the parts to cover it, and a repeat of one part is
-marked `[in part: …]`.
+up to the whole goal. A class must meet all of the confirmed parts to cover it, and a repeat of one
+part is marked `[in part: …]`. **Confirm all of the parts together**, since one that's confirmed
+alone covers the whole goal, and so can hide a gap.
 
 ## What's proved, and what's tested
 
@@ -66,25 +68,26 @@ Proved for any topics, verdicts and switch years, whenever the program returns a
 
 - **Ordering.** Putting the topics in teaching order keeps every one, with just its own goals and
   its own prerequisites.
-- **Matches.** A match is certain only if staff said `same`, or if they gave no verdict and the goals
-  have the same wording and clearly go together, as NOTES.md defines that. A pair marked `different`
-  is never certain, and one marked `same` always is. With no verdict, so are two goals that alone
-  have their wording, in the two syllabuses or in topics of their shared name.
+- **Matches.** A match is certain only if staff said `same`, or if they gave no verdict and the
+  goals have the same wording and clearly go together, as NOTES.md defines that. A pair marked
+  `different` is never certain, and one marked `same` always is. With no verdict, so are two goals
+  that alone have their wording, in the two syllabuses or in topics of their shared name.
 - **Coverage.** A goal counts as taught exactly when its syllabus is in force for its grade in the
   year that the class takes that grade. Any other goal is covered only through certain matches, and
   never an uncertain one.
 - **Classes.** The classes that are followed are exactly those that meet both syllabuses. No other
   class has a gap, a repeat or a missing prerequisite.
-- **Findings.** A class's gaps are exactly the goals of its final syllabus that it doesn't cover, and
-  its repeats are exactly the certain matches of which it's taught both goals. Its missing
+- **Findings.** A class's gaps are exactly the goals of its final syllabus that it doesn't cover,
+  and its repeats are exactly the certain matches of which it's taught both goals. Its missing
   prerequisites are found exactly, including indirect ones, and each once, for the first grade that
   needs it.
 - **The order of lessons.** A bridging lesson comes after the class has covered its prerequisites,
   and never after a lesson or a later grade's topic that depends on it.
-- **Enough lessons.** With them, a class starts each grade having covered all that the grade's topics
-  need from earlier grades, and leaves school with no gap.
-- **No needless lesson.** Each one fills a gap, or is a prerequisite of one of that grade's topics or
-  of a lesson that fills a gap in that grade. It never teaches what the class has already covered.
+- **Enough lessons.** With them, a class starts each grade having covered all that the grade's
+  topics need from earlier grades, and leaves school with no gap.
+- **No needless lesson.** Each one fills a gap, or is a prerequisite of one of that grade's topics
+  or of a lesson that fills a gap in that grade. It never teaches what the class has already
+  covered.
 - **The grade of a lesson.** It's later than the goal's own grade, and under the goal's syllabus. A
   gap's lesson is in the first such grade, unless other lessons have covered it by then.
 
@@ -92,18 +95,18 @@ The proofs start from the topics, verdicts and years as they were read, and stop
 findings and lessons. So these are only tested:
 
 - Reading the files, and refusing their mistakes.
-- Which differences of case, spacing and punctuation still count as the same wording.
+- Which differences of case, spacing, punctuation and invisible characters still count as the same
+  wording.
 - That a goal which namesake topics have in several unchanged grades does get its matches. It's
   proved that it gets no wrong ones.
 - Which uncertain matches to suggest, and labeling topics as split or combined.
-- All that's printed.
+- Handing each class to the proved steps, and all that's printed.
 
 Random changeovers are compared with a slow model of the rules. They have up to six grades, anywhere
 from 0 to 99, with untidy files, and with names and wordings that recur. The model checks what was
-read, the certain matches, the findings and each lesson's grade. It also reads back the printed
-report, the table of pairs and the review sheet. It takes the program's word for which matches to
-suggest, so those are only tested by examples. With 24,000 goals in each syllabus, a command takes a
-few seconds.
+read, the certain and the suggested matches, the findings and each lesson's grade. It also reads
+back the printed report, the table of pairs and the review sheet. With 24,000 goals in each
+syllabus, a command takes a few seconds, or about ten if every goal was reworded.
 
 Checked on every run: that each topic is ordered after its prerequisites, and that its grade is one
 of those that a class is followed through.

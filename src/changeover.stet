@@ -63,7 +63,7 @@ pub fn Changeover.read(sources: Sources) -> Changeover {
   }
 }
 
-// The file may list more grades than the syllabuses have, so that one file serves every subject.
+// The file may list more grades than the syllabuses have, so that every subject can copy one file.
 fn read_schedule(text: Str, curriculum: Curriculum) -> Schedule {
   grades = curriculum.topics.map(topic => topic.grade)
   first_grade = grades.min() else panic("an empty syllabus is refused")
