@@ -43,7 +43,7 @@ A folder like [example/](example), of CSV files in UTF-8, each with a heading ro
 A grade is a number from 0 to 99, so write kindergarten as 0. Write the school year 2027–28 as 2027.
 If several grades have a topic of the same name, tell them apart in prerequisites.csv with the
 columns `topic grade` and `prerequisite grade`. Give each syllabus its own prerequisites, since one
-never borrows the other's.
+never borrows the other's. The report warns you if only the old one has any.
 
 ## Reviewing uncertain matches
 

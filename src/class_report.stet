@@ -42,6 +42,7 @@ pub fn render(changeover: Changeover) -> Text {
   "These classes meet both syllabuses. The numbers count learning goals.\n\n"
     + unicode.format_table(summary, [:left, :right, :right, :right, :right])
     + review_reminder(changeover)
+    + prerequisites_warning(changeover.curriculum)
     + details
 }
 
@@ -49,6 +50,15 @@ fn review_reminder(changeover: Changeover) -> Text {
   count = changeover.pairing.matches.count(pair => not pair.is_certain())
   if count == 0 { return "" }
   "\nNot counted as coverage: {count.with_noun("uncertain match", "uncertain matches")} (see changeover review).\n"
+}
+
+// The new syllabus doesn't borrow the old one's prerequisites, so its lessons weren't checked.
+fn prerequisites_warning(curriculum: Curriculum) -> Text {
+  if not curriculum.has_prerequisites(:outgoing) or curriculum.has_prerequisites(:incoming) {
+    return ""
+  }
+
+  "\nNo prerequisites were given for the new syllabus, so its lessons may be out of order.\n"
 }
 
 fn class_name(cohort: Cohort) -> Text {

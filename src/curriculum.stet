@@ -24,6 +24,10 @@ pub fn can_need(topic: Topic, prerequisite: Topic) -> Bool {
 
 pub fn Curriculum.topic_of(self, goal: Size) -> read Topic { @topics[@goals[goal].topic] }
 
+pub fn Curriculum.has_prerequisites(self, edition: Edition) -> Bool {
+  @topics.any(topic => topic.edition == edition and not topic.needs.is_empty())
+}
+
 // Whether these are a goal of the old syllabus and a goal of the new one, in that order.
 pub spec fn Curriculum.is_old_and_new(self, old_goal: Int, new_goal: Int) -> Bool {
   @is_goal_of(:outgoing, old_goal) and @is_goal_of(:incoming, new_goal)

@@ -1,5 +1,6 @@
 // These tests run the real main on a simulated machine, which has the example in the folder "in".
 import server/scenarios { CommandResult, run_command, start_command, write_file }
+import ./samples { reviews_heading }
 
 const old_csv: [u8] = embed "../example/old.csv"
 const new_csv: [u8] = embed "../example/new.csv"
@@ -115,4 +116,62 @@ test "a goal that's cut at a comma is refused, even beside a column of notes" wi
     expect result.exit_code == 1 and result.stdout == ""
     expect result.stderr.contains("new.csv, row 11:") and result.stderr.contains("be in quotes")
   })
+}
+
+// Runs a command on syllabuses of grades 4 and 5, which both switch in 2027. The syllabuses and the
+// prerequisites are given as rows with no heading.
+fn output_of(
+  command: Str,
+  old_rows: Str,
+  new_rows: Str,
+  prerequisites: Str = "",
+  reviews: Str = reviews_heading,
+) -> Text {
+  var result = CommandResult {}
+  scenarios.run(main, autostart: false, () => {
+    write_file("in/old.csv", "grade,topic,goal\n{old_rows}")
+    write_file("in/new.csv", "grade,topic,goal\n{new_rows}")
+    write_file("in/prerequisites.csv", "syllabus,topic,prerequisite\n{prerequisites}")
+    write_file("in/switch.csv", "grade,year\n4,2027\n5,2027\n")
+    write_file("in/reviews.csv", reviews)
+    result = run_command("{command} in")
+  })
+
+  expect result.exit_code == 0 and result.stderr == ""
+  result.stdout
+}
+
+// The whole report on those syllabuses, given its one class's counts and sections.
+fn report_of(counts: [Int], remark: Str, sections: [Str]) -> Text {
+  [gaps, repeats, missing, lessons] = counts else panic("the summary has four counts")
+  paragraphs: List<Text> = [
+    "These classes meet both syllabuses. The numbers count learning goals.",
+    "Class                   Gaps  Repeats  Missing prerequisites  To bridge\n"
+      + "Starts grade 4 in 2026     {gaps}        {repeats}                      {missing}          {lessons}",
+    remark,
+    "== Starts grade 4 in 2026 ==",
+    "Grade     4     5\nYear      2026  2027\nSyllabus  old   new",
+    sections.join("\n\n"),
+  ]
+  paragraphs.filter(paragraph => not paragraph.is_empty()).join("\n\n") + "\n"
+}
+
+const nothing_found: List<Str> = [
+  "Gaps: none",
+  "Repeats: none",
+  "Missing prerequisites: none",
+  "Bridging lessons: none",
+]
+
+test "report warns if only the old syllabus has prerequisites" with scenarios {
+  rows = "4,Angles,Measure an angle\n5,Fractions,Add fractions"
+  warning = "No prerequisites were given for the new syllabus, so its lessons may be out of order."
+  (prerequisites, remark) = each(
+    ("old,Fractions,Angles", warning),
+    ("old,Fractions,Angles\nnew,Fractions,Angles", ""),
+    ("new,Fractions,Angles", ""),
+    ("", ""),
+  )
+  expect output_of("report", rows, rows, prerequisites)
+    == report_of([0, 0, 0, 0], remark, nothing_found)
 }

@@ -135,6 +135,26 @@ fn summary_row(model: Model, start_year: Int) -> Text {
     + "{model.lessons(start_year).size}"
 }
 
+// The paragraphs between the summary and the first class.
+fn remarks(model: Model, uncertain_count: Int) -> List<Text> {
+  var lines = List<Text>()
+  if uncertain_count > 0 {
+    noun = if uncertain_count == 1 { "match" } else { "matches" }
+    lines.push(
+      "not counted as coverage: {uncertain_count} uncertain {noun} (see changeover review)"
+    )
+  }
+
+  needs = model.world.needs
+  if not needs.is_empty() and needs.all(((unit, _)) => unit.syllabus == "old") {
+    lines.push(
+      "no prerequisites were given for the new syllabus, so its lessons may be out of order"
+    )
+  }
+
+  lines
+}
+
 // These are the program's own, since the model leaves ties open. model.tests checks them.
 fn uncertain_in(changeover: Changeover) -> List<(Aim, Aim)> {
   aims = aims_in(changeover)
@@ -159,10 +179,7 @@ test "the printed report says just what the model does" (seed: u64) {
   expect rows_in(summary[1])[1..] == caught.map(year => summary_row(model, year))
 
   uncertain = uncertain_in(changeover)
-  expect summary.size == if uncertain.is_empty() { 2 } else { 3 }
-  expect summary[2..].all(
-    reminder => reminder.starts_with("not counted as coverage: {uncertain.size} uncertain match")
-  )
+  expect summary[2..].map(remark => "{remark.trim()}") == remarks(model, uncertain.size)
 
   expect parts.size == 1 + caught.size
   for at, start_year in caught { check_class(model, start_year, uncertain, parts[1 + at]) }

@@ -40,6 +40,12 @@ pub fn random_world(seed: u64) -> World {
   for at in 0..8 { world.add_old_and_new_unit(at, grades, edit rng) }
   for idea in 0..10 { world.add_shared_aim(idea, edit rng) }
   for _ in 0..3 { world.add_random_verdicts(edit rng) }
+
+  // Staff may have given no prerequisites for one syllabus, or for either.
+  for syllabus in ["old", "new"] {
+    if rng.below(6) == 0 { world.needs.retain(((unit, _)) => unit.syllabus != syllabus) }
+  }
+
   world
 }
 
