@@ -175,3 +175,48 @@ test "report warns if only the old syllabus has prerequisites" with scenarios {
   expect output_of("report", rows, rows, prerequisites)
     == report_of([0, 0, 0, 0], remark, nothing_found)
 }
+
+const parts = "4,Fractions,Add fractions\n5,More fractions,Subtract fractions"
+const combined = "4,Fractions,Add and subtract fractions\n5,Mixed numbers,Rewrite a mixed number"
+const adding = "4,Fractions,Add fractions,4,Fractions,Add and subtract fractions"
+const subtracting = "5,More fractions,Subtract fractions,4,Fractions,Add and subtract fractions"
+const one_uncertain = "Not counted as coverage: 1 uncertain match (see changeover review)."
+
+fn lesson_on(topic: Str, goal: Str) -> Text {
+  "Bridging lessons\n  1. At the start of grade 5, in 2027: {topic} (new grade 4)\n    - {goal}"
+}
+
+test "a half-filled sheet doesn't hide a gap" with scenarios {
+  reviews = "{reviews_heading}\n{adding},same\n{subtracting},\n"
+  expect output_of("report", parts, combined, "new,Mixed numbers,Fractions", reviews)
+    == report_of([1, 0, 1, 1], one_uncertain, [
+      "Gaps\n  Fractions (new grade 4)\n    - Add and subtract fractions "
+        + "[may also need More fractions (old grade 5), not yet reviewed]",
+      "Repeats: none",
+      "Missing prerequisites\n"
+        + "  Fractions (new grade 4), needed by grade 5 for Mixed numbers (new grade 5)\n"
+        + "    - Add and subtract fractions",
+      lesson_on("Fractions", "Add and subtract fractions"),
+    ])
+}
+
+test "nor does it make one, if the class meets the part that's not yet reviewed" with scenarios {
+  old_rows =
+    "4,Fractions,Add fractions\n4,More fractions,Subtract fractions\n5,Angles,Measure an angle"
+  expect output_of("report", old_rows, combined, reviews: "{reviews_heading}\n{adding},same")
+    == report_of([0, 0, 0, 0], one_uncertain, nothing_found)
+}
+
+test "a repeat is only in part while another part is not yet reviewed" with scenarios {
+  new_rows = "4,Angles,Measure an angle\n5,Fractions,Add and subtract fractions"
+  reviews =
+    "{reviews_heading}\n4,Fractions,Add fractions,5,Fractions,Add and subtract fractions,same"
+  expect output_of("report", parts, new_rows, reviews: reviews)
+    == report_of([1, 1, 0, 1], one_uncertain, [
+      "Gaps\n  Angles (new grade 4)\n    - Measure an angle [no certain match in the other syllabus]",
+      "Repeats\n  Fractions (new grade 5), already taught in Fractions (old grade 4)\n"
+        + "    - Add and subtract fractions [in part: Add fractions]",
+      "Missing prerequisites: none",
+      lesson_on("Angles", "Measure an angle"),
+    ])
+}
