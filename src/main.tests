@@ -220,3 +220,39 @@ test "a repeat is only in part while another part is not yet reviewed" with scen
       lesson_on("Angles", "Measure an angle"),
     ])
 }
+
+const taught_twice = "4,Fractions,Add fractions\n5,Fractions,Add fractions"
+const taught_once = "4,Fractions,Add fractions\n5,Angles,Measure an angle"
+
+fn confirming(old_grades: [Int]) -> Text {
+  rows = old_grades.map(grade => "{grade},Fractions,Add fractions,4,Fractions,Add fractions,same")
+  "{reviews_heading}\n{rows.join("\n")}"
+}
+
+test "a goal that was taught twice is covered by meeting it once" with scenarios {
+  expect output_of("report", taught_twice, taught_once, reviews: confirming([4, 5]))
+    == report_of([0, 0, 0, 0], "", nothing_found)
+}
+
+test "but not if the one that the class meets is an uncertain match" with scenarios {
+  expect output_of("report", taught_twice, taught_once, reviews: confirming([5]))
+    == report_of([1, 0, 0, 1], one_uncertain, [
+      "Gaps\n  Fractions (new grade 4)\n    - Add fractions [also misses Fractions (old grade 5)]",
+      "Repeats: none",
+      "Missing prerequisites: none",
+      lesson_on("Fractions", "Add fractions"),
+    ])
+}
+
+test "a gap's note leaves out a part that the class met in another grade" with scenarios {
+  revising = "5,Revision,Add fractions,4,Fractions,Add and subtract fractions"
+  reviews = "{reviews_heading}\n{adding},same\n{revising},same\n{subtracting},same"
+  expect output_of("report", "5,Revision,Add fractions\n{parts}", combined, reviews: reviews)
+    == report_of([1, 0, 0, 1], "", [
+      "Gaps\n  Fractions (new grade 4)\n"
+        + "    - Add and subtract fractions [also misses More fractions (old grade 5)]",
+      "Repeats: none",
+      "Missing prerequisites: none",
+      lesson_on("Fractions", "Add and subtract fractions"),
+    ])
+}
