@@ -12,9 +12,12 @@ pub data Model {
   world: World,
   grades: List<Int>,
   same: List<(Aim, Aim)>,  // An old aim and a new one that are certainly the same.
+  uncertain: List<(Aim, Aim)>,
 }
 
-pub fn Model.new(world: World) -> Model {
+// The uncertain matches are the program's own, since the model leaves ties between them open.
+// check_suggestions checks them.
+pub fn Model.new(world: World, uncertain: [(Aim, Aim)] = []) -> Model {
   used = world.units.map(unit => unit.grade).sorted()
   var same = List<(Aim, Aim)>()
   for from in world.aims_of("old") {
@@ -24,7 +27,7 @@ pub fn Model.new(world: World) -> Model {
   }
 
   grades = List.filled_by(used[used.size - 1] - used[0] + 1, at => used[0] + at)
-  Model { world, grades, same }
+  Model { world, grades, same, uncertain }
 }
 
 fn is_certain(world: World, from: Aim, to: Aim) -> Bool {
@@ -92,15 +95,31 @@ pub fn Model.taught_in(self, start_year: Int, grade: Int) -> List<Aim> {
   @world.aims_of(@syllabus_for(start_year, grade)).filter(aim => aim.unit.grade == grade)
 }
 
-pub fn Model.counterparts(self, aim: Aim) -> List<Aim> {
-  @same.filter(pair => pair.0 == aim).map(pair => pair.1)
-    + @same.filter(pair => pair.1 == aim).map(pair => pair.0)
+fn paired_with(pairs: [(Aim, Aim)], aim: Aim) -> List<Aim> {
+  pairs.filter(pair => pair.0 == aim).map(pair => pair.1)
+    + pairs.filter(pair => pair.1 == aim).map(pair => pair.0)
 }
 
-fn Model.covers(self, met: [Aim], aim: Aim) -> Bool {
+pub fn Model.counterparts(self, aim: Aim) -> List<Aim> { paired_with(@same, aim) }
+
+pub fn Model.lookalikes(self, aim: Aim) -> List<Aim> { paired_with(@uncertain, aim) }
+
+// The uncertain matches of any other wording than the certain ones'.
+pub fn Model.possible_parts(self, aim: Aim) -> List<Aim> {
+  @lookalikes(aim).filter(other => @counterparts(aim).all(same => same.wording != other.wording))
+}
+
+// Those of `aims` whose wording the class hasn't met in any of them.
+pub fn of_unmet_wordings(met: [Aim], aims: [Aim]) -> List<Aim> {
+  aims.filter(aim => not aims.any(other => other.wording == aim.wording and met.has(other)))
+}
+
+pub fn Model.covers(self, met: [Aim], aim: Aim) -> Bool {
   if met.has(aim) { return true }
-  others = @counterparts(aim)
-  others.size > 0 and others.all(other => met.has(other))
+  certain = @counterparts(aim)
+  certain.size > 0
+    and of_unmet_wordings(met, certain).is_empty()
+    and of_unmet_wordings(met, @possible_parts(aim)).is_empty()
 }
 
 fn Model.depends_on(self, unit: Unit, other: Unit) -> Bool {
@@ -184,6 +203,20 @@ pub fn aims_in(changeover: Changeover) -> List<Aim> {
   changeover.curriculum.goals.map(goal => {
     Aim { unit: unit_of(changeover.curriculum.topics[goal.topic]), wording: plain(goal.wording) }
   })
+}
+
+pub fn uncertain_in(changeover: Changeover) -> List<(Aim, Aim)> {
+  aims = aims_in(changeover)
+  changeover.pairing.matches
+    .filter(pair => pair.basis is :uncertain(_))
+    .map(pair => (aims[pair.old_goal], aims[pair.new_goal]))
+}
+
+// A random world's model, and what the program reads from its files.
+pub fn model_and_changeover(seed: u64) -> (Model, Changeover) {
+  world = random_world(seed)
+  changeover = Changeover.read(world.sources(seed))
+  (Model(world, uncertain_in(changeover)), changeover)
 }
 
 // Lets two lists be compared without regard to their order.
@@ -274,8 +307,7 @@ pub fn Model.check_lessons(self, start_year: Int, lessons: [(Aim, Int)]) {
 
 // Returns how many lessons the world's classes had.
 fn check_world(seed: u64) -> Int {
-  model = Model(random_world(seed))
-  changeover = Changeover.read(model.world.sources(seed))
+  (model, changeover) = model_and_changeover(seed)
   model.check_reading(changeover)
   model.check_matches(changeover)
   model.check_suggestions(changeover)
@@ -323,4 +355,26 @@ test "the random worlds have every kind of grade range, and of repeated wording"
   }
 
   expect kinds.size == 7 and not kinds.has((false, true, true))
+}
+
+test "the random worlds have goals that were taught twice, and ones that are half reviewed" {
+  set_time_limit(120s)
+
+  // For each aim that a class meets a certain match of, and not the aim itself: whether it meets
+  // them all, whether there may be other parts, and whether it covers the aim.
+  var kinds = Set<(Bool, Bool, Bool)>()
+  for seed in 0..60 {
+    (model, _) = model_and_changeover(u64(seed))
+    for start_year in start_years {
+      taught = model.taught(start_year)
+      for aim in model.world.aims {
+        certain = model.counterparts(aim)
+        if taught.has(aim) or not certain.any(other => taught.has(other)) { continue }
+        meets_all = certain.all(other => taught.has(other))
+        kinds.add((meets_all, not model.possible_parts(aim).is_empty(), model.covers(taught, aim)))
+      }
+    }
+  }
+
+  expect kinds.size == 7 and not kinds.has((true, false, false))
 }

@@ -2,7 +2,7 @@
 import csv
 import ./changeover { Changeover }
 import ./class_report
-import ./model { Model, aims_in, listed, start_years }
+import ./model { Model, listed, model_and_changeover, of_unmet_wordings, start_years, uncertain_in }
 import ./pairs_report
 import ./reviews
 import ./worlds { Aim, Unit, plain, random_world }
@@ -40,7 +40,7 @@ fn items_in(section: Str, title: Str) -> List<Item> {
 
 // No rule gives the order of the topics that one line names.
 fn with_sorted_labels(line: Str) -> Text {
-  for lead in [" for ", "[also misses ", "[uncertain match with "] {
+  for lead in [" for ", "[also misses ", "[may also need ", "[uncertain match with "] {
     (before, some(rest)) = line.cut_text(lead) else continue
     (names, some(after)) = rest.cut_last(')') else continue
     return "{before}{lead}{"{names})".split_text(", ").list().sorted().join(", ")}{after}"
@@ -51,12 +51,15 @@ fn with_sorted_labels(line: Str) -> Text {
 
 // What the report should say
 
-fn gap_item(model: Model, start_year: Int, gap: Aim, uncertain: [(Aim, Aim)]) -> Item {
+fn gap_item(model: Model, start_year: Int, gap: Aim) -> Item {
   taught = model.taught(start_year)
-  missed = model.counterparts(gap).filter(other => not taught.has(other))
-  alike = taught.filter(other => uncertain.has((gap, other)) or uncertain.has((other, gap)))
+  certain = model.counterparts(gap)
+  missed = of_unmet_wordings(taught, certain)
+  alike = model.lookalikes(gap).filter(other => taught.has(other))
   reason = if not missed.is_empty() {
     "also misses {labels(missed)}"
+  } else if not certain.is_empty() {
+    "may also need {labels(of_unmet_wordings(taught, model.possible_parts(gap)))}, not yet reviewed"
   } else if not alike.is_empty() {
     "uncertain match with {labels(alike)}, not counted"
   } else {
@@ -68,7 +71,7 @@ fn gap_item(model: Model, start_year: Int, gap: Aim, uncertain: [(Aim, Aim)]) ->
 
 fn repeat_item(model: Model, pair: (Aim, Aim)) -> Item {
   (first, again) = if pair.0.unit.grade < pair.1.unit.grade { pair } else { (pair.1, pair.0) }
-  part = if model.counterparts(again) == [first] { "" } else { " [in part: {first.wording}]" }
+  part = if model.covers([first], again) { "" } else { " [in part: {first.wording}]" }
   Item {
     heading: "{label(again.unit)}, already taught in {label(first.unit)}",
     line: again.wording + part,
@@ -104,7 +107,7 @@ fn lessons_in(model: Model, start_year: Int, items: [Item]) -> List<(Aim, Int)> 
   lessons
 }
 
-fn check_class(model: Model, start_year: Int, uncertain: [(Aim, Aim)], details: Str) {
+fn check_class(model: Model, start_year: Int, details: Str) {
   [name, path, gaps, repeats, missing, lessons] = details.trim().split_text("\n\n").list()
     else panic("a class has a name, a path and four sections")
   expect name == "starts grade {model.grades[0]} in {start_year} =="
@@ -115,7 +118,7 @@ fn check_class(model: Model, start_year: Int, uncertain: [(Aim, Aim)], details: 
   ]
 
   expect listed(items_in(gaps, "gaps"))
-    == listed(model.gaps(start_year).map(gap => gap_item(model, start_year, gap, uncertain)))
+    == listed(model.gaps(start_year).map(gap => gap_item(model, start_year, gap)))
   expect listed(items_in(repeats, "repeats"))
     == listed(model.repeats(start_year).map(pair => repeat_item(model, pair)))
   expect listed(items_in(missing, "missing prerequisites")) == listed(
@@ -136,7 +139,8 @@ fn summary_row(model: Model, start_year: Int) -> Text {
 }
 
 // The paragraphs between the summary and the first class.
-fn remarks(model: Model, uncertain_count: Int) -> List<Text> {
+fn remarks(model: Model) -> List<Text> {
+  uncertain_count = model.uncertain.size
   var lines = List<Text>()
   if uncertain_count > 0 {
     noun = if uncertain_count == 1 { "match" } else { "matches" }
@@ -155,18 +159,9 @@ fn remarks(model: Model, uncertain_count: Int) -> List<Text> {
   lines
 }
 
-// These are the program's own, since the model leaves ties open. model.tests checks them.
-fn uncertain_in(changeover: Changeover) -> List<(Aim, Aim)> {
-  aims = aims_in(changeover)
-  changeover.pairing.matches
-    .filter(pair => pair.basis is :uncertain(_))
-    .map(pair => (aims[pair.old_goal], aims[pair.new_goal]))
-}
-
 test "the printed report says just what the model does" (seed: u64) {
   set_time_limit(120s)
-  model = Model(random_world(seed))
-  changeover = Changeover.read(model.world.sources(seed))
+  (model, changeover) = model_and_changeover(seed)
   report = plain(class_report.render(changeover))
   caught = start_years.filter(year => model.is_caught(year))
   if caught.is_empty() {
@@ -178,11 +173,10 @@ test "the printed report says just what the model does" (seed: u64) {
   summary = parts[0].split_text("\n\n").list()
   expect rows_in(summary[1])[1..] == caught.map(year => summary_row(model, year))
 
-  uncertain = uncertain_in(changeover)
-  expect summary[2..].map(remark => "{remark.trim()}") == remarks(model, uncertain.size)
+  expect summary[2..].map(remark => "{remark.trim()}") == remarks(model)
 
   expect parts.size == 1 + caught.size
-  for at, start_year in caught { check_class(model, start_year, uncertain, parts[1 + at]) }
+  for at, start_year in caught { check_class(model, start_year, parts[1 + at]) }
 }
 
 // The pairs and the review sheet

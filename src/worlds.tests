@@ -41,6 +41,8 @@ pub fn random_world(seed: u64) -> World {
   for idea in 0..10 { world.add_shared_aim(idea, edit rng) }
   for _ in 0..3 { world.add_random_verdicts(edit rng) }
 
+  for at in 0..2 { world.add_combined_aim(at, edit rng) }
+
   // Staff may have given no prerequisites for one syllabus, or for either.
   for syllabus in ["old", "new"] {
     if rng.below(6) == 0 { world.needs.retain(((unit, _)) => unit.syllabus != syllabus) }
@@ -107,6 +109,23 @@ fn World.add_random_verdicts(edit self, edit rng: random.Rng) {
   alike = @aims_of("new").filter(aim => aim.wording == from.wording)
   if not alike.is_empty() {
     @verdicts[(from, pick(alike, edit rng))] = pick(["same", "different"], edit rng)
+  }
+}
+
+// One syllabus has an aim in two parts, each of which it may teach twice. Staff confirm only some.
+fn World.add_combined_aim(edit self, at: Int, edit rng: random.Rng) {
+  is_old = rng.below(2) == 0
+  (own, other) = if is_old { ("old", "new") } else { ("new", "old") }
+  whole = Aim { unit: pick(@units_of(own), edit rng), wording: "left{at} and right{at}" }
+  @aims.push(whole)
+  for side in ["left", "right"] {
+    for _ in 0..1 + rng.below(2) {
+      part = Aim { unit: pick(@units_of(other), edit rng), wording: "{side}{at}" }
+      @aims.push_unique(part)
+      if rng.below(2) == 0 {
+        @verdicts[if is_old { (whole, part) } else { (part, whole) }] = "same"
+      }
+    }
   }
 }
 
