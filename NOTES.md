@@ -9,7 +9,8 @@ None.
 1. A goal counts as taught only if the class meets it under the syllabus in force for its grade
    that year.
 2. An uncertain match never counts as coverage. Only the same wording or the verdict `same` makes a
-   match certain, and a pair marked `different` is never certain.
+   match certain, and a pair marked `different` is never certain. Whatever is covered would still be
+   covered if there were no uncertain matches at all.
 3. No class that's caught between the syllabuses is overlooked, and none of its gaps, repeats or
    missing prerequisites is left out.
 4. A bridging lesson comes after its own prerequisites.
@@ -29,13 +30,19 @@ None.
   in the other syllabus is bridged only if a topic that the class studies needs it. So if the last
   grade switches late, a class that took every other grade under the new syllabus is bridged in all
   that it dropped, even if the old one has no topics in that grade.
+- A class covers a goal that it doesn't meet exactly when the goal has certain matches and the class
+  meets one of them of each wording, and it also meets one of each other wording among the goal's
+  uncertain matches. That holds for gaps, missing prerequisites and lessons alike.
+- A gap's `[also misses …]` leaves out the wordings that the class has met in a certain match. If
+  only uncertain matches are lacking, it ends `[may also need …, not yet reviewed]` instead, with the
+  topics of each wording that's unmet.
 - A gap is bridged at the start of the first later grade that the class takes under the gap's
   syllabus. Any other lesson is given at the start of the first grade that needs it. There's no
   limit on the lessons in one year.
 - Gaps, repeats and missing prerequisites describe the class with no bridging. A goal that's bridged
   because it would come too late isn't listed as a repeat.
-- A goal that combines several is listed and counted as a repeat once for each part that the class
-  was taught earlier, with that part's wording.
+- A goal is listed and counted as a repeat once for each certain match that the class was taught
+  earlier. It's marked `[in part: …]` exactly when that earlier goal alone wouldn't cover it.
 - A missing prerequisite is listed once, for the first grade that needs it.
 - To need a topic is to need all of its goals, and its prerequisites too, even if the class met that
   topic under the other syllabus.

@@ -57,10 +57,15 @@ so a goal that depends on one stays a gap until staff confirm it.
    matches that weren't suggested, or to reject one whose wording is the same.
 3. Save the sheet in the folder as reviews.csv. The next sheet will include these verdicts.
 
-If a goal was split, or several were combined, write `same` for each part, but only if the parts add
-up to the whole goal. A class must meet all of the confirmed parts to cover it, and a repeat of one
-part is marked `[in part: …]`. **Confirm all of the parts together**, since one that's confirmed
-alone covers the whole goal, and so can hide a gap.
+If a goal was split, or several were combined, write `same` for each part. **`same` on goals of
+different wordings means that together they make up the whole,** so where the parts don't add up,
+write `different`. To cover the whole, a class must meet a confirmed goal of each wording, so a goal
+that was taught in two grades need only be met once. A repeat of one part is marked `[in part: …]`.
+
+An uncertain match of another wording may prove to be one more part. Until you've reviewed it, a
+class that misses it has a gap, marked `[may also need …, not yet reviewed]`. A part that isn't among
+the uncertain matches can't do that, even if it has a row with no verdict, so confirm it with the
+others.
 
 ## What's proved, and what's tested
 

@@ -11,12 +11,9 @@ pub spec fn has_met(class: Journey, lessons: [Lesson], grade: Int, goal: Int) ->
     or any lesson in lessons { lesson.goal == goal and lesson.grade <= grade }
 }
 
-// Whether by then it has met the goal, or else all that the goal certainly matches.
+// Whether what it has met by then covers the goal.
 pub spec fn has_covered(class: Journey, lessons: [Lesson], grade: Int, goal: Int) -> Bool {
-  if not 0 <= goal < class.curriculum.goals.size { return false }
-  others = class.pairing.counterparts[goal]
-  has_met(class, lessons, grade, goal)
-    or (others.size > 0 and every other in others { has_met(class, lessons, grade, other) })
+  class.pairing.covers(goal, other => has_met(class, lessons, grade, other))
 }
 
 // Whether a lesson can follow these. It has to be in one of the class's grades, teach something
@@ -145,9 +142,7 @@ spec fn are_gaps(class: Journey, is_gap: [Bool]) -> Bool {
 }
 
 spec fn is_flagged_covered(class: Journey, is_met: [Bool], goal: Int) -> Bool {
-  if not 0 <= goal < is_met.size or is_met.size != class.curriculum.goals.size { return false }
-  others = class.pairing.counterparts[goal]
-  is_met[goal] or (others.size > 0 and every other in others { is_met[other] })
+  class.pairing.covers(goal, other => is_met.get(other) == true)
 }
 
 // Adds the lessons for the start of one grade. Goals are numbered so that prerequisites come first,
@@ -203,7 +198,7 @@ fn add_lessons(class: Journey, grade: Int, is_gap: [Bool], edit lessons: List<Le
       every other in class.pairing.counterparts[goal] { not is_due[other] }
     }
 
-    if is_due[goal] and not class.pairing.is_covered(goal, is_met) {
+    if is_due[goal] and not class.pairing.is_covered(goal, other => is_met[other]) {
       lessons.push(Lesson { goal, grade })
       is_met[goal] = true
     }
@@ -251,7 +246,7 @@ fn goals_due(class: Journey, grade: Int, is_gap: [Bool], is_met: [Bool]) -> List
     is_owed_now
       and is_gap[goal]
       and curriculum.topic_of(goal).grade < grade
-      and not class.pairing.is_covered(goal, is_met)
+      and not class.pairing.is_covered(goal, other => is_met[other])
   })
 
   var is_wanted = class.studied_in(grade)

@@ -104,24 +104,20 @@ fn section(title: Str, entries: [Entry]) -> Text {
 fn place(curriculum: Curriculum, goal: Size) -> Text { curriculum.topic_of(goal).label() }
 
 fn gap_entries(class: Journey, gaps: [Size]) -> List<Entry> {
-  // For each goal, the goals that the class is taught which may be the same.
-  var lookalikes = List.filled(class.curriculum.goals.size, List<Size>())
-  for pair in class.pairing.matches {
-    if pair.is_certain() { continue }
-    if class.is_taught(pair.old_goal) { lookalikes[pair.new_goal].push(pair.old_goal) }
-    if class.is_taught(pair.new_goal) { lookalikes[pair.old_goal].push(pair.new_goal) }
-  }
-
   gaps.map(goal => Entry {
     heading: place(class.curriculum, goal),
-    line: "{class.curriculum.goals[goal].wording} [{why_missed(class, goal, lookalikes[goal])}]",
+    line: "{class.curriculum.goals[goal].wording} [{why_missed(class, goal)}]",
   })
 }
 
-fn why_missed(class: Journey, goal: Size, lookalikes: [Size]) -> Text {
-  missed = class.pairing.counterparts[goal].filter(other => not class.is_taught(other))
+fn why_missed(class: Journey, goal: Size) -> Text {
+  missed = class.pairing.missed_parts(goal, other => class.is_taught(other))
+  lookalikes = class.pairing.lookalikes[goal].filter(other => class.is_taught(other))
   if not missed.is_empty() {
     "also misses {places(class.curriculum, missed)}"
+  } else if not class.pairing.counterparts[goal].is_empty() {
+    unreviewed = class.pairing.missed_possible_parts(goal, other => class.is_taught(other))
+    "may also need {places(class.curriculum, unreviewed)}, not yet reviewed"
   } else if not lookalikes.is_empty() {
     "uncertain match with {places(class.curriculum, lookalikes)}, not counted"
   } else {
@@ -149,11 +145,11 @@ fn repeat_entries(class: Journey, repeats: [Match]) -> List<Entry> {
   })
 }
 
-// A goal with several counterparts may be their sum. Staff who saw it called taught, when just one
-// part was, could skip it and so leave a gap.
+// Staff who saw a goal called taught, when just one part of it was, could skip it and so leave a
+// gap.
 fn repeat_line(class: Journey, first: Size, again: Size) -> Text {
   goals = class.curriculum.goals
-  if class.pairing.counterparts[again].size == 1 { return goals[again].wording }
+  if class.pairing.is_covered(again, other => other == first) { return goals[again].wording }
   "{goals[again].wording} [in part: {goals[first].wording}]"
 }
 

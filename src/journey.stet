@@ -38,12 +38,9 @@ pub spec fn Journey.meets_before(self, grade: Int, goal: Int) -> Bool {
   topic.grade < grade and @is_in_force(topic)
 }
 
-// Whether the class meets a goal before this grade, or else all that it certainly matches.
+// Whether the class's ordinary lessons cover a goal before this grade.
 pub spec fn Journey.covers_before(self, grade: Int, goal: Int) -> Bool {
-  if not 0 <= goal < @curriculum.goals.size { return false }
-  others = @pairing.counterparts[goal]
-  @meets_before(grade, goal)
-    or (others.size > 0 and every other in others { @meets_before(grade, other) })
+  @pairing.covers(goal, other => @meets_before(grade, other))
 }
 
 // Whether a goal's syllabus is the one that the class takes this grade under.
@@ -91,7 +88,8 @@ pub fn Journey.gaps(self) -> List<Size> {
       if @is_gap(done) { gaps.has(done) }
     }
 
-    if @curriculum.topic_of(goal).edition == owed and not @pairing.is_covered(goal, taught) {
+    if @curriculum.topic_of(goal).edition == owed
+        and not @pairing.is_covered(goal, other => taught[other]) {
       gaps.push(goal)
     }
   }
@@ -202,7 +200,7 @@ fn Journey.lacking_in(self, grade: Int) -> List<Bool> {
   List.filled_by(@curriculum.goals.size, goal => {
     is_needed[@curriculum.goals[goal].topic]
       and @curriculum.topic_of(goal).grade < grade
-      and not @pairing.is_covered(goal, taught)
+      and not @pairing.is_covered(goal, other => taught[other])
   })
 }
 

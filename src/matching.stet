@@ -10,6 +10,7 @@ import ./wording
 pub fn pair_goals(curriculum: Curriculum, verdicts: Verdicts = Map()) -> Pairing {
   proved require every pair, _ in verdicts { curriculum.is_old_and_new(pair.0, pair.1) }
   claim result.counterparts.size == curriculum.goals.size
+  claim every at, goal in curriculum.goals { result.wordings[at] == wording.key(goal.wording) }
   claim every pair in result.matches { curriculum.is_old_and_new(pair.old_goal, pair.new_goal) }
 
   // Only the verdict `same`, or else a clear match of wording, earns a certain basis.
@@ -32,8 +33,12 @@ pub fn pair_goals(curriculum: Curriculum, verdicts: Verdicts = Map()) -> Pairing
     are_same(result.matches, pair.0, pair.1) == (verdict == :same)
   }
 
-  certain = certain_matches(keys_of(curriculum), verdicts)
-  Pairing(curriculum.goals.size, certain + suggestions.suggest(curriculum, certain, verdicts))
+  goal_keys = keys_of(curriculum)
+  certain = certain_matches(goal_keys, verdicts)
+  Pairing(
+    goal_keys.map(key => key.wording),
+    certain + suggestions.suggest(curriculum, certain, verdicts),
+  )
 }
 
 // Whether a match has the certain basis that its verdict, or else its wording, gives it.

@@ -17,8 +17,23 @@ pub spec fn are_same(matches: [Match], goal: Int, other: Int) -> Bool {
   }
 }
 
-// `counterparts` has a list for each goal, of the goals that it certainly matches.
-pub type Pairing { pub readonly matches: List<Match>, pub readonly counterparts: List<List<Size>> }
+pub spec fn may_be_same(matches: [Match], goal: Int, other: Int) -> Bool {
+  any pair in matches {
+    pair.basis is :uncertain(_)
+      and ((pair.old_goal == goal and pair.new_goal == other)
+        or (pair.new_goal == goal and pair.old_goal == other))
+  }
+}
+
+// The last three lists have an item for each goal.
+pub type Pairing {
+  pub readonly matches: List<Match>,
+  pub readonly wordings: List<Text>,            // The key of its wording.
+  pub readonly counterparts: List<List<Size>>,  // The goals that it certainly matches.
+  pub readonly lookalikes: List<List<Size>>,    // Its uncertain matches.
+}
+  claim @wordings.size == @counterparts.size and @lookalikes.size == @counterparts.size
+
   // An uncertain match never makes a counterpart, and a certain one always does.
   claim every goal, others in @counterparts {
     every other in others {
@@ -33,28 +48,115 @@ pub type Pairing { pub readonly matches: List<Match>, pub readonly counterparts:
           and @counterparts[pair.new_goal].has(pair.old_goal)))
   }
 
-pub fn Pairing.new(goal_count: Size, matches: [Match]) -> Pairing {
-  require every pair in matches { pair.old_goal < goal_count and pair.new_goal < goal_count }
-  claim result.matches == matches and result.counterparts.size == goal_count
-
-  var counterparts = List.filled(goal_count, List<Size>())
-  for pair in matches {
-    if not pair.is_certain() { continue }
-    counterparts[pair.old_goal].push(pair.new_goal)
-    counterparts[pair.new_goal].push(pair.old_goal)
+  // The lookalikes are just the uncertain matches.
+  claim every goal, others in @lookalikes {
+    every other in others {
+      other < @lookalikes.size and may_be_same(@matches, goal, other)
+    }
+  }
+  claim every pair in @matches {
+    if pair.basis is :uncertain(_) {
+      @lookalikes[pair.old_goal].has(pair.new_goal)
+        and @lookalikes[pair.new_goal].has(pair.old_goal)
+    }
   }
 
-  Pairing { matches, counterparts }
+pub fn Pairing.new(take wordings: List<Text>, matches: [Match]) -> Pairing {
+  require every pair in matches {
+    pair.old_goal < wordings.size and pair.new_goal < wordings.size
+  }
+
+  claim result.matches == matches and result.wordings == old wordings
+
+  var counterparts = List.filled(wordings.size, List<Size>())
+  var lookalikes = List.filled(wordings.size, List<Size>())
+  for pair in matches {
+    edit lists = if pair.is_certain() { counterparts } else { lookalikes }
+    lists[pair.old_goal].push(pair.new_goal)
+    lists[pair.new_goal].push(pair.old_goal)
+  }
+
+  Pairing { matches, wordings, counterparts, lookalikes }
 }
 
-// Whether pupils who have met the flagged goals have covered this one. A goal with several
-// counterparts may be their sum, so it takes all of them to cover it.
-pub fn Pairing.is_covered(self, goal: Size, has_met: [Bool]) -> Bool {
+// The rule of coverage. A goal that isn't met needs certain matches, one met of each wording. Each
+// other wording among its uncertain matches may prove to be another part, so one of those too.
+pub spec fn Pairing.covers(self, goal: Int, has_met: fn(Int) -> Bool) -> Bool {
+  if not 0 <= goal < @wordings.size { return false }
+  certain = @counterparts[goal]
+  uncertain = @lookalikes[goal]
+  has_met(goal)
+    or (certain.size > 0
+      and (every part in certain { @has_wording_of(part, certain, has_met) })
+      and every part in uncertain {
+        @has_wording_of(part, certain, _ => true) or @has_wording_of(part, uncertain, has_met)
+      })
+}
+
+// Whether any of these goals passes a test, and is worded as `part` is.
+pub spec fn Pairing.has_wording_of(
+  self,
+  part: Int,
+  goals: [Size],
+  passes: fn(Int) -> Bool,
+) -> Bool {
+  any goal in goals { passes(goal) and @wordings.get(goal) == @wordings.get(part) }
+}
+
+pub fn Pairing.is_covered(self, goal: Size, has_met: fn(Int) -> Bool) -> Bool {
+  require goal < @wordings.size
+  claim result == @covers(goal, has_met)
+
   // Nothing but a certain match with a goal that was met can stand in for the goal itself.
-  claim if result and not has_met[goal] {
-    any other in 0..has_met.size { has_met[other] and are_same(@matches, goal, other) }
+  claim if result and not has_met(goal) {
+    any other in 0..@wordings.size { has_met(other) and are_same(@matches, goal, other) }
   }
 
-  others = @counterparts[goal]
-  has_met[goal] or (not others.is_empty() and others.all(other => has_met[other]))
+  has_met(goal)
+    or (not @counterparts[goal].is_empty()
+      and @missed_parts(goal, has_met).is_empty()
+      and @missed_possible_parts(goal, has_met).is_empty())
+}
+
+// A goal's certain matches, of each wording that the pupils haven't met in any of them.
+pub fn Pairing.missed_parts(self, goal: Size, has_met: fn(Int) -> Bool) -> List<Size> {
+  require goal < @wordings.size
+  claim result.is_empty()
+    == every part in @counterparts[goal] { @has_wording_of(part, @counterparts[goal], has_met) }
+
+  certain = @counterparts[goal]
+  @worded_unlike(certain, certain, has_met)
+}
+
+// The same for its uncertain matches, leaving out those that are worded as a certain one is.
+pub fn Pairing.missed_possible_parts(self, goal: Size, has_met: fn(Int) -> Bool) -> List<Size> {
+  require goal < @wordings.size
+  claim result.is_empty() == every part in @lookalikes[goal] {
+    @has_wording_of(part, @counterparts[goal], _ => true)
+      or @has_wording_of(part, @lookalikes[goal], has_met)
+  }
+
+  uncertain = @lookalikes[goal]
+  @worded_unlike(@worded_unlike(uncertain, @counterparts[goal], _ => true), uncertain, has_met)
+}
+
+// Those of `parts` whose wording isn't that of any of `goals` that passes a test.
+fn Pairing.worded_unlike(
+  self,
+  parts: [Size],
+  goals: [Size],
+  passes: fn(Int) -> Bool,
+) -> List<Size> {
+  proved require every part in parts { part < @wordings.size }
+  proved require every goal in goals { goal < @wordings.size }
+  claim every part in result { parts.has(part) and not @has_wording_of(part, goals, passes) }
+  claim every part in parts { result.has(part) or @has_wording_of(part, goals, passes) }
+
+  if parts.is_empty() { return [] }
+  var known = Set<Str>()
+  for goal in goals {
+    if passes(goal) { known.add(@wordings[goal]) }
+  }
+
+  parts.filter(part => not known.has(@wordings[part]))
 }
