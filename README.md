@@ -78,8 +78,9 @@ Proved for any topics, verdicts and switch years, whenever the program returns a
   `different` is never certain, and one marked `same` always is. With no verdict, so are two goals
   that alone have their wording, in the two syllabuses or in topics of their shared name.
 - **Coverage.** A goal counts as taught exactly when its syllabus is in force for its grade in the
-  year that the class takes that grade. Any other goal is covered only through certain matches, and
-  never an uncertain one.
+  year that the class takes that grade. Any other goal is covered exactly when it has certain
+  matches, the class meets one of each wording, and it meets one of each other wording among the
+  uncertain matches too. Whatever is covered would still be covered with no uncertain matches.
 - **Classes.** The classes that are followed are exactly those that meet both syllabuses. No other
   class has a gap, a repeat or a missing prerequisite.
 - **Findings.** A class's gaps are exactly the goals of its final syllabus that it doesn't cover,

@@ -198,10 +198,19 @@ fn add_lessons(class: Journey, grade: Int, is_gap: [Bool], edit lessons: List<Le
       every other in class.pairing.counterparts[goal] { not is_due[other] }
     }
 
+    prove if is_due[goal] {
+      every other in class.pairing.lookalikes[goal] { not is_due[other] }
+    }
+
     if is_due[goal] and not class.pairing.is_covered(goal, other => is_met[other]) {
       lessons.push(Lesson { goal, grade })
       is_met[goal] = true
     }
+  }
+
+  // Lessons only add to what's covered.
+  prove every goal in 0..is_gap.size {
+    if is_flagged_covered(class, was_met, goal) { has_covered(class, lessons, grade, goal) }
   }
 }
 

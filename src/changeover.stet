@@ -44,6 +44,13 @@ pub fn Changeover.read(sources: Sources) -> Changeover {
     }
   }
 
+  // Coverage tells a goal's parts apart by their own wordings.
+  claim if succeeds {
+    every at, goal in result.curriculum.goals {
+      result.pairing.wordings[at] == wording.key(goal.wording)
+    }
+  }
+
   // Every verdict that was read takes effect.
   claim if succeeds {
     every pair, verdict in result.verdicts {

@@ -112,6 +112,25 @@ pub fn Pairing.is_covered(self, goal: Size, has_met: fn(Int) -> Bool) -> Bool {
     any other in 0..@wordings.size { has_met(other) and are_same(@matches, goal, other) }
   }
 
+  // No gap is hidden. The pupils have met the wording of all that may be a part of the goal.
+  claim if result and not has_met(goal) {
+    every part in 0..@wordings.size {
+      if are_same(@matches, goal, part) or may_be_same(@matches, goal, part) {
+        any other in 0..@wordings.size { has_met(other) and @wordings[other] == @wordings[part] }
+      }
+    }
+  }
+
+  // No gap is false. If all of a goal's matches are worded alike, any certain one is enough.
+  claim every met in 0..@wordings.size {
+    if has_met(met) and are_same(@matches, goal, met) and not result {
+      any part in 0..@wordings.size {
+        (are_same(@matches, goal, part) or may_be_same(@matches, goal, part))
+          and @wordings[part] != @wordings[met]
+      }
+    }
+  }
+
   has_met(goal)
     or (not @counterparts[goal].is_empty()
       and @missed_parts(goal, has_met).is_empty()
@@ -159,4 +178,25 @@ fn Pairing.worded_unlike(
   }
 
   parts.filter(part => not known.has(@wordings[part]))
+}
+
+// Whatever is covered would still be covered if there were no uncertain matches at all.
+pub proof fn uncertain_matches_cover_nothing(pairing: Pairing, without: Pairing, met: [Int]) {
+  require without.wordings == pairing.wordings
+  require without.matches == pairing.matches.filter(pair => pair.basis is not :uncertain(_))
+  claim every goal in 0..pairing.wordings.size {
+    if pairing.covers(goal, other => met.has(other)) {
+      without.covers(goal, other => met.has(other))
+    }
+  }
+
+  prove every goal, others in pairing.counterparts {
+    every other in others { without.counterparts[goal].has(other) }
+  }
+
+  prove every goal, others in without.counterparts {
+    every other in others { pairing.counterparts[goal].has(other) }
+  }
+
+  prove every others in without.lookalikes { others.size == 0 }
 }
