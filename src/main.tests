@@ -256,3 +256,20 @@ test "a gap's note leaves out a part that the class met in another grade" with s
       lesson_on("Fractions", "Add and subtract fractions"),
     ])
 }
+
+test "a new sheet keeps staff's own columns, and the rows that have text in them" with scenarios {
+  gone = "3,Time,Read a clock,4,Time,Tell the time"
+  reviews = [
+    "Checked by,{reviews_heading},Notes",
+    "Panel B,{gone},,\"dropped, we think\"",
+    ",{subtracting},,",
+    "Panel A,{adding},same,agreed in May",
+  ].join("\n")
+  expect output_of("review", parts, combined, reviews: reviews)
+    == [
+      "\u{feff}{reviews_heading},Checked by,Notes\r\n",
+      "{gone},,Panel B,\"dropped, we think\"\r\n",
+      "{adding},same,Panel A,agreed in May\r\n",
+      "{subtracting},,,\r\n",
+    ].join("")
+}
