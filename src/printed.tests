@@ -5,7 +5,8 @@ import ./class_report
 import ./model { Model, listed, model_and_changeover, of_unmet_wordings, start_years, uncertain_in }
 import ./pairs_report
 import ./reviews
-import ./worlds { Aim, Unit, plain, random_world }
+import ./samples { reviews_heading }
+import ./worlds { Aim, Unit, plain, random_world, separators, untyped }
 
 fn label(unit: Unit) -> Text { "{unit.name} ({unit.syllabus} grade {unit.grade})" }
 
@@ -226,19 +227,59 @@ test "the printed pairs are the topics that certainly share goals" (seed: u64) {
   expect rows_in(printed.cut_text("\n\n").0)[1..].sorted() == expected.sorted()
 }
 
-test "the review sheet keeps every verdict, and confirms nothing by itself" (seed: u64) {
-  set_time_limit(120s)
-  world = random_world(seed)
-  var sources = world.sources(seed)
-  before = Changeover.read(sources)
-  sheet = reviews.write(before.curriculum, before.verdicts, before.pairing.matches)
-  judged = world.verdicts.map(((from, to), verdict) => "{from.cells()},{to.cells()},{verdict}")
-  open = uncertain_in(before).map(((from, to)) => "{from.cells()},{to.cells()},")
-  rows = csv.rows(sheet, ',').map(cells => plain(cells.join(",")))
+// A row of a review sheet: its goals and verdict in plain spelling, and its other cells exactly.
+data SheetRow { goals: Text, verdict: Text, notes: List<Text> }
 
-  // A spreadsheet would run a cell that starts with + as a formula, unless it has a ' before it.
-  expect listed(rows[1..]) == listed((judged + open).map(row => row.replace(",+", ",'+")))
+// The heading and the rows of a sheet, whatever its layout.
+fn sheet_rows(text: Str) -> List<SheetRow> {
+  heading =
+    text.lines().first_where(line => line.contains("verdict")) else panic("it has a heading")
+  separator = separators.first_where(each => heading.contains(each)) else panic("it has columns")
+  grid = csv.rows(text, csv.Separator(separator[0])).filter(cells => cells.size >= 7)
+  columns =
+    reviews_heading.split(',').map(name => grid[0].find("{name}") else panic("it has {name}"))
+  others = List.filled_by(grid[0].size, at => at).filter(at => not columns.has(at))
+  grid.map(cells => SheetRow {
+    goals: columns[..6].map(at => untyped(cells[at])).join(","),
+    verdict: untyped(cells[columns[6]]),
+    notes: others.map(at => cells[at]),
+  })
+}
+
+// A spreadsheet would run a cell that starts with + or = as a formula, unless it has a ' before it.
+fn SheetRow.marked(self) -> SheetRow {
+  SheetRow {
+    goals: @goals.replace(",+", ",'+"),
+    verdict: @verdict,
+    notes: @notes.map(note => if note.starts_with("=") { "'{note}" } else { note }),
+  }
+}
+
+fn next_sheet(changeover: Changeover) -> Text {
+  reviews.write(changeover.curriculum, changeover.verdicts, changeover.pairing.matches)
+}
+
+test "the review sheet keeps every verdict and note, and saving it changes nothing" (seed: u64) {
+  set_time_limit(120s)
+  var sources = random_world(seed).sources(seed)
+  before = Changeover.read(sources)
+  given = sheet_rows(sources.reviews else panic("a world has reviews"))
+  kept = given.filter(row => row.verdict != "" or row.notes.any(note => note != ""))
+  open = uncertain_in(before)
+    .map(((from, to)) => SheetRow {
+      goals: "{from.cells()},{to.cells()}",
+      verdict: "",
+      notes: given[0].notes.map(_ => ""),
+    })
+    .filter(row => kept.all(other => other.goals != row.goals))
+
+  sheet = next_sheet(before)
+  expect csv.rows(sheet, ',')[0][..7].join(",") == reviews_heading
+  expect sheet_rows(sheet) == (kept + open).map(row => row.marked())
 
   sources.reviews = sheet
-  expect class_report.render(Changeover.read(sources)) == class_report.render(before)
+  after = Changeover.read(sources)
+  expect class_report.render(after) == class_report.render(before)
+  expect pairs_report.render(after) == pairs_report.render(before)
+  expect next_sheet(after) == sheet
 }

@@ -147,7 +147,7 @@ pub fn World.sources(self, seed: u64) -> Sources {
     "{unit.syllabus},{@naming_cells(unit, edit rng)},{@naming_cells(need, edit rng)}"
   })
 
-  reviews = @verdicts.map(((from, to), verdict) => {
+  reviews = @undecided_rows(edit rng) + @verdicts.map(((from, to), verdict) => {
     "{typed_cells(from, edit rng)},{typed_cells(to, edit rng)},{typed(verdict, edit rng)}"
   })
 
@@ -159,6 +159,20 @@ pub fn World.sources(self, seed: u64) -> Sources {
     switch_years: laid_out("grade,year", @switch_rows(edit rng), edit rng),
     reviews: untidy_file(reviews_heading, reviews, edit rng),
   }
+}
+
+// Rows of reviews.csv with no verdict. Some are about goals that are gone, or aren't filled in.
+fn World.undecided_rows(self, edit rng: random.Rng) -> List<Text> {
+  var rows: List<Text> = ["3,time,read a clock,4,time,tell the time,", "k,,count,,,,", ",,,,,,"]
+  for from in @aims_of("old") {
+    for to in @aims_of("new") {
+      if to.wording.contains(from.wording) and rng.below(6) == 0 {
+        rows.push("{typed_cells(from, edit rng)},{typed_cells(to, edit rng)},")
+      }
+    }
+  }
+
+  rows
 }
 
 fn untidy_file(heading: Str, rows: [Text], edit rng: random.Rng) -> Text {
@@ -181,14 +195,16 @@ fn World.switch_rows(self, edit rng: random.Rng) -> List<Text> {
 
 const other_years: List<Text> = ["2020", "2040", "", "undecided"]
 const unused_headings: List<Text> = ["notes", "Notes", "source"]
-const separators: List<Text> = [",", ";", "\t", "|"]
+const odd_notes: List<Text> = ["Two  spaces.", "two\nlines", "say \"same\"", "=1+2", "3-4", "'90s"]
+pub const separators: List<Text> = [",", ";", "\t", "|"]
 
 // Adds columns that the program has no use for, and puts all of the columns in any order. The file
 // has any separator and some blank rows, and its notes may be full of another separator.
 fn laid_out(heading: Str, rows: [Text], edit rng: random.Rng) -> Text {
   var grid = [cells_in(heading)] + rows.map(row => cells_in(row))
   mark = pick(separators, edit rng)
-  notes = ["", "7", "read{mark} checked", "read{mark} checked{mark} agreed"]
+  odd = pick(odd_notes, edit rng)
+  notes = ["", "", "7", "read{mark} checked", "read{mark} checked{mark} agreed", odd]
   for _ in 0..rng.below(4) {
     for at in 0..grid.size {
       grid[at].push(if at == 0 { pick(unused_headings, edit rng) } else { pick(notes, edit rng) })
@@ -208,7 +224,8 @@ fn laid_out(heading: Str, rows: [Text], edit rng: random.Rng) -> Text {
 }
 
 fn quoted(cell: Str, separator: Str) -> Text {
-  if cell.contains(separator) { "\"{cell}\"" } else { cell }
+  needs_quotes = cell.contains(separator) or cell.has('\n') or cell.has('"')
+  if needs_quotes { "\"{cell.replace("\"", "\"\"")}\"" } else { cell }
 }
 
 fn cells_in(row: Str) -> List<Text> { row.split(',').map(cell => "{cell}") }
@@ -237,6 +254,13 @@ fn typed(text: Str, edit rng: random.Rng) -> Text {
     }
     else => text
   }
+}
+
+// Undoes all of that.
+pub fn untyped(text: Str) -> Text {
+  var shown = plain(text)
+  for invisible in invisibles { shown = shown.replace(invisible, "") }
+  shown.words().list().join(" ")
 }
 
 // Undoes what's left of that in the program's results, which keep the first spelling that was read.
