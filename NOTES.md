@@ -19,6 +19,7 @@ None.
 7. No bridging lesson teaches what the class has already covered.
 8. Every bridging lesson fills a gap, or is a prerequisite of something that's taught in its grade.
 9. No goal or prerequisite that staff gave is lost, or put under another topic.
+10. Saving a new sheet as reviews.csv loses no verdict or note, and changes no result.
 
 ## Other rules
 
@@ -64,8 +65,15 @@ None.
   topics have the same name. One with its very wording comes first. Only English filler words and
   plurals are set aside.
 - A verdict on a goal that's no longer in its syllabus is refused, and so are opposite verdicts.
-- Columns may be in any order, and unknown ones and blank rows are ignored. A cell under no heading
-  is refused, and so is a row that has more cells than the heading and text in an unknown column.
+- A new sheet has the other named columns of reviews.csv after `verdict`, in order. It begins with
+  each row that has a verdict or text in one of those, in order, even a duplicate. Then come the
+  other uncertain matches. A row with no verdict decides nothing, and is kept even if its goals are
+  gone. Goals that are still there are spelled as in their syllabuses.
+- Notes and their headings keep their text, with its spacing and line breaks. But what could run as a
+  formula gains a `'`, once, and other control characters than tabs and line breaks become spaces.
+- `review` only prints, so sending its output straight to reviews.csv loses all that was there.
+- Columns may be in any order, and unknown ones and blank rows change no result. A cell under no
+  heading is refused, and so is a row that has more cells than the heading and text in an unknown column.
   Both are signs of a comma that's missing its quotes. There's no such sign if the row also leaves
   off its last cell, so then the rest of its text is read as that cell.
 - Cells may be separated by commas, semicolons, tabs or bars, whichever the heading row uses.

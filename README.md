@@ -55,7 +55,8 @@ so a goal that depends on one stays a gap until staff confirm it.
    your shell would empty first.
 2. In the `verdict` column, write `same` or `different`, or leave it blank. You can add rows for
    matches that weren't suggested, or to reject one whose wording is the same.
-3. Save the sheet in the folder as reviews.csv. The next sheet will include these verdicts.
+3. Save the sheet in the folder as reviews.csv. The next sheet begins with your rows that have a
+   verdict or a note, and keeps any named columns that you added, after `verdict`.
 
 If a goal was split, or several were combined, write `same` for each part. **`same` on goals of
 different wordings means that together they make up the whole,** so where the parts don't add up,

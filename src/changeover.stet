@@ -2,7 +2,7 @@
 import ./curriculum { Curriculum }
 import ./matching
 import ./pairing { Pairing, are_same }
-import ./reviews { Verdicts }
+import ./reviews { Reviews }
 import ./schedule { Schedule, Year }
 import ./sheet { Problem }
 import ./syllabus_files
@@ -21,7 +21,7 @@ pub data Sources {
 
 pub data Changeover {
   curriculum: Curriculum,
-  verdicts: Verdicts,
+  reviews: Reviews,
   pairing: Pairing,
   schedule: Schedule,
 }
@@ -35,7 +35,7 @@ pub fn Changeover.read(sources: Sources) -> Changeover {
     every pair in result.pairing.matches {
       goals = result.curriculum.goals
       if pair.basis is not :uncertain(_) {
-        match result.verdicts.get((pair.old_goal, pair.new_goal)) {
+        match result.reviews.verdicts.get((pair.old_goal, pair.new_goal)) {
           some(verdict) => verdict == :same
           none =>
             wording.key(goals[pair.old_goal].wording) == wording.key(goals[pair.new_goal].wording)
@@ -53,7 +53,7 @@ pub fn Changeover.read(sources: Sources) -> Changeover {
 
   // Every verdict that was read takes effect.
   claim if succeeds {
-    every pair, verdict in result.verdicts {
+    every pair, verdict in result.reviews.verdicts {
       are_same(result.pairing.matches, pair.0, pair.1) == (verdict == :same)
     }
   }
@@ -61,11 +61,11 @@ pub fn Changeover.read(sources: Sources) -> Changeover {
   both = syllabus_files.read_curriculum(
     sources.old_syllabus, sources.new_syllabus, sources.prerequisites,
   )
-  verdicts: Verdicts = if sources.reviews is some(text) { reviews.read(text, both) } else { Map() }
+  reviewed = if sources.reviews is some(text) { reviews.read(text, both) } else { Reviews {} }
   Changeover {
     schedule: read_schedule(sources.switch_years, both),
-    pairing: matching.pair_goals(both, verdicts),
-    verdicts,
+    pairing: matching.pair_goals(both, reviewed.verdicts),
+    reviews: reviewed,
     curriculum: both,
   }
 }

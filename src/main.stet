@@ -40,7 +40,7 @@ fn run(command: Command) -> Text {
     :pairs(folder) => pairs_report.render(load(folder.path()))
     :review(folder) => {
       loaded = load(folder.path())
-      reviews.write(loaded.curriculum, loaded.verdicts, loaded.pairing.matches)
+      reviews.write(loaded.curriculum, loaded.reviews, loaded.pairing.matches)
     }
     :report(folder) => class_report.render(load(folder.path()))
   }

@@ -256,7 +256,7 @@ fn SheetRow.marked(self) -> SheetRow {
 }
 
 fn next_sheet(changeover: Changeover) -> Text {
-  reviews.write(changeover.curriculum, changeover.verdicts, changeover.pairing.matches)
+  reviews.write(changeover.curriculum, changeover.reviews, changeover.pairing.matches)
 }
 
 test "the review sheet keeps every verdict and note, and saving it changes nothing" (seed: u64) {

@@ -20,10 +20,23 @@ pub type Verdicts = Map<(Size, Size), Verdict>
 // A goal's syllabus, its grade, and the keys of its topic's name and its own wording.
 data Address { edition: Edition, grade: Int, topic: Text, goal: Text }
 
-// A row with a blank verdict hasn't been reviewed yet, and is skipped.
-pub fn read(text: Str, curriculum: Curriculum) -> Verdicts {
+// What staff have decided, and all that the next sheet has to keep.
+pub data Reviews {
+  verdicts: Verdicts = Map(),
+  note_headings: List<Text> = [],
+  kept: List<KeptRow> = [],
+}
+
+// A row that has a verdict or a note. `pair` is its two goals, if the syllabuses have them.
+pub data KeptRow { pair: (Size, Size)?, cells: List<Cell> }
+
+// The format decides whether the text is written with a ', to stop a spreadsheet from changing it.
+pub data Cell { text: Text, format: csv.ColumnFormat }
+
+// A row with a blank verdict hasn't been reviewed yet. It decides nothing, and is never refused.
+pub fn read(text: Str, curriculum: Curriculum) -> Reviews {
   claim if succeeds {
-    every pair, _ in result { curriculum.is_old_and_new(pair.0, pair.1) }
+    every pair, _ in result.verdicts { curriculum.is_old_and_new(pair.0, pair.1) }
   }
 
   var goals = Map<Address, Size>()
@@ -41,18 +54,38 @@ pub fn read(text: Str, curriculum: Curriculum) -> Verdicts {
     ] = at
   }
 
-  var verdicts: Verdicts = Map()
-  for row in sheet.read(reviews_file, text, columns) {
-    word = row.optional_text("verdict") else continue
+  whole = sheet.read_whole(reviews_file, text, columns)
+  var verdicts: Verdicts = Map(), kept = List<KeptRow>()
+  for row in whole.rows {
+    word = row.optional_text("verdict") else {
+      if row.notes.any(note => not note.is_empty()) { kept.push(undecided(row, curriculum, goals)) }
+      continue
+    }
+
     verdict = Verdict.from_name(wording.key(word))
       else fail row.problem("the verdict must be same, different or blank, not \"{word}\"")
-    pair = (find_goal(row, :outgoing, goals), find_goal(row, :incoming, goals))
+    pair = find_pair(row, goals)
     if verdicts.get_or_insert(pair, verdict) != verdict {
       fail row.problem("an earlier row gives these goals the opposite verdict")
     }
+
+    kept.push(KeptRow { pair, cells: row_cells(curriculum, pair, verdict.name, row.notes) })
   }
 
-  verdicts
+  Reviews { verdicts, note_headings: whole.note_headings, kept }
+}
+
+fn undecided(row: Row, curriculum: Curriculum, goals: Map<Address, Size>) -> KeptRow {
+  pair = find_pair(row, goals) catch _ {
+    given = columns.map(column => "{row.optional_text(column) else ""}")
+    return KeptRow { pair: none, cells: (given + row.notes).map(text => as_typed(text)) }
+  }
+
+  KeptRow { pair, cells: row_cells(curriculum, pair, "", row.notes) }
+}
+
+fn find_pair(row: Row, goals: Map<Address, Size>) -> (Size, Size) {
+  (find_goal(row, :outgoing, goals), find_goal(row, :incoming, goals))
 }
 
 fn find_goal(row: Row, edition: Edition, goals: Map<Address, Size>) -> Size {
@@ -67,30 +100,54 @@ fn find_goal(row: Row, edition: Edition, goals: Map<Address, Size>) -> Size {
     else fail row.problem("\"{topic}\" in {edition.word} grade {grade} has no goal \"{goal}\"")
 }
 
-// Writes the verdicts so far and then the uncertain matches, so the sheet can replace the last one.
-pub fn write(curriculum: Curriculum, verdicts: Verdicts, matches: [Match]) -> Text {
-  var writer = csv.Writer.for_people(',', [:general, :words, :words, :general, :words, :words])
-  writer.write_row(columns.map(column => "{column}"))
-  for (old_goal, new_goal), verdict in verdicts {
-    writer.write_row(row_cells(curriculum, old_goal, new_goal, verdict.name))
-  }
+// Writes the kept rows and then the other uncertain matches, so the sheet can replace the last one.
+pub fn write(curriculum: Curriculum, reviews: Reviews, matches: [Match]) -> Text {
+  var writer = csv.Writer.for_people(',')
+  headings = columns.map(column => "{column}") + reviews.note_headings
+  write_row(edit writer, headings.map(text => as_typed(text)))
+  for row in reviews.kept { write_row(edit writer, row.cells) }
 
-  for pair in matches {
-    if not pair.is_certain() {
-      writer.write_row(row_cells(curriculum, pair.old_goal, pair.new_goal, ""))
+  listed = Set.of(reviews.kept.filter_map(row => row.pair))
+  no_notes: List<Text> = reviews.note_headings.map(_ => "")
+  for found in matches {
+    pair = (found.old_goal, found.new_goal)
+    if not found.is_certain() and not listed.has(pair) {
+      write_row(edit writer, row_cells(curriculum, pair, "", no_notes))
     }
   }
 
   "\u{feff}{writer.take_text()}"  // Without this mark, Excel garbles letters that aren't ASCII.
 }
 
-fn row_cells(curriculum: Curriculum, old_goal: Size, new_goal: Size, verdict: Str) -> List<Text> {
-  var cells = List<Text>()
-  for goal in [old_goal, new_goal] {
+// There are no nulls, but only this call takes a format for each cell.
+fn write_row(edit writer: csv.Writer, cells: [Cell]) {
+  writer.write_row_with_nulls(cells.map(cell => cell.text), [], cells.map(cell => cell.format))
+}
+
+fn row_cells(
+  curriculum: Curriculum,
+  pair: (Size, Size),
+  verdict: Str,
+  notes: [Text],
+) -> List<Cell> {
+  var cells = List<Cell>()
+  for goal in [pair.0, pair.1] {
     topic = curriculum.topic_of(goal)
-    cells += ["{topic.grade}", topic.name, curriculum.goals[goal].wording]
+    cells += [
+      Cell { text: "{topic.grade}", format: :general },
+      Cell { text: topic.name, format: :words },
+      Cell { text: curriculum.goals[goal].wording, format: :words },
+    ]
   }
 
-  cells.push(verdict)
-  cells
+  cells + [Cell { text: verdict, format: :general }] + notes.map(text => as_typed(text))
+}
+
+// A cell that's written as it was read, except that a formula gains a '. The marks are taken off
+// first, or each sheet would add more. :codes puts back a leading one, such as that of '90s.
+fn as_typed(text: Str) -> Cell {
+  Cell {
+    text: csv.unescape_formula(text),
+    format: if text.starts_with("'") { :codes } else { :general },
+  }
 }

@@ -7,8 +7,8 @@ fn matches_after(rows: Str) -> Text {
     "7,A,Add fractions\n7,A,Draw",
     "7,B,Add two fractions\n8,C,Add three long fractions\n9,D,Draw",
   )
-  verdicts = read("{reviews_heading}\n{rows}", both) catch problem { return problem.describe() }
-  matching.pair_goals(both, verdicts).matches
+  reviewed = read("{reviews_heading}\n{rows}", both) catch problem { return problem.describe() }
+  matching.pair_goals(both, reviewed.verdicts).matches
     .map(
       pair => "{both.topic_of(pair.new_goal).name} {if pair.is_certain() { "yes" } else { "maybe" }}"
     )
@@ -43,6 +43,67 @@ test "the sheet reads back, whatever a spreadsheet would make of its text" {
   text = each("=1+2", "-x, \"y\"", "'=a", "'a", "007", "a; @b", "a,'=b", "भिन्न")
   row = "7,\"{text.replace("\"", "\"\"")}\",\"{text.replace("\"", "\"\"")}\""
   both = curriculum_of(row, row)
-  verdicts: Verdicts = Map.of_pairs([((0, 1), each(Verdict.all))])
-  expect read(write(both, verdicts, []), both) == verdicts
+  verdict = each(Verdict.all)
+  blank = write(both, Reviews {}, [Match { old_goal: 0, new_goal: 1, basis: :uncertain(100) }])
+  var filled = csv.rows(blank, ',')
+  filled[1][6] = verdict.name
+  reviewed = read(csv_text(filled), both)
+  expect reviewed.verdicts == Map.of_pairs([((0, 1), verdict)])
+  expect read(write(both, reviewed, []), both).verdicts == reviewed.verdicts
+}
+
+fn csv_text(rows: [List<Text>]) -> Text {
+  var writer = csv.Writer.for_programs(',')
+  for row in rows { writer.write_row(row) }
+  writer.take_text()
+}
+
+// The sheet that follows this one, when no match is uncertain.
+fn next_sheet(text: Str) -> Text {
+  both = curriculum_of("7,A,x", "7,B,y")
+  write(both, read(text, both), [])
+}
+
+// What becomes of a note, from one sheet to the next and from then on.
+fn note_after(note: Str) -> Text {
+  row = each("7,A,x,7,B,y,same", "7,A,x,7,B,y,", "7,A,gone,7,B,y,")
+  sheet = next_sheet("{reviews_heading},notes\n{row},\"{note.replace("\"", "\"\"")}\"")
+  expect next_sheet(sheet) == sheet
+  csv.rows(sheet, ',')[1][7]
+}
+
+test "a note keeps its text" {
+  note = each(" a  b ", "a\r\n\nb\tc", "2027-05-01", "007", "'007", "'tis", "'=a", "a\u{200f}ב")
+  expect note_after(note) == note
+}
+
+test "but can't run as a formula, or command a terminal" {
+  expect note_after("=1+2") == "'=1+2"
+  expect note_after("ask\n- panel B") == "ask\n'- panel B"
+  expect note_after("a\u{1b}[2J\u{9b}b") == "a [2J b"
+}
+
+test "no note loses a character, or changes again in a later sheet" (pieces: List<Piece>) {
+  note = pieces.map(piece => piece.text).join("") + "x"
+  kept = note_after(note)
+  expect kept.replace("'", "") == note.replace("'", "") and kept.count("'") >= note.count("'")
+}
+
+table Piece  | text: Str {
+  mark       | "'"
+  quote      | "\""
+  equals     | "="
+  minus      | "-"
+  digit      | "0"
+  letter     | "a"
+  space      | " "
+  comma      | ","
+  semicolon  | ";"
+  line_break | "\n"
+}
+
+test "a column with no heading isn't kept, and one with no text is" {
+  expect next_sheet("Seen_by,,{reviews_heading},notes,\n,,7,a,X.,7,B,y,Same\n ,,7,A,x,7,B,y,, ")
+    == "\u{feff}{reviews_heading},Seen_by,notes\r\n7,A,x,7,B,y,same,,\r\n"
+  expect next_sheet("notes,{reviews_heading}") == "\u{feff}{reviews_heading},notes\r\n"
 }

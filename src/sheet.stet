@@ -10,7 +10,15 @@ pub fn Problem.describe(self) -> Text {
   if @row is some(row) { "{@file}, row {row}: {@message}" } else { "{@file}: {@message}" }
 }
 
-pub type Row { file: Text, pub readonly number: Int, cells: Map<Text, Text> }
+// Staff may add columns of their own, which the program doesn't use. Their cells are notes.
+pub data Sheet { note_headings: List<Text>, rows: List<Row> }
+
+pub type Row {
+  file: Text,
+  pub readonly number: Int,
+  cells: Map<Text, Text>,
+  pub readonly notes: List<Text>,  // One for each of the sheet's note headings, as it was typed.
+}
 
 pub fn Row.problem(self, message: Str) -> Problem { Problem { file: @file, row: @number, message } }
 
@@ -36,6 +44,11 @@ pub fn Row.year(self, column: Str) -> Year {
 // Returns the rows under the heading, leaving out blank ones. The heading must name all of
 // `columns`, in any order. It may name the `optional` ones, and others that aren't used.
 pub fn read(file: Str, text: Str, columns: [Str], optional: [Str] = []) -> List<Row> {
+  read_whole(file, text, columns, optional).rows
+}
+
+// The same, with the headings of the notes.
+pub fn read_whole(file: Str, text: Str, columns: [Str], optional: [Str] = []) -> Sheet {
   lines = read_lines(file, text, separator_of(text, columns))
   heading = lines.first() else fail Problem {
     file,
@@ -48,9 +61,12 @@ pub fn read(file: Str, text: Str, columns: [Str], optional: [Str] = []) -> List<
     fail Problem { file, row: heading.number, message }
   }
 
+  note_columns = List
+    .filled_by(names.size, at => at)
+    .filter(at => not names[at].is_empty() and not used.has(names[at]))
   var rows = List<Row>()
   for line in lines[1..] {
-    var row = Row { file, number: line.number, cells: Map() }
+    var row = Row { file, number: line.number, cells: Map(), notes: line.notes_in(note_columns) }
     for at, cell in line.cells {
       if cell.is_empty() { continue }
 
@@ -71,7 +87,7 @@ pub fn read(file: Str, text: Str, columns: [Str], optional: [Str] = []) -> List<
     rows.push(row)
   }
 
-  rows
+  Sheet { note_headings: heading.notes_in(note_columns), rows }
 }
 
 fn heading_mistake(names: [Text], columns: [Str], used: [Str]) -> Text? {
@@ -84,7 +100,15 @@ fn heading_mistake(names: [Text], columns: [Str], used: [Str]) -> Text? {
   "there's no column called \"{missing}\""
 }
 
-data Line { number: Int, cells: List<Text> }
+// `cells` has been tidied, and `typed` hasn't.
+data Line { number: Int, cells: List<Text>, typed: List<Text> }
+
+// A row may leave off its last cells, which are then blank.
+fn Line.notes_in(self, columns: [Int]) -> List<Text> {
+  columns.map(at => {
+    if at < @cells.size and not @cells[at].is_empty() { wording.printable(@typed[at]) } else { "" }
+  })
+}
 
 fn Line.column_names(self) -> List<Text> { @cells.map(cell => wording.key(cell.replace("_", " "))) }
 
@@ -114,7 +138,9 @@ fn read_lines(file: Str, text: Str, separator: csv.Separator) -> List<Line> {
 fn next_line(edit reader: csv.Reader) -> Line? {
   while reader.next() {
     cells = reader.row.map(cell => wording.tidy(cell))
-    if cells.any(cell => not cell.is_empty()) { return Line { number: reader.row_number, cells } }
+    if cells.any(cell => not cell.is_empty()) {
+      return Line { number: reader.row_number, cells, typed: reader.row }
+    }
   }
 
   none

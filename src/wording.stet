@@ -12,6 +12,14 @@ pub fn tidy(text: Str) -> Text {
     .join(" ")
 }
 
+// Leaves the text as it was typed, but for control characters other than tabs and line breaks.
+// Those could command a terminal, and become spaces.
+pub fn printable(text: Str) -> Text {
+  unicode
+    .split_where(text, c => unicode.category(c) == :control and c is not '\t' | '\n' | '\r')
+    .join(" ")
+}
+
 // Two texts have the same key if they differ only in case, in spacing, by a final full stop or by
 // invisible characters. Other punctuation counts, since "x < 1" isn't "x > 1".
 pub fn key(text: Str) -> Text {
