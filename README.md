@@ -102,6 +102,7 @@ The proofs start from the topics, verdicts and years as they were read, and stop
 findings and lessons. So these are only tested:
 
 - Reading the files, and refusing their mistakes.
+- That a new review sheet keeps every verdict and note, and that saving it changes no result.
 - Which differences of case, spacing, punctuation and invisible characters still count as the same
   wording.
 - That a goal which namesake topics have in several unchanged grades does get its matches. It's
@@ -112,7 +113,7 @@ findings and lessons. So these are only tested:
 Random changeovers are compared with a slow model of the rules. They have up to six grades, anywhere
 from 0 to 99, with untidy files, and with names and wordings that recur. The model checks what was
 read, the certain and the suggested matches, the findings and each lesson's grade. It also reads
-back the printed report, the table of pairs and the review sheet. With 24,000 goals in each
+back the printed report, the table of pairs and the review sheet, which is then saved and used. With 24,000 goals in each
 syllabus, a command takes a few seconds, or about ten if every goal was reworded.
 
 Checked on every run: that each topic is ordered after its prerequisites, and that its grade is one

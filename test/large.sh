@@ -33,8 +33,9 @@ expect_count pairs '^moved ' 5500
 expect_count pairs '% alike' 12000
 
 "$PROGRAM" review in > sheet
-tr -d '\r' < sheet | sed 's/,$/,same/' > in/reviews.csv
-expect_count in/reviews.csv ',same$' 12000
+tr -d '\r' < sheet | sed '1s/$/,notes/; s/,$/,same,agreed/' > in/reviews.csv
+expect_count in/reviews.csv ',same,agreed$' 12000
+"$PROGRAM" review in | tr -d '\r' | cmp - in/reviews.csv
 
 # With every match confirmed, each class misses just the one grade's topics that moved past it.
 "$PROGRAM" report in > report
