@@ -123,7 +123,17 @@ pub fn plan(class: Journey) -> List<Lesson> {
   }
 
   proof dependents_come_later(class, lessons)
+  proof coverage_lasts(class, lessons, last)
   lessons
+}
+
+// What's covered stays covered a grade later, and lessons take nothing away from it.
+proof fn coverage_lasts(class: Journey, lessons: [Lesson], grade: Int) {
+  claim every goal in 0..class.curriculum.goals.size {
+    if has_covered(class, lessons, grade, goal) or class.covers_before(grade + 1, goal) {
+      has_covered(class, lessons, grade + 1, goal)
+    }
+  }
 }
 
 // A lesson's prerequisites were covered before it, so none of them can have a later lesson.
