@@ -123,8 +123,25 @@ pub fn plan(class: Journey) -> List<Lesson> {
   }
 
   proof dependents_come_later(class, lessons)
+  proof lessons_are_new(class, lessons)
   proof coverage_lasts(class, lessons, last)
   lessons
+}
+
+// No lesson teaches what the class had covered by an earlier grade.
+proof fn lessons_are_new(class: Journey, lessons: [Lesson]) {
+  require is_in_order(class, lessons)
+  claim every lesson in lessons {
+    every grade in 0..lesson.grade { not has_covered(class, lessons, grade, lesson.goal) }
+  }
+
+  prove every at, lesson in lessons {
+    every grade in 0..lesson.grade { not has_covered(class, lessons, grade, lesson.goal) }
+  } by {
+    prove every goal: Int {
+      if has_met(class, lessons, grade, goal) { has_met(class, lessons[..at], lesson.grade, goal) }
+    }
+  }
 }
 
 // What's covered stays covered a grade later, and lessons take nothing away from it.
