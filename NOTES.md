@@ -35,8 +35,8 @@ None.
   meets one of them of each wording, and it also meets one of each other wording among the goal's
   uncertain matches. That holds for gaps, missing prerequisites and lessons alike.
 - A gap's `[also misses …]` leaves out the wordings that the class has met in a certain match. If
-  only uncertain matches are lacking, it ends `[may also need …, not yet reviewed]` instead, with the
-  topics of each wording that's unmet.
+  only uncertain matches are lacking, it ends `[may also need …, not yet reviewed]` instead, with
+  the topics of each wording that's unmet.
 - A gap is bridged at the start of the first later grade that the class takes under the gap's
   syllabus. Any other lesson is given at the start of the first grade that needs it. There's no
   limit on the lessons in one year.
@@ -69,13 +69,13 @@ None.
   each row that has a verdict or text in one of those, in order, even a duplicate. Then come the
   other uncertain matches. A row with no verdict decides nothing, and is kept even if its goals are
   gone. Goals that are still there are spelled as in their syllabuses.
-- Notes and their headings keep their text, with its spacing and line breaks. But what could run as a
-  formula gains a `'`, once, and other control characters than tabs and line breaks become spaces.
+- Notes and their headings keep their text, with its spacing and line breaks. But what could run as
+  a formula gains a `'`, once, and control characters other than tabs and line breaks become spaces.
 - `review` only prints, so sending its output straight to reviews.csv loses all that was there.
 - Columns may be in any order, and unknown ones and blank rows change no result. A cell under no
-  heading is refused, and so is a row that has more cells than the heading and text in an unknown column.
-  Both are signs of a comma that's missing its quotes. There's no such sign if the row also leaves
-  off its last cell, so then the rest of its text is read as that cell.
+  heading is refused, and so is a row that has more cells than the heading and text in an unknown
+  column. Both are signs of a comma that's missing its quotes. There's no such sign if the row also
+  leaves off its last cell, so then the rest of its text is read as that cell.
 - Cells may be separated by commas, semicolons, tabs or bars, whichever the heading row uses.
 - Only the first mistake is reported.
 - A file that's a link out of the folder is refused, so each subject needs its own switch.csv. If

@@ -64,9 +64,9 @@ write `different`. To cover the whole, a class must meet a confirmed goal of eac
 that was taught in two grades need only be met once. A repeat of one part is marked `[in part: …]`.
 
 An uncertain match of another wording may prove to be one more part. Until you've reviewed it, a
-class that misses it has a gap, marked `[may also need …, not yet reviewed]`. A part that isn't among
-the uncertain matches can't do that, even if it has a row with no verdict, so confirm it with the
-others.
+class that misses it has a gap, marked `[may also need …, not yet reviewed]`. A part that isn't
+among the uncertain matches can't do that, even if it has a row with no verdict, so confirm it with
+the others.
 
 ## What's proved, and what's tested
 
@@ -113,8 +113,9 @@ findings and lessons. So these are only tested:
 Random changeovers are compared with a slow model of the rules. They have up to six grades, anywhere
 from 0 to 99, with untidy files, and with names and wordings that recur. The model checks what was
 read, the certain and the suggested matches, the findings and each lesson's grade. It also reads
-back the printed report, the table of pairs and the review sheet, which is then saved and used. With 24,000 goals in each
-syllabus, a command takes a few seconds, or about ten if every goal was reworded.
+back the printed report, the table of pairs and the review sheet, which is then saved and used. With
+24,000 goals in each syllabus, a command takes a few seconds, or about ten if every goal was
+reworded.
 
 Checked on every run: that each topic is ordered after its prerequisites, and that its grade is one
 of those that a class is followed through.
