@@ -64,9 +64,9 @@ write `different`. To cover the whole, a class must meet a confirmed goal of eac
 that was taught in two grades need only be met once. A repeat of one part is marked `[in part: …]`.
 
 An uncertain match of another wording may prove to be one more part. Until you've reviewed it, a
-class that misses it has a gap, marked `[may also need …, not yet reviewed]`. A part that isn't
-among the uncertain matches can't do that, even if it has a row with no verdict, so confirm it with
-the others.
+class that misses it has a gap, marked `[may also need …, not yet reviewed]`. But a blank row only
+has that effect while it's still suggested. Once you confirm one part, another stays suggested only
+if it has no certain match, and the whole goal is its likeliest. So review a goal's parts together.
 
 ## What's proved, and what's tested
 

@@ -73,3 +73,15 @@ test "the old syllabus's prerequisites only matter to a class that studies its t
   expect missing_of(changeover_of("8,A,x\n9,B,y", "", "old,B,A")) == ""
   expect missing_of(changeover_of("8,A,x\n9,B,y", "", "old,B,A", back_to_old)) == "x in 9"
 }
+
+test "a part that's no longer suggested makes no gap, even with a row that has no verdict" {
+  // Subtracting has a likelier match, so it's only offered to F, and only until F has a certain
+  // one.
+  old_rows = "7,A,Add simple fractions\n9,S,Subtract fractions"
+  new_rows = "7,F,Add and subtract fractions\n9,G,Subtract a fraction"
+  expect changeover_of(old_rows, new_rows).pairing.matches.count(pair => not pair.is_certain()) == 3
+
+  whole = "7,F,Add and subtract fractions"
+  reviews = "7,A,Add simple fractions,{whole},same\n9,S,Subtract fractions,{whole},"
+  expect gaps_of(changeover_of(old_rows, new_rows, reviews: reviews)) == ""
+}
