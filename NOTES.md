@@ -17,9 +17,14 @@ None.
 5. A bridging lesson comes before anything that depends on it.
 6. With its bridging lessons, a class leaves school with no gap.
 7. No bridging lesson teaches what the class has already covered.
-8. Every bridging lesson fills a gap, or is a prerequisite of something that's taught in its grade.
+8. Every bridging lesson fills a gap, or is a prerequisite of a topic in its grade, or of a lesson
+   that fills a gap in that grade or a later one.
 9. No goal or prerequisite that staff gave is lost, or put under another topic.
 10. Saving a new sheet as reviews.csv loses no verdict or note, and changes no result.
+11. Whatever the limits, a class is bridged in the same goals, each once. None is sooner than it is
+    without limits, or later than its latest grade.
+12. No other way of letting goals wait, up to their latest grades, puts fewer over the limits.
+13. The timetable and the report give the same lessons.
 
 ## Other rules
 
@@ -37,9 +42,18 @@ None.
 - A gap's `[also misses …]` leaves out the wordings that the class has met in a certain match. If
   only uncertain matches are lacking, it ends `[may also need …, not yet reviewed]` instead, with
   the topics of each wording that's unmet.
-- A gap is bridged at the start of the first later grade that the class takes under the gap's
-  syllabus. Any other lesson is given at the start of the first grade that needs it. There's no
-  limit on the lessons in one year.
+- Without limits, a gap is bridged at the start of the first later grade that the class takes under
+  the gap's syllabus. Any other lesson is given at the start of the first grade that needs it.
+- With limits, a goal may wait from there until its latest grade. That's the first one in which a
+  topic that the class studies needs it, or after which the class changes syllabus or leaves.
+- Each grade takes the goals that are due or waiting, earliest latest grade first, and then in their
+  order without limits, until it's full. A goal in its latest grade is taken even so.
+- A grade's goals are listed in their order without limits, and those after the limit are over it.
+  Neighbors from one topic share a number. So a topic has two numbers in one grade if its goals fell
+  due in different grades, and another topic's come between them.
+- limits.csv is read by every command. A row for a grade below or above all those of the syllabuses
+  is ignored, whatever its year and limit. A grade between them counts, even if it has no topics.
+  A blank limit is refused, and so is a file with no heading row.
 - Gaps, repeats and missing prerequisites describe the class with no bridging. A goal that's bridged
   because it would come too late isn't listed as a repeat.
 - A goal is listed and counted as a repeat once for each certain match that the class was taught
@@ -80,4 +94,5 @@ None.
 - Cells may be separated by commas, semicolons, tabs or bars, whichever the heading row uses.
 - Only the first mistake is reported.
 - A file that's a link out of the folder is refused, so each subject needs its own switch.csv. If
-  reviews.csv is misnamed, or is a broken link within the folder, there are no verdicts.
+  reviews.csv or limits.csv is misnamed, or is a broken link within the folder, there are no
+  verdicts or no limits.
