@@ -1,5 +1,6 @@
 // Everything that staff supply, read and checked.
 import ./curriculum { Curriculum }
+import ./limits { Limits }
 import ./matching
 import ./pairing { Pairing, are_same }
 import ./reviews { Reviews }
@@ -17,6 +18,7 @@ pub data Sources {
   prerequisites: Text,
   switch_years: Text,
   reviews: Text? = none,
+  limits: Text? = none,
 }
 
 pub data Changeover {
@@ -24,6 +26,7 @@ pub data Changeover {
   reviews: Reviews,
   pairing: Pairing,
   schedule: Schedule,
+  limits: Limits?,  // This is none if staff gave no file of limits.
 }
   where pairing.counterparts.size == curriculum.goals.size,
     every topic in curriculum.topics { schedule.first_grade <= topic.grade <= schedule.last_grade }
@@ -62,8 +65,10 @@ pub fn Changeover.read(sources: Sources) -> Changeover {
     sources.old_syllabus, sources.new_syllabus, sources.prerequisites,
   )
   reviewed = if sources.reviews is some(text) { reviews.read(text, both) } else { Reviews {} }
+  schedule = read_schedule(sources.switch_years, both)
   Changeover {
-    schedule: read_schedule(sources.switch_years, both),
+    limits: if sources.limits is some(text) { limits.read(text, schedule) } else { none },
+    schedule,
     pairing: matching.pair_goals(both, reviewed.verdicts),
     reviews: reviewed,
     curriculum: both,

@@ -4,6 +4,7 @@ import io
 import system
 import ./changeover { Changeover, Sources }
 import ./class_report
+import ./limits { limits_file }
 import ./pairs_report
 import ./reviews { reviews_file }
 import ./sheet { Problem }
@@ -12,6 +13,7 @@ import ./syllabus_files { prerequisites_file, syllabus_file }
 // Finds what each class of pupils will miss or repeat while a school syllabus changes.
 // FOLDER holds old.csv and new.csv (grade, topic, goal), switch.csv (grade, year)
 // and prerequisites.csv (syllabus, topic, prerequisite), each with a heading row.
+// It may also hold limits.csv (grade, limit, and optionally year).
 data Options { command: Command }
 
 type Command =
@@ -28,6 +30,7 @@ fn load(folder: Path) -> Changeover {
     prerequisites: io.read_text("{folder}/{prerequisites_file}"),
     switch_years: io.read_text("{folder}/{changeover.switch_file}"),
     reviews: read_if_present("{folder}/{reviews_file}"),
+    limits: read_if_present("{folder}/{limits_file}"),
   })
 }
 

@@ -91,6 +91,19 @@ test "a mistake in a file exits with 1, and prints no results" with scenarios {
   })
 }
 
+test "so does a mistake in limits.csv, whatever the command" with scenarios {
+  command = each("pairs", "review", "report")
+  (text, mistake) = each(
+    ("grade,year,limit\n7,,2\n7,2027,1\n7,2027,3\n", "row 4: grade 7 is listed twice for 2027"),
+    ("grade,limit\n7,-1\n", `row 2: the limit must be a whole number from 0 to 9999, not "-1"`),
+  )
+  with_example(() => {
+    write_file("in/limits.csv", text)
+    expect run_command("{command} in")
+      == CommandResult { exit_code: 1, stderr: "changeover: limits.csv, {mistake}\n" }
+  })
+}
+
 test "a file that can't be read, or a wrong command, exits with 2" with scenarios {
   with_example(() => {
     expect run_command("pairs x")

@@ -1,0 +1,54 @@
+// How many goals can be bridged in each grade in one year.
+import ./schedule { Cohort, Schedule }
+import ./sheet { Row }
+
+pub const limits_file = "limits.csv"
+
+pub type Limit = Int where 0 <= it <= 9999
+
+// `usual` is by grade. `exceptions` is by grade and year, and overrides it.
+pub data Limits { usual: Map<Int, Limit> = Map(), exceptions: Map<(Int, Int), Limit> = Map() }
+
+// The limits that one class meets, by grade. A grade with no limit is left out.
+pub type ClassLimits = Map<Int, Limit>
+
+// Like switch.csv, the file may list more grades than the syllabuses have.
+pub fn read(text: Str, schedule: Schedule) -> Limits {
+  var limits = Limits {}
+  for row in sheet.read(limits_file, text, ["grade", "limit"], optional: ["year"]) {
+    grade = row.grade("grade")
+    if not schedule.first_grade <= grade <= schedule.last_grade { continue }
+    if row.optional_text("year") is none {
+      if limits.usual.has(grade) {
+        fail row.problem("grade {grade} is listed twice with no year")
+      }
+
+      limits.usual[grade] = limit_in(row)
+    } else {
+      year = row.year("year")
+      if limits.exceptions.has((grade, year)) {
+        fail row.problem("grade {grade} is listed twice for {year}")
+      }
+
+      limits.exceptions[(grade, year)] = limit_in(row)
+    }
+  }
+
+  limits
+}
+
+fn limit_in(row: Row) -> Limit {
+  cell = row.text("limit")
+  if cell.to_int() is some(number) and Limit.of(number) is some(limit) { return limit }
+  fail row.problem("the limit must be a whole number from 0 to 9999, not \"{cell}\"")
+}
+
+pub fn Limits.for_class(self, cohort: Cohort) -> ClassLimits {
+  var found: ClassLimits = Map()
+  for grade in cohort.schedule.first_grade..cohort.schedule.last_grade + 1 {
+    limit = @exceptions.get((grade, cohort.year_in(grade))) else @usual.get(grade)
+    if limit is some(count) { found[grade] = count }
+  }
+
+  found
+}
