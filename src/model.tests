@@ -1,5 +1,6 @@
 // Checks random changeovers against a slow model of the rules in NOTES.md. The model knows topics
 // and goals only by their names, grades and wording, and shares no code with the program.
+import ./booking
 import ./bridging
 import ./changeover { Changeover }
 import ./curriculum { Topic }
@@ -185,6 +186,52 @@ pub fn Model.lessons(self, start_year: Int) -> List<(Aim, Int)> {
   lessons
 }
 
+pub fn Model.limit_for(self, start_year: Int, grade: Int) -> Int? {
+  rows = @world.limits.filter(row => row.grade == grade)
+  year = start_year + (grade - @grades[0])
+  row = rows.first_where(each => each.year == year) else rows.first_where(each => each.year is none)
+  row?.limit
+}
+
+// The latest grade of an aim that's bridged in `due` when there are no limits.
+pub fn Model.latest_grade(self, start_year: Int, aim: Aim, due: Int) -> Int {
+  @grades.first_where(grade => {
+    grade >= due
+      and (@taught_in(start_year, grade).any(later => @depends_on(later.unit, aim.unit))
+        or grade == @grades[@grades.size - 1]
+        or @syllabus_for(start_year, grade + 1) != @syllabus_for(start_year, grade))
+  }) else panic("there's a last grade")
+}
+
+pub data Slot { aim: Aim, grade: Int, latest: Int, is_over: Bool = false }
+
+// `lessons` are those without limits, in the program's order, which the model leaves open.
+pub fn Model.unlimited_slots(self, start_year: Int, lessons: [(Aim, Int)]) -> List<Slot> {
+  lessons.map(((aim, grade)) => Slot { aim, grade, latest: @latest_grade(start_year, aim, grade) })
+}
+
+// The same lessons once they have waited for room, a grade at a time.
+pub fn Model.slots(self, start_year: Int, lessons: [(Aim, Int)]) -> List<Slot> {
+  unlimited = @unlimited_slots(start_year, lessons)
+  var slots = List<Slot>()
+  for grade in @grades {
+    limit = @limit_for(start_year, grade) else lessons.size
+    open =
+      unlimited.filter(slot => slot.grade <= grade and not slots.any(done => done.aim == slot.aim))
+
+    var taken = List<Slot>()
+    for slot in open.sorted_by(each => each.latest) {
+      if taken.size < limit or slot.latest == grade { taken.push(slot) }
+    }
+
+    for at, slot in open.filter(each => taken.has(each)) {
+      slots.push(Slot { ..slot, grade, is_over: at >= limit })
+    }
+  }
+
+  slots
+}
+
 // These include every class that a random world can catch, and one more at each end.
 pub const start_years: List<Int> = List.filled_by(13, at => 2019 + at)
 
@@ -276,11 +323,15 @@ fn Model.check_findings(self, changeover: Changeover, start_year: Int) {
   expect @is_caught(start_year) or (gaps.is_empty() and repeats.is_empty() and missing.is_empty())
 }
 
-// Each lesson is an aim and its grade. Besides comparing them with the model's, this takes the
-// class through school with them, to see that they keep the rules whatever the model would have
-// planned.
+// Each lesson is an aim and its grade, with no limits.
 pub fn Model.check_lessons(self, start_year: Int, lessons: [(Aim, Int)]) {
   expect listed(lessons) == listed(@lessons(start_year))
+  @check_schooling(start_year, lessons, may_wait: false)
+}
+
+// Takes the class through school with these lessons, to see that they keep the rules whatever the
+// model would have planned.
+fn Model.check_schooling(self, start_year: Int, lessons: [(Aim, Int)], may_wait: Bool) {
   expect lessons.map(lesson => lesson.1).is_sorted()
     and lessons.all(lesson => @grades.has(lesson.1))
 
@@ -289,12 +340,14 @@ pub fn Model.check_lessons(self, start_year: Int, lessons: [(Aim, Int)]) {
   for grade in @grades {
     bridged = lessons.filter(lesson => lesson.1 == grade).map(lesson => lesson.0)
     taught = @taught_in(start_year, grade)
+    put_off = lessons.filter(lesson => may_wait and lesson.1 > grade).map(lesson => lesson.0)
     for aim in bridged {
       expect aim.unit.syllabus == @syllabus_for(start_year, grade) and aim.unit.grade < grade
       expect not @covers(met, aim)
       expect @needed_for([aim]).all(need => @covers(met, need))
       expect not met.any(earlier => @depends_on(earlier.unit, aim.unit))
-      expect gaps.has(aim) or (bridged + taught).any(later => @depends_on(later.unit, aim.unit))
+      expect gaps.has(aim)
+        or (bridged + taught + put_off).any(later => @depends_on(later.unit, aim.unit))
       met.push(aim)
     }
 
@@ -331,6 +384,44 @@ test "every class's findings and lessons agree with the model" (seed: u64) {
 
 test "the random worlds do need bridging" {
   expect List.filled_by(10, seed => check_world(u64(seed))).sum() > 100
+}
+
+// Returns how many goals waited, and how many were over the limit.
+fn check_waiting(seed: u64) -> (Int, Int) {
+  world = random_world(seed)
+  changeover = Changeover.read(world.sources_with_limits(seed))
+  model = Model(world, uncertain_in(changeover))
+  limits = changeover.limits else panic("the world has limits")
+  aims = aims_in(changeover)
+  var waited = 0, over = 0
+  for start_year in start_years {
+    class = Journey(changeover, start_year)
+    lessons = bridging.plan(class).map(lesson => (aims[lesson.goal], lesson.grade))
+    slots = booking.book(class, limits.for_class(class.cohort)).map(each => Slot {
+      aim: aims[each.request.goal],
+      grade: each.grade,
+      latest: each.request.latest,
+      is_over: each.is_over_limit,
+    })
+
+    expect slots == model.slots(start_year, lessons)
+    expect listed(slots.map(slot => slot.aim)) == listed(lessons.map(lesson => lesson.0))
+    model.check_schooling(start_year, slots.map(slot => (slot.aim, slot.grade)), may_wait: true)
+    waited += slots.count(slot => not lessons.has((slot.aim, slot.grade)))
+    over += slots.count(slot => slot.is_over)
+  }
+
+  (waited, over)
+}
+
+test "with limits, goals wait as the model's do, and keep the rules" (seed: u64) {
+  set_time_limit(120s)
+  _ = check_waiting(seed)
+}
+
+test "the random limits do make goals wait, and put some over" {
+  counts = List.filled_by(10, seed => check_waiting(u64(seed)))
+  expect counts.sum(each => each.0) > 50 and counts.sum(each => each.1) > 50
 }
 
 test "the random worlds have every kind of grade range, and of repeated wording" {

@@ -9,12 +9,15 @@ pub data Aim { unit: Unit, wording: Text }
 
 pub fn Aim.cells(self) -> Text { "{@unit.grade},{@unit.name},{@wording}" }
 
+pub data LimitRow { grade: Int, year: Int?, limit: Int }
+
 pub data World {
   units: List<Unit> = [],
   aims: List<Aim> = [],
   needs: List<(Unit, Unit)> = [],           // A unit and one of its prerequisites.
   verdicts: Map<(Aim, Aim), Text> = Map(),  // On an old aim and a new one.
   switch_years: Map<Int, Int> = Map(),
+  limits: List<LimitRow> = [],
 }
 
 // Real syllabuses use the same few names and wordings in grade after grade. Some wordings have
@@ -47,6 +50,8 @@ pub fn random_world(seed: u64) -> World {
   for syllabus in ["old", "new"] {
     if rng.below(6) == 0 { world.needs.retain(((unit, _)) => unit.syllabus != syllabus) }
   }
+
+  for grade in grades { world.add_limits(grade, edit rng) }
 
   world
 }
@@ -129,6 +134,20 @@ fn World.add_combined_aim(edit self, at: Int, edit rng: random.Rng) {
   }
 }
 
+// Most limits are tight enough to make goals wait.
+fn World.add_limits(edit self, grade: Int, edit rng: random.Rng) {
+  choices = [0, 0, 1, 1, 2, 3, 5, 8, 9999]
+  if rng.below(5) > 0 {
+    @limits.push(LimitRow { grade, year: none, limit: pick(choices, edit rng) })
+  }
+
+  for year in 2024..2034 {
+    if rng.below(4) == 0 {
+      @limits.push(LimitRow { grade, year, limit: pick(choices, edit rng) })
+    }
+  }
+}
+
 fn World.units_of(self, syllabus: Str) -> List<Unit> {
   @units.filter(unit => unit.syllabus == syllabus)
 }
@@ -159,6 +178,18 @@ pub fn World.sources(self, seed: u64) -> Sources {
     switch_years: laid_out("grade,year", @switch_rows(edit rng), edit rng),
     reviews: untidy_file(reviews_heading, reviews, edit rng),
   }
+}
+
+// The same files, and limits.csv too. It may have rows for other subjects' grades.
+pub fn World.sources_with_limits(self, seed: u64) -> Sources {
+  var rng = random.new(seed)
+  var rows = @limits.map(row => {
+    "{row.grade},{if row.year is some(year) { "{year}" } else { "" }},{row.limit}"
+  })
+
+  for _ in 0..rng.below(3) { rows.push("50,{pick(other_years, edit rng)},1") }
+  rng.shuffle(edit rows)
+  Sources { ..@sources(seed), limits: laid_out("grade,year,limit", rows, edit rng) }
 }
 
 // Rows of reviews.csv with no verdict. Some are about goals that are gone, or aren't filled in.
