@@ -9,6 +9,13 @@ pub fn book(class: Journey, limits: ClassLimits) -> List<Booking> {
   waiting.fit(requests_for(class, bridging.plan(class)), limits)
 }
 
+// Goals of one topic that are taught together make one lesson. They're numbered from 1.
+pub fn numbered_lessons(class: Journey, bookings: [Booking]) -> List<(Int, List<Booking>)> {
+  lessons =
+    bookings.chunks_by(each => (each.grade, class.curriculum.goals[each.request.goal].topic))
+  List.filled_by(lessons.size, at => (at + 1, copy lessons[at]))
+}
+
 // Finds each lesson's latest grade.
 fn requests_for(class: Journey, lessons: [Lesson]) -> List<Request> {
   first = class.cohort.schedule.first_grade

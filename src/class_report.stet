@@ -1,17 +1,20 @@
 // The text that `changeover report` prints.
 import unicode
-import ./bridging { Lesson }
+import ./booking
 import ./changeover { Changeover }
 import ./curriculum { Curriculum }
 import ./journey { Journey, MissingPrerequisite }
+import ./limits { ClassLimits }
 import ./pairing { Match }
 import ./schedule { Cohort }
+import ./waiting { Booking }
 
 data Findings {
   gaps: List<Size>,
   repeats: List<Match>,
   missing: List<MissingPrerequisite>,
-  lessons: List<Lesson>,
+  limits: ClassLimits?,  // This is none if staff gave no file of limits.
+  bookings: List<Booking>,
 }
 
 // A summary of the classes that meet both syllabuses, and then the details of each.
@@ -24,23 +27,36 @@ pub fn render(changeover: Changeover) -> Text {
   var summary: List<List<Text>> = [
     ["Class", "Gaps", "Repeats", "Missing prerequisites", "To bridge"],
   ]
+  if changeover.limits is not none { summary[0].push("Over limit") }
+
   var details = ""
   for start_year in start_years {
     class = Journey(changeover, start_year)
+    limits = changeover.limits.map(given => given.for_class(class.cohort))
     found = Findings {
       gaps: class.gaps(),
       repeats: class.repeats(),
       missing: class.missing_prerequisites(),
-      lessons: bridging.plan(class),
+      limits,
+      bookings: booking.book(class, limits else Map()),
     }
 
-    counts = [found.gaps.size, found.repeats.size, found.missing.size, found.lessons.size]
+    var counts: List<Int> = [
+      found.gaps.size,
+      found.repeats.size,
+      found.missing.size,
+      found.bookings.size,
+    ]
+    if limits is not none {
+      counts.push(found.bookings.count(each => each.is_over_limit))
+    }
+
     summary.push([class_name(class.cohort)] + counts.map(count => "{count}"))
     details += class_details(class, found)
   }
 
   "These classes meet both syllabuses. The numbers count learning goals.\n\n"
-    + unicode.format_table(summary, [:left, :right, :right, :right, :right])
+    + unicode.format_table(summary, [:left, :right, :right, :right, :right, :right])
     + review_reminder(changeover)
     + prerequisites_warning(changeover.curriculum)
     + details
@@ -67,19 +83,24 @@ fn class_name(cohort: Cohort) -> Text {
 
 fn class_details(class: Journey, found: Findings) -> Text {
   "\n== {class_name(class.cohort)} ==\n\n"
-    + path_table(class.cohort)
+    + path_table(class.cohort, found)
     + section("Gaps", gap_entries(class, found.gaps))
     + section("Repeats", repeat_entries(class, found.repeats))
     + section("Missing prerequisites", missing_entries(class, found.missing))
-    + section("Bridging lessons", lesson_entries(class, found.lessons))
+    + section("Bridging lessons", lesson_entries(class, found.bookings))
 }
 
-fn path_table(cohort: Cohort) -> Text {
+fn path_table(cohort: Cohort, found: Findings) -> Text {
   var rows: List<List<Text>> = [["Grade"], ["Year"], ["Syllabus"]]
+  if found.limits is not none { rows += [["Limit"], ["Bridged"]] }
+
   for grade in cohort.schedule.first_grade..=cohort.schedule.last_grade {
     rows[0].push("{grade}")
     rows[1].push("{cohort.year_in(grade)}")
     rows[2].push(cohort.edition_in(grade).word)
+    limits = found.limits else continue
+    rows[3].push(if limits.get(grade) is some(limit) { "{limit}" } else { "-" })
+    rows[4].push("{found.bookings.count(each => each.grade == grade)}")
   }
 
   unicode.format_table(rows, [])
@@ -169,18 +190,18 @@ fn missing_entries(class: Journey, missing: [MissingPrerequisite]) -> List<Entry
   entries
 }
 
-// Goals of one topic that are taught together share a numbered heading.
-fn lesson_entries(class: Journey, lessons: [Lesson]) -> List<Entry> {
-  var entries = List<Entry>(), number = 0
-  for together in lessons.chunks_by(
-    lesson => (lesson.grade, class.curriculum.goals[lesson.goal].topic)
-  ) {
-    number += 1
+fn lesson_entries(class: Journey, bookings: [Booking]) -> List<Entry> {
+  var entries = List<Entry>()
+  for (number, together) in booking.numbered_lessons(class, bookings) {
     grade = together[0].grade
-    topic = place(class.curriculum, together[0].goal)
+    topic = place(class.curriculum, together[0].request.goal)
     heading = "{number}. At the start of grade {grade}, in {class.cohort.year_in(grade)}: {topic}"
-    for lesson in together {
-      entries.push(Entry { heading, line: class.curriculum.goals[lesson.goal].wording })
+    for each in together {
+      mark = if each.is_over_limit { " [over the limit]" } else { "" }
+      entries.push(Entry {
+        heading,
+        line: class.curriculum.goals[each.request.goal].wording + mark,
+      })
     }
   }
 

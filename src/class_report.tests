@@ -30,8 +30,20 @@ test "a topic's lessons in different grades have different headings" {
   old_rows = "7,A,x\n7,A,y\n10,B,z\n12,End,leave"
   changeover = changeover_of(old_rows, "11,A,y", "old,B,A", alternating)
   class = Journey(changeover, 2025)
-  expect lesson_entries(class, bridging.plan(class)) == [
+  expect lesson_entries(class, booking.book(class, Map())) == [
     Entry { heading: "1. At the start of grade 8, in 2026: A (old grade 7)", line: "x" },
     Entry { heading: "2. At the start of grade 10, in 2028: A (old grade 7)", line: "y" },
+  ]
+}
+
+test "a topic's goals that waited keep their order, even if another topic comes between them" {
+  // x and z are gaps, due in grade 8. The class would meet y in grade 10, but C needs it in 9.
+  years = "7,2030\n8,2025\n9,2025\n10,2030\n11,2025"
+  new_rows = "7,A,x\n7,A,y\n7,B,z\n9,C,w\n11,End,leave"
+  class = Journey(changeover_of("10,A,y", new_rows, "new,C,A", years), 2025)
+  expect lesson_entries(class, booking.book(class, Map.of_pairs([(8, 0)]))) == [
+    Entry { heading: "1. At the start of grade 9, in 2027: A (new grade 7)", line: "x" },
+    Entry { heading: "2. At the start of grade 9, in 2027: B (new grade 7)", line: "z" },
+    Entry { heading: "3. At the start of grade 9, in 2027: A (new grade 7)", line: "y" },
   ]
 }

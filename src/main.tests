@@ -286,3 +286,184 @@ test "a new sheet keeps staff's own columns, and the rows that have text in them
       "{subtracting},,,\r\n",
     ].join("")
 }
+
+// The rows of a folder's files, with no headings.
+data Subject { old_rows: Str, new_rows: Str, prerequisites: Str, years: Str }
+
+// `limits` is the whole of limits.csv.
+fn Subject.output(self, command: Str, limits: Str?) -> Text {
+  var result = CommandResult {}
+  scenarios.run(main, autostart: false, () => {
+    write_file("in/old.csv", "grade,topic,goal\n{@old_rows}")
+    write_file("in/new.csv", "grade,topic,goal\n{@new_rows}")
+    write_file("in/prerequisites.csv", "syllabus,topic,prerequisite\n{@prerequisites}")
+    write_file("in/switch.csv", "grade,year\n{@years}")
+    if limits is some(text) { write_file("in/limits.csv", text) }
+    result = run_command("{command} in")
+  })
+
+  expect result.exit_code == 0 and result.stderr == ""
+  result.stdout
+}
+
+// Three topics move down to grade 6. One class misses them, and needs one of them by grade 8.
+const moved_down = Subject {
+  old_rows: """
+    6,Integers,Add negative numbers
+    7,Charts,Draw a bar chart
+    7,Charts,Read a pie chart
+    8,Expressions,Collect like terms
+    8,Expressions,Expand a bracket
+    8,Angles,Measure an angle
+    9,Equations,Solve a linear equation
+    """,
+  new_rows: """
+    6,Integers,Add negative numbers
+    6,Charts,Draw a bar chart
+    6,Charts,Read a pie chart
+    6,Expressions,Collect like terms
+    6,Expressions,Expand a bracket
+    6,Angles,Measure an angle
+    7,Ratio,Share in a ratio
+    8,Equations,Solve a linear equation
+    9,Chance,List all outcomes
+    """,
+  prerequisites: "new,Equations,Expressions",
+  years: "6,2027\n7,2027\n8,2028\n9,2029",
+}
+
+const moved_down_findings = """
+  Gaps
+    Charts (new grade 6)
+      - Draw a bar chart [also misses Charts (old grade 7)]
+      - Read a pie chart [also misses Charts (old grade 7)]
+    Expressions (new grade 6)
+      - Collect like terms [also misses Expressions (old grade 8)]
+      - Expand a bracket [also misses Expressions (old grade 8)]
+    Angles (new grade 6)
+      - Measure an angle [also misses Angles (old grade 8)]
+
+  Repeats: none
+
+  Missing prerequisites
+    Expressions (new grade 6), needed by grade 8 for Equations (new grade 8)
+      - Collect like terms
+      - Expand a bracket
+  """
+
+test "report spreads the lessons over the grades that have room" with scenarios {
+  tables = """
+    These classes meet both syllabuses. The numbers count learning goals.
+
+    Class                   Gaps  Repeats  Missing prerequisites  To bridge  Over limit
+    Starts grade 6 in 2026     5        0                      2          5           0
+
+    == Starts grade 6 in 2026 ==
+
+    Grade     6     7     8     9
+    Year      2026  2027  2028  2029
+    Syllabus  old   new   new   new
+    Limit     -     1     2     2
+    Bridged   0     1     2     2
+    """
+  lessons = """
+    Bridging lessons
+      1. At the start of grade 7, in 2027: Expressions (new grade 6)
+        - Collect like terms
+      2. At the start of grade 8, in 2028: Charts (new grade 6)
+        - Draw a bar chart
+      3. At the start of grade 8, in 2028: Expressions (new grade 6)
+        - Expand a bracket
+      4. At the start of grade 9, in 2029: Charts (new grade 6)
+        - Read a pie chart
+      5. At the start of grade 9, in 2029: Angles (new grade 6)
+        - Measure an angle
+    """
+  expect moved_down.output("report", "grade,limit\n7,1\n8,2\n9,2\n")
+    == "{tables}\n\n{moved_down_findings}\n\n{lessons}\n"
+}
+
+test "report marks and counts the goals that are over the limit" with scenarios {
+  tables = """
+    These classes meet both syllabuses. The numbers count learning goals.
+
+    Class                   Gaps  Repeats  Missing prerequisites  To bridge  Over limit
+    Starts grade 6 in 2026     5        0                      2          5           2
+
+    == Starts grade 6 in 2026 ==
+
+    Grade     6     7     8     9
+    Year      2026  2027  2028  2029
+    Syllabus  old   new   new   new
+    Limit     -     0     1     2
+    Bridged   0     0     2     3
+    """
+  lessons = """
+    Bridging lessons
+      1. At the start of grade 8, in 2028: Expressions (new grade 6)
+        - Collect like terms
+        - Expand a bracket [over the limit]
+      2. At the start of grade 9, in 2029: Charts (new grade 6)
+        - Draw a bar chart
+        - Read a pie chart
+      3. At the start of grade 9, in 2029: Angles (new grade 6)
+        - Measure an angle [over the limit]
+    """
+  expect moved_down.output("report", "grade,limit\n7,0\n8,1\n9,2\n")
+    == "{tables}\n\n{moved_down_findings}\n\n{lessons}\n"
+}
+
+test "a file of limits with no rows adds just the column and the two rows" with scenarios {
+  expect moved_down.output("report", "grade,limit\n")
+    == moved_down.output("report", none)
+      .replace("To bridge\n", "To bridge  Over limit\n")
+      .replace("   5\n", "   5           0\n")
+      .replace("new\n", "new\nLimit     -     -     -     -\nBridged   0     5     0     0\n")
+}
+
+// The class takes grades 5, 6 and 8 under the new syllabus.
+const old_again_in_7 = "4,2027\n5,2027\n6,2028\n7,2030\n8,2030"
+
+test "no lesson waits past a change of syllabus, though a later grade has room" with scenarios {
+  later = "5,Money,Give change\n6,Time,Read a clock\n7,Mass,Weigh in grams\n8,Maps,Use a scale"
+  shapes = "4,Shapes,Name a polygon\n4,Shapes,Find a mirror line\n4,Shapes,Sort solids"
+  subject = Subject {
+    old_rows: "4,Counting,Count in tens\n{later}",
+    new_rows: "{shapes}\n{later}",
+    prerequisites: "",
+    years: old_again_in_7,
+  }
+
+  expected = """
+    These classes meet both syllabuses. The numbers count learning goals.
+
+    Class                   Gaps  Repeats  Missing prerequisites  To bridge  Over limit
+    Starts grade 4 in 2026     3        0                      0          3           1
+
+    == Starts grade 4 in 2026 ==
+
+    Grade     4     5     6     7     8
+    Year      2026  2027  2028  2029  2030
+    Syllabus  old   new   new   old   new
+    Limit     -     1     1     -     5
+    Bridged   0     1     2     0     0
+
+    Gaps
+      Shapes (new grade 4)
+        - Name a polygon [no certain match in the other syllabus]
+        - Find a mirror line [no certain match in the other syllabus]
+        - Sort solids [no certain match in the other syllabus]
+
+    Repeats: none
+
+    Missing prerequisites: none
+
+    Bridging lessons
+      1. At the start of grade 5, in 2027: Shapes (new grade 4)
+        - Name a polygon
+      2. At the start of grade 6, in 2028: Shapes (new grade 4)
+        - Find a mirror line
+        - Sort solids [over the limit]
+    """
+  expect subject.output("report", "grade,limit\n5,1\n6,1\n8,5\n") == "{expected}\n"
+}
