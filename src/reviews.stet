@@ -3,7 +3,7 @@ import csv
 import ./curriculum { Curriculum }
 import ./pairing { Match }
 import ./schedule { Edition }
-import ./sheet { Row }
+import ./sheet { Cell, Row }
 import ./wording
 
 pub const reviews_file = "reviews.csv"
@@ -29,9 +29,6 @@ pub data Reviews {
 
 // A row that has a verdict or a note. `pair` is its two goals, if the syllabuses have them.
 pub data KeptRow { pair: (Size, Size)?, cells: List<Cell> }
-
-// The format decides whether the text is written with a ', to stop a spreadsheet from changing it.
-pub data Cell { text: Text, format: csv.ColumnFormat }
 
 // A row with a blank verdict hasn't been reviewed yet. It decides nothing, and is never refused.
 pub fn read(text: Str, curriculum: Curriculum) -> Reviews {
@@ -102,26 +99,19 @@ fn find_goal(row: Row, edition: Edition, goals: Map<Address, Size>) -> Size {
 
 // Writes the kept rows and then the other uncertain matches, so the sheet can replace the last one.
 pub fn write(curriculum: Curriculum, reviews: Reviews, matches: [Match]) -> Text {
-  var writer = csv.Writer.for_people(',')
   headings = columns.map(column => "{column}") + reviews.note_headings
-  write_row(edit writer, headings.map(text => as_typed(text)))
-  for row in reviews.kept { write_row(edit writer, row.cells) }
+  var rows = [headings.map(text => as_typed(text))] + reviews.kept.map(row => row.cells)
 
   listed = Set.of(reviews.kept.filter_map(row => row.pair))
   no_notes: List<Text> = reviews.note_headings.map(_ => "")
   for found in matches {
     pair = (found.old_goal, found.new_goal)
     if not found.is_certain() and not listed.has(pair) {
-      write_row(edit writer, row_cells(curriculum, pair, "", no_notes))
+      rows.push(row_cells(curriculum, pair, "", no_notes))
     }
   }
 
-  "\u{feff}{writer.take_text()}"  // Without this mark, Excel garbles letters that aren't ASCII.
-}
-
-// There are no nulls, but only this call takes a format for each cell.
-fn write_row(edit writer: csv.Writer, cells: [Cell]) {
-  writer.write_row_with_nulls(cells.map(cell => cell.text), [], cells.map(cell => cell.format))
+  sheet.write(rows)
 }
 
 fn row_cells(

@@ -1,4 +1,5 @@
-// Reads a CSV file that was saved from a spreadsheet, and says where its mistakes are.
+// Reads a CSV file that was saved from a spreadsheet, and says where its mistakes are. Writes one
+// for a spreadsheet to open.
 import csv
 import ./schedule { Grade, Year }
 import ./wording
@@ -144,4 +145,17 @@ fn next_line(edit reader: csv.Reader) -> Line? {
   }
 
   none
+}
+
+// The format decides whether the text is written with a ', to stop a spreadsheet from changing it.
+pub data Cell { text: Text, format: csv.ColumnFormat }
+
+pub fn write(rows: [List<Cell>]) -> Text {
+  var writer = csv.Writer.for_people(',')
+  for cells in rows {
+    // There are no nulls, but only this call takes a format for each cell.
+    writer.write_row_with_nulls(cells.map(cell => cell.text), [], cells.map(cell => cell.format))
+  }
+
+  "\u{feff}{writer.take_text()}"  // Without this mark, Excel garbles letters that aren't ASCII.
 }
