@@ -9,6 +9,7 @@ import ./pairs_report
 import ./reviews { reviews_file }
 import ./sheet { Problem }
 import ./syllabus_files { prerequisites_file, syllabus_file }
+import ./timetable
 
 // Finds what each class of pupils will miss or repeat while a school syllabus changes.
 // FOLDER holds old.csv and new.csv (grade, topic, goal), switch.csv (grade, year)
@@ -17,9 +18,10 @@ import ./syllabus_files { prerequisites_file, syllabus_file }
 data Options { command: Command }
 
 type Command =
-  | pairs(folder: cli.File)   // show how the old topics pair with the new ones
-  | review(folder: cli.File)  // print the uncertain matches as CSV, to fill in as reviews.csv
-  | report(folder: cli.File)  // list what each class misses or repeats, and its bridging lessons
+  | pairs(folder: cli.File)      // show how the old topics pair with the new ones
+  | review(folder: cli.File)     // print the uncertain matches as CSV, to fill in as reviews.csv
+  | report(folder: cli.File)     // list what each class misses or repeats, and its bridging lessons
+  | timetable(folder: cli.File)  // print every class's bridging lessons as CSV
 
 Options is cli.Cli { command as "COMMAND" }
 
@@ -46,6 +48,7 @@ fn run(command: Command) -> Text {
       reviews.write(loaded.curriculum, loaded.reviews, loaded.pairing.matches)
     }
     :report(folder) => class_report.render(load(folder.path()))
+    :timetable(folder) => timetable.render(load(folder.path()))
   }
 }
 

@@ -76,7 +76,7 @@ test "report says so if no class is caught" with scenarios {
 test "control characters in a file don't reach the terminal" with scenarios {
   with_example(() => {
     write_file("in/new.csv", new_csv.utf8_lossy() + "7,Odd\u{1b}[2J,Clear\u{1b}[2J\n")
-    for command in ["pairs in", "report in"] {
+    for command in ["pairs in", "report in", "timetable in"] {
       output = run_command(command).stdout
       expect output.contains("Odd [2J") and not output.contains("\u{1b}")
     }
@@ -92,7 +92,7 @@ test "a mistake in a file exits with 1, and prints no results" with scenarios {
 }
 
 test "so does a mistake in limits.csv, whatever the command" with scenarios {
-  command = each("pairs", "review", "report")
+  command = each("pairs", "review", "report", "timetable")
   (text, mistake) = each(
     ("grade,year,limit\n7,,2\n7,2027,1\n7,2027,3\n", "row 4: grade 7 is listed twice for 2027"),
     ("grade,limit\n7,-1\n", `row 2: the limit must be a whole number from 0 to 9999, not "-1"`),
@@ -466,4 +466,77 @@ test "no lesson waits past a change of syllabus, though a later grade has room" 
         - Sort solids [over the limit]
     """
   expect subject.output("report", "grade,limit\n5,1\n6,1\n8,5\n") == "{expected}\n"
+}
+
+fn timetable_of(rows: [Str]) -> Text {
+  heading = "year,grade,lesson,syllabus,topic grade,topic,goal,latest year,over limit"
+  "\u{feff}{heading}\r\n" + rows.map(row => "{row}\r\n").join("")
+}
+
+const all_at_once = Subject { ..moved_down, years: "6,2027\n7,2027\n8,2027\n9,2027" }
+
+test "timetable lists every class's lessons by year and grade" with scenarios {
+  expect all_at_once.output("timetable", none) == timetable_of([
+    "2027,7,1,new,6,Charts,Draw a bar chart,2029,",
+    "2027,7,1,new,6,Charts,Read a pie chart,2029,",
+    "2027,7,2,new,6,Expressions,Collect like terms,2028,",
+    "2027,7,2,new,6,Expressions,Expand a bracket,2028,",
+    "2027,7,3,new,6,Angles,Measure an angle,2029,",
+    "2027,8,1,new,6,Expressions,Collect like terms,2027,",
+    "2027,8,1,new,6,Expressions,Expand a bracket,2027,",
+    "2027,8,2,new,6,Angles,Measure an angle,2028,",
+    "2027,8,3,new,7,Ratio,Share in a ratio,2028,",
+    "2027,9,1,new,7,Ratio,Share in a ratio,2027,",
+    "2027,9,2,new,8,Equations,Solve a linear equation,2027,",
+  ])
+}
+
+test "timetable follows each year's own limits" with scenarios {
+  limits = "grade,year,limit\n7,,1\n8,,1\n8,2027,3\n9,2027,0\n12,,4\n"
+  expect all_at_once.output("timetable", limits) == timetable_of([
+    "2027,7,1,new,6,Expressions,Collect like terms,2028,",
+    "2027,8,1,new,6,Expressions,Collect like terms,2027,",
+    "2027,8,1,new,6,Expressions,Expand a bracket,2027,",
+    "2027,8,2,new,6,Angles,Measure an angle,2028,",
+    "2027,9,1,new,7,Ratio,Share in a ratio,2027,yes",
+    "2027,9,2,new,8,Equations,Solve a linear equation,2027,yes",
+    "2028,8,2,new,6,Expressions,Expand a bracket,2028,",
+    "2028,9,3,new,7,Ratio,Share in a ratio,2028,",
+    "2029,9,3,new,6,Charts,Draw a bar chart,2029,",
+    "2029,9,3,new,6,Charts,Read a pie chart,2029,",
+    "2029,9,4,new,6,Angles,Measure an angle,2029,",
+  ])
+}
+
+test "a prerequisite may be bridged a year before the lesson that needs it" with scenarios {
+  subject = Subject {
+    old_rows: "4,Counting,Count in tens\n7,Factors,List the factors of a number",
+    new_rows: "4,Factors,List the factors of a number\n4,Primes,Recognize a prime\n"
+      + "5,Money,Give change\n6,Time,Read a clock\n8,Maps,Use a scale",
+    prerequisites: "new,Primes,Factors",
+    years: old_again_in_7,
+  }
+
+  expect subject.output("timetable", "grade,limit\n5,1\n6,1\n") == timetable_of([
+    "2027,5,1,new,4,Factors,List the factors of a number,2028,",
+    "2028,6,2,new,4,Primes,Recognize a prime,2028,",
+  ])
+}
+
+test "with no lessons, or no class that's caught, timetable has only its heading" with scenarios {
+  subject = each(
+    Subject { ..moved_down, old_rows: moved_down.new_rows },
+    Subject { ..moved_down, years: "6,2027\n7,2028\n8,2029\n9,2030" },
+  )
+  expect subject.output("timetable", each(none, some("grade,limit\n7,0"))) == timetable_of([])
+}
+
+// As on the review sheet, a row that has a guarded cell is quoted throughout.
+test "timetable quotes its text, and guards it from a spreadsheet" with scenarios {
+  (given, row) = each(
+    ("=1+2,=3+4", `"2027","5","1","new","4","'=1+2","'=3+4","2027",""`),
+    ("1-2,3-4", `"2027","5","1","new","4","'1-2","'3-4","2027",""`),
+    (`Café,"Add, then ""check"""`, `2027,5,1,new,4,Café,"Add, then ""check""",2027,`),
+  )
+  expect output_of("timetable", "5,Angles,Measure an angle", "4,{given}") == timetable_of([row])
 }
