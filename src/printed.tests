@@ -2,10 +2,13 @@
 import csv
 import ./changeover { Changeover }
 import ./class_report
-import ./model { Model, listed, model_and_changeover, of_unmet_wordings, start_years, uncertain_in }
+import ./model {
+  Model, Slot, listed, model_and_changeover, of_unmet_wordings, start_years, uncertain_in,
+}
 import ./pairs_report
 import ./reviews
 import ./samples { reviews_heading }
+import ./timetable
 import ./worlds { Aim, Unit, plain, random_world, separators, untyped }
 
 fn label(unit: Unit) -> Text { "{unit.name} ({unit.syllabus} grade {unit.grade})" }
@@ -180,6 +183,115 @@ test "the printed report says just what the model does" (seed: u64) {
   for at, start_year in caught { check_class(model, start_year, parts[1 + at]) }
 }
 
+// Limits and the timetable
+
+// Each caught class's lessons, in the order in which a report without limits lists them.
+fn lessons_by_class(model: Model, report: Str) -> List<(Int, List<(Aim, Int)>)> {
+  parts = report.split_text("\n== ").list()
+  caught = start_years.filter(year => model.is_caught(year))
+  List.filled_by(caught.size, at => {
+    items = items_in(paragraphs_in(parts[1 + at])[5], "bridging lessons")
+    (caught[at], lessons_in(model, caught[at], items))
+  })
+}
+
+fn paragraphs_in(text: Str) -> List<Text> { text.trim().split_text("\n\n").map(each => "{each}") }
+
+// A lesson's number goes up whenever the grade or the unit changes.
+fn numbered(slots: [Slot]) -> List<(Int, Slot)> {
+  var listing = List<(Int, Slot)>(), number = 0
+  for at, slot in slots {
+    if at == 0 or slots[at - 1].grade != slot.grade or slots[at - 1].aim.unit != slot.aim.unit {
+      number += 1
+    }
+
+    listing.push((number, slot))
+  }
+
+  listing
+}
+
+fn year_of(model: Model, start_year: Int, grade: Int) -> Int {
+  start_year + grade - model.grades[0]
+}
+
+// Compares a class's details with those that it has without limits.
+fn check_limited_class(model: Model, start_year: Int, slots: [Slot], details: Str, without: Str) {
+  (now, before) = (paragraphs_in(details), paragraphs_in(without))
+  expect now.size == 6 and now[0] == before[0] and now[2..5] == before[2..5]
+
+  limits = model.grades.map(grade => {
+    if model.limit_for(start_year, grade) is some(limit) { "{limit}" } else { "-" }
+  })
+
+  counts = model.grades.map(grade => "{slots.count(slot => slot.grade == grade)}")
+  expect rows_in(now[1])
+    == rows_in(before[1]) + ["limit {limits.join(" ")}", "bridged {counts.join(" ")}"]
+
+  expect items_in(now[5], "bridging lessons") == numbered(slots).map(((number, slot)) => Item {
+    heading: "{number} at the start of grade {slot.grade}, "
+      + "in {year_of(model, start_year, slot.grade)}: {label(slot.aim.unit)}",
+    line: if slot.is_over { "{slot.aim.wording} [over the limit]" } else { slot.aim.wording },
+  })
+}
+
+test "limits change the report's lessons as the model says, and none of its findings" (seed: u64) {
+  set_time_limit(120s)
+  (model, changeover) = model_and_changeover(seed)
+  without = plain(class_report.render(changeover))
+  report = plain(class_report.render(Changeover.read(model.world.sources_with_limits(seed))))
+  classes = lessons_by_class(model, without)
+  if classes.is_empty() {
+    expect report == without
+    return
+  }
+
+  (parts, parts_without) = (report.split_text("\n== ").list(), without.split_text("\n== ").list())
+  expect parts.size == parts_without.size
+  expect paragraphs_in(parts[0])[2..] == remarks(model)
+
+  var summary: List<Text> = ["class gaps repeats missing prerequisites to bridge over limit"]
+  for at, (start_year, lessons) in classes {
+    slots = model.slots(start_year, lessons)
+    summary.push("{summary_row(model, start_year)} {slots.count(slot => slot.is_over)}")
+    check_limited_class(model, start_year, slots, parts[1 + at], parts_without[1 + at])
+  }
+
+  expect rows_in(paragraphs_in(parts[0])[1]) == summary
+}
+
+fn timetable_row(model: Model, start_year: Int, number: Int, slot: Slot) -> Text {
+  "{year_of(model, start_year, slot.grade)},{slot.grade},{number},{slot.aim.unit.syllabus},"
+    + "{slot.aim.cells().replace(",+", ",'+")},{year_of(model, start_year, slot.latest)},"
+    + (if slot.is_over { "yes" } else { "" })
+}
+
+test "the timetable has just the report's lessons, with or without limits" (seed: u64) {
+  set_time_limit(120s)
+  (model, unlimited) = model_and_changeover(seed)
+  limited = Changeover.read(model.world.sources_with_limits(seed))
+  classes = lessons_by_class(model, plain(class_report.render(unlimited)))
+  for has_limits in [false, true] {
+    var expected = List<(Int, Int, Text)>()
+    for (start_year, lessons) in classes {
+      slots = if has_limits {
+        model.slots(start_year, lessons)
+      } else {
+        model.unlimited_slots(start_year, lessons)
+      }
+
+      for (number, slot) in numbered(slots) {
+        year = year_of(model, start_year, slot.grade)
+        expected.push((year, slot.grade, timetable_row(model, start_year, number, slot)))
+      }
+    }
+
+    printed = csv.rows(timetable.render(if has_limits { limited } else { unlimited }), ',')
+    expect printed[1..].map(cells => plain(cells.join(",")))
+      == expected.sorted_by(row => (row.0, row.1)).map(row => row.2)
+  }
+}
+
 // The pairs and the review sheet
 
 fn partners(model: Model, unit: Unit) -> List<Unit> {
@@ -280,6 +392,7 @@ test "the review sheet keeps every verdict and note, and saving it changes nothi
   sources.reviews = sheet
   after = Changeover.read(sources)
   expect class_report.render(after) == class_report.render(before)
+  expect timetable.render(after) == timetable.render(before)
   expect pairs_report.render(after) == pairs_report.render(before)
   expect next_sheet(after) == sheet
 }
