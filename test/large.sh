@@ -41,3 +41,19 @@ expect_count in/reviews.csv ',same,agreed$' 12000
 "$PROGRAM" report in > report
 expect_count report '^Starts grade 1 in 20[12][0-9]  *2000  *0  *[0-9]*  *2000$' 11
 expect_count report 'At the start of grade' 5500
+
+"$PROGRAM" timetable in > timetable
+expect_count timetable '^2027,' 22000
+
+# Each of those goals is needed in the grade that it's due, so with limits none of them can wait.
+awk 'BEGIN { print "grade,limit"; for (grade = 1; grade <= 12; grade++) print grade ",500" }' > in/limits.csv
+"$PROGRAM" report in > report
+expect_count report '^Starts grade 1 in .*  2000  *1500$' 11
+
+# With no prerequisites they can. A class with n grades left has room for 500n of its 2,000.
+echo syllabus,topic,prerequisite > in/prerequisites.csv
+"$PROGRAM" report in > report
+expect_count report '^    - .* \[over the limit\]$' 3000
+"$PROGRAM" timetable in > timetable
+expect_count timetable ',new,' 22000
+expect_count timetable ',yes' 3000
