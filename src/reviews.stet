@@ -100,18 +100,19 @@ fn find_goal(row: Row, edition: Edition, goals: Map<Address, Size>) -> Size {
 // Writes the kept rows and then the other uncertain matches, so the sheet can replace the last one.
 pub fn write(curriculum: Curriculum, reviews: Reviews, matches: [Match]) -> Text {
   headings = columns.map(column => "{column}") + reviews.note_headings
-  var rows = [headings.map(text => as_typed(text))] + reviews.kept.map(row => row.cells)
-
   listed = Set.of(reviews.kept.filter_map(row => row.pair))
   no_notes: List<Text> = reviews.note_headings.map(_ => "")
-  for found in matches {
-    pair = (found.old_goal, found.new_goal)
-    if not found.is_certain() and not listed.has(pair) {
-      rows.push(row_cells(curriculum, pair, "", no_notes))
-    }
-  }
+  sheet.write(add_row => {
+    add_row(headings.map(text => as_typed(text)))
+    for row in reviews.kept { add_row(row.cells) }
 
-  sheet.write(rows)
+    for found in matches {
+      pair = (found.old_goal, found.new_goal)
+      if not found.is_certain() and not listed.has(pair) {
+        add_row(row_cells(curriculum, pair, "", no_notes))
+      }
+    }
+  })
 }
 
 fn row_cells(

@@ -150,12 +150,13 @@ fn next_line(edit reader: csv.Reader) -> Line? {
 // The format decides whether the text is written with a ', to stop a spreadsheet from changing it.
 pub data Cell { text: Text, format: csv.ColumnFormat }
 
-pub fn write(rows: [List<Cell>]) -> Text {
+// `fill` is given a function that adds a row.
+pub fn write(fill: fn(fn([Cell]))) -> Text {
   var writer = csv.Writer.for_people(',')
-  for cells in rows {
+  fill(cells => {
     // There are no nulls, but only this call takes a format for each cell.
     writer.write_row_with_nulls(cells.map(cell => cell.text), [], cells.map(cell => cell.format))
-  }
+  })
 
   "\u{feff}{writer.take_text()}"  // Without this mark, Excel garbles letters that aren't ASCII.
 }

@@ -1,6 +1,7 @@
 // The sheet that `changeover timetable` prints.
 import ./booking
 import ./changeover { Changeover }
+import ./curriculum { Curriculum }
 import ./journey { Journey }
 import ./limits { Limits }
 import ./sheet { Cell }
@@ -11,7 +12,7 @@ const columns: List<Str> = [
   "over limit",
 ]
 
-data Row { year: Int, grade: Int, cells: List<Cell> }
+data Row { year: Int, latest_year: Int, lesson: Int, booked: Booking }
 
 // A row for each goal that any class is bridged in.
 pub fn render(changeover: Changeover) -> Text {
@@ -20,33 +21,37 @@ pub fn render(changeover: Changeover) -> Text {
   for start_year in changeover.schedule.caught_start_years() {
     class = Journey(changeover, start_year)
     bookings = booking.book(class, limits.for_class(class.cohort))
-    for (number, together) in booking.numbered_lessons(class, bookings) {
-      for each in together { rows.push(row_for(class, number, each)) }
+    for (lesson, together) in booking.numbered_lessons(class, bookings) {
+      for booked in together {
+        year = class.cohort.year_in(booked.grade)
+        latest_year = class.cohort.year_in(booked.request.latest)
+        rows.push(Row { year, latest_year, lesson, booked })
+      }
     }
   }
 
   // Only one class takes a grade in a year, and the sort is stable, so that keeps the report's
   // order.
-  rows.sort_by(row => (row.year, row.grade))
-  sheet.write([columns.map(column => general(column))] + rows.map(row => row.cells))
+  rows.sort_by(row => (row.year, row.booked.grade))
+  sheet.write(add_row => {
+    add_row(columns.map(column => general(column)))
+    for row in rows { add_row(row.cells(changeover.curriculum)) }
+  })
 }
 
-fn row_for(class: Journey, number: Int, booked: Booking) -> Row {
-  year = class.cohort.year_in(booked.grade)
-  topic = class.curriculum.topic_of(booked.request.goal)
-  cells: List<Cell> = [
-    general("{year}"),
-    general("{booked.grade}"),
-    general("{number}"),
+fn Row.cells(self, curriculum: Curriculum) -> List<Cell> {
+  topic = curriculum.topic_of(@booked.request.goal)
+  [
+    general("{@year}"),
+    general("{@booked.grade}"),
+    general("{@lesson}"),
     general(topic.edition.word),
     general("{topic.grade}"),
     Cell { text: topic.name, format: :words },
-    Cell { text: class.curriculum.goals[booked.request.goal].wording, format: :words },
-    general("{class.cohort.year_in(booked.request.latest)}"),
-    general(if booked.is_over_limit { "yes" } else { "" }),
+    Cell { text: curriculum.goals[@booked.request.goal].wording, format: :words },
+    general("{@latest_year}"),
+    general(if @booked.is_over_limit { "yes" } else { "" }),
   ]
-
-  Row { year, grade: booked.grade, cells }
 }
 
 fn general(text: Str) -> Cell { Cell { text, format: :general } }
