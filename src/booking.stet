@@ -2,11 +2,58 @@
 import ./bridging { Lesson }
 import ./journey { Journey }
 import ./limits { ClassLimits }
-import ./waiting { Booking, Request }
+import ./waiting {
+  Booking, Request, is_allowed, is_listed_in_order, is_over_only_if_needed, waits_only_if_needed,
+}
+
+// Whether a lesson on a goal can't be put off past this grade.
+pub spec fn must_stop(class: Journey, grade: Int, goal: Int) -> Bool {
+  class.needs_by(grade, goal)
+    or grade == class.cohort.schedule.last_grade
+    or class.is_under_syllabus_of(goal, grade) != class.is_under_syllabus_of(goal, grade + 1)
+}
+
+// Whether a request is for one of the lessons without limits, and runs from that lesson's grade to
+// the first that it can't be put off past.
+pub spec fn is_request_for(class: Journey, lessons: [Lesson], request: Request) -> Bool {
+  request.position < lessons.size
+    and request.goal == lessons[request.position].goal
+    and request.earliest == lessons[request.position].grade
+    and request.latest <= class.cohort.schedule.last_grade
+    and must_stop(class, request.latest, request.goal)
+    and (every grade in request.earliest..request.latest {
+      not must_stop(class, grade, request.goal)
+    })
+    and every grade in request.earliest..=request.latest {
+      class.is_under_syllabus_of(request.goal, grade)
+    }
+}
+
+// Whether each lesson without limits is booked once, no sooner and by its latest grade, and nothing
+// else is booked.
+pub spec fn books_just(class: Journey, lessons: [Lesson], bookings: [Booking]) -> Bool {
+  bookings.all_distinct(each => each.request.position)
+    and (every at in 0..lessons.size {
+      any each in bookings { each.request.position == at }
+    })
+    and every each in bookings {
+      is_request_for(class, lessons, each.request)
+        and each.request.earliest <= each.grade <= each.request.latest
+    }
+}
 
 // Returns the goals in the order in which to teach them.
 pub fn book(class: Journey, limits: ClassLimits) -> List<Booking> {
-  waiting.fit(requests_for(class, bridging.plan(class)), limits)
+  claim if bridging.plan(class) returns unlimited { books_just(class, unlimited, result) }
+  claim every grade, limit in limits { waiting.load(result, grade) <= limit }
+  claim waits_only_if_needed(result, limits) and is_over_only_if_needed(result, limits)
+  claim is_listed_in_order(result)
+
+  unlimited = bridging.plan(class)
+  requests = requests_for(class, unlimited)
+  bookings = waiting.fit(requests, limits)
+  proof all_are_booked(class, unlimited, requests, bookings)
+  bookings
 }
 
 // Goals of one topic that are taught together make one lesson. They're numbered from 1.
@@ -16,8 +63,21 @@ pub fn numbered_lessons(class: Journey, bookings: [Booking]) -> List<(Int, List<
   List.filled_by(lessons.size, at => (at + 1, copy lessons[at]))
 }
 
+spec fn are_requests_for(class: Journey, lessons: [Lesson], requests: [Request]) -> Bool {
+  requests.size == lessons.size and every at, request in requests {
+    request.position == at and is_request_for(class, lessons, request)
+  }
+}
+
 // Finds each lesson's latest grade.
 fn requests_for(class: Journey, lessons: [Lesson]) -> List<Request> {
+  proved require every lesson in lessons {
+    class.cohort.schedule.first_grade <= lesson.grade <= class.cohort.schedule.last_grade
+      and bridging.can_bridge(class, lesson.grade, lesson.goal)
+  }
+
+  claim are_requests_for(class, lessons, result)
+
   first = class.cohort.schedule.first_grade
   can_wait = List.filled_by(
     class.cohort.schedule.last_grade + 1 - first,
@@ -26,9 +86,23 @@ fn requests_for(class: Journey, lessons: [Lesson]) -> List<Request> {
 
   var requests = List<Request>()
   for position, lesson in lessons {
+    invariant requests.size == position
+    invariant every at, request in requests {
+      request.position == at and is_request_for(class, lessons, request)
+    }
+
     topic = class.curriculum.goals[lesson.goal].topic
     var latest = lesson.grade
-    while can_wait[latest - first][topic] { latest += 1 }
+    while can_wait[latest - first][topic] {
+      invariant lesson.grade <= latest <= class.cohort.schedule.last_grade
+      invariant every grade in lesson.grade..latest { not must_stop(class, grade, lesson.goal) }
+      invariant every grade in lesson.grade..=latest {
+        class.is_under_syllabus_of(lesson.goal, grade)
+      }
+
+      latest += 1
+    }
+
     requests.push(Request { position, goal: lesson.goal, earliest: lesson.grade, latest })
   }
 
@@ -37,6 +111,13 @@ fn requests_for(class: Journey, lessons: [Lesson]) -> List<Request> {
 
 // A flag for each topic, which is set if a lesson on it can be put off from this grade to the next.
 fn can_wait_past(class: Journey, grade: Int) -> List<Bool> {
+  claim result.size == class.curriculum.topics.size
+  claim every at, goal in class.curriculum.goals {
+    if class.curriculum.topics[goal.topic].grade < grade {
+      result[goal.topic] == not must_stop(class, grade, at)
+    }
+  }
+
   cohort = class.cohort
   if grade == cohort.schedule.last_grade
       or cohort.edition_in(grade + 1) != cohort.edition_in(grade) {
@@ -44,4 +125,22 @@ fn can_wait_past(class: Journey, grade: Int) -> List<Bool> {
   }
 
   class.curriculum.prerequisites_of(class.studied_in(grade)).map(is_needed => not is_needed)
+}
+
+proof fn all_are_booked(
+  class: Journey,
+  lessons: [Lesson],
+  requests: [Request],
+  bookings: [Booking],
+) {
+  require are_requests_for(class, lessons, requests)
+  require is_permutation(bookings.map(each => each.request), requests)
+  require every each in bookings { each.request.earliest <= each.grade <= each.request.latest }
+  claim books_just(class, lessons, bookings)
+
+  spec booked = bookings.map(each => each.request)
+  permutation_has_same_items(booked, requests)
+  permutation_distinct(booked, requests, request => request.position)
+  prove every at in 0..lessons.size { booked.has(requests[at]) }
+  prove every at, each in bookings { booked[at] == each.request and requests.has(each.request) }
 }

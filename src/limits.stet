@@ -43,9 +43,24 @@ fn limit_in(row: Row) -> Limit {
   fail row.problem("the limit must be a whole number from 0 to 9999, not \"{cell}\"")
 }
 
+// The limit on a grade, in the year that a class takes it.
+pub spec fn Limits.on(self, cohort: Cohort, grade: Int) -> Limit? {
+  year = cohort.start_year + (grade - cohort.schedule.first_grade)
+  for_year = @exceptions.get((grade, year))
+  if for_year is none { @usual.get(grade) } else { for_year }
+}
+
 pub fn Limits.for_class(self, cohort: Cohort) -> ClassLimits {
+  spec first = cohort.schedule.first_grade
+  claim every grade in first..=cohort.schedule.last_grade {
+    result.get(grade) == @on(cohort, grade)
+  }
+
   var found: ClassLimits = Map()
   for grade in cohort.schedule.first_grade..cohort.schedule.last_grade + 1 {
+    invariant every done in first..grade { found.get(done) == @on(cohort, done) }
+    invariant every done, _ in found { done < grade }
+
     limit = @exceptions.get((grade, cohort.year_in(grade))) else @usual.get(grade)
     if limit is some(count) { found[grade] = count }
   }
