@@ -1,5 +1,8 @@
 // Fits a class's bridging lessons into its teaching time, without making any of them too late.
-import ./bridging { Lesson }
+part booking_lemmas
+
+import ./bridging { Lesson, has_covered, has_met, is_in_order, is_ready_for }
+import ./curriculum
 import ./journey { Journey }
 import ./limits { ClassLimits }
 import ./waiting {
@@ -42,17 +45,63 @@ pub spec fn books_just(class: Journey, lessons: [Lesson], bookings: [Booking]) -
     }
 }
 
+pub spec fn as_lessons(bookings: [Booking]) -> [Lesson] {
+  bookings.map(each => Lesson { goal: each.request.goal, grade: each.grade })
+}
+
+pub spec fn is_needed(class: Journey, bookings: [Booking], booking: Booking) -> Bool {
+  class.is_gap(booking.request.goal)
+    or class.needs_by(booking.grade, booking.request.goal)
+    or any other in bookings {
+      other.grade >= booking.grade
+        and class.is_gap(other.request.goal)
+        and class.curriculum.goal_depends_on(other.request.goal, booking.request.goal)
+    }
+}
+
 // Returns the goals in the order in which to teach them.
 pub fn book(class: Journey, limits: ClassLimits) -> List<Booking> {
+  spec first = class.cohort.schedule.first_grade
+  spec last = class.cohort.schedule.last_grade
   claim if bridging.plan(class) returns unlimited { books_just(class, unlimited, result) }
   claim every grade, limit in limits { waiting.load(result, grade) <= limit }
   claim waits_only_if_needed(result, limits) and is_over_only_if_needed(result, limits)
   claim is_listed_in_order(result)
 
+  // Waiting does no harm. Each lesson still teaches something new, after its prerequisites.
+  claim is_in_order(class, as_lessons(result))
+
+  // None comes after an ordinary topic or another lesson that depends on it.
+  claim every each in result {
+    every grade in first..each.grade { not class.needs_by(grade, each.request.goal) }
+  }
+
+  claim every at, each in result {
+    every earlier in result[..at] {
+      not class.curriculum.goal_depends_on(earlier.request.goal, each.request.goal)
+    }
+  }
+
+  // The class is ready for each grade, and leaves school with no gap.
+  claim every grade in first..=last { is_ready_for(class, as_lessons(result), grade) }
+  claim every goal in 0..class.curriculum.goals.size {
+    if class.is_under_syllabus_of(goal, last) {
+      has_covered(class, as_lessons(result), last + 1, goal)
+    }
+  }
+
+  // Each fills a gap, or is needed by its grade's topics, or by a gap that isn't filled sooner.
+  claim every each in result { is_needed(class, result, each) }
+
   unlimited = bridging.plan(class)
   requests = requests_for(class, unlimited)
   bookings = waiting.fit(requests, limits)
   proof all_are_booked(class, unlimited, requests, bookings)
+  proof order_is_kept(class, unlimited, bookings, limits)
+  proof bookings_are_in_order(class, unlimited, bookings)
+  proof bookings_are_in_time(class, unlimited, bookings)
+  proof bookings_are_needed(class, unlimited, bookings)
+  proof bridging.dependents_come_later(class, as_lessons(bookings))
   bookings
 }
 
@@ -125,22 +174,4 @@ fn can_wait_past(class: Journey, grade: Int) -> List<Bool> {
   }
 
   class.curriculum.prerequisites_of(class.studied_in(grade)).map(is_needed => not is_needed)
-}
-
-proof fn all_are_booked(
-  class: Journey,
-  lessons: [Lesson],
-  requests: [Request],
-  bookings: [Booking],
-) {
-  require are_requests_for(class, lessons, requests)
-  require is_permutation(bookings.map(each => each.request), requests)
-  require every each in bookings { each.request.earliest <= each.grade <= each.request.latest }
-  claim books_just(class, lessons, bookings)
-
-  spec booked = bookings.map(each => each.request)
-  permutation_has_same_items(booked, requests)
-  permutation_distinct(booked, requests, request => request.position)
-  prove every at in 0..lessons.size { booked.has(requests[at]) }
-  prove every at, each in bookings { booked[at] == each.request and requests.has(each.request) }
 }

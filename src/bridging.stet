@@ -154,7 +154,7 @@ proof fn coverage_lasts(class: Journey, lessons: [Lesson], grade: Int) {
 }
 
 // A lesson's prerequisites were covered before it, so none of them can have a later lesson.
-proof fn dependents_come_later(class: Journey, lessons: [Lesson]) {
+pub proof fn dependents_come_later(class: Journey, lessons: [Lesson]) {
   require is_in_order(class, lessons)
   claim every at, lesson in lessons {
     every earlier in lessons[..at] {

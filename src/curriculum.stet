@@ -112,7 +112,7 @@ spec fn Curriculum.has_needs_from(self, first: Int, is_wanted: [Bool], is_needed
   }
 }
 
-proof fn dependence_is_transitive(curriculum: Curriculum, a: Int, b: Int, c: Int) {
+pub proof fn dependence_is_transitive(curriculum: Curriculum, a: Int, b: Int, c: Int) {
   decreases a
   claim if curriculum.depends_on(a, b) and curriculum.depends_on(b, c) {
     curriculum.depends_on(a, c)
