@@ -67,6 +67,7 @@ pub fn book(class: Journey, limits: ClassLimits) -> List<Booking> {
   claim every grade, limit in limits { waiting.load(result, grade) <= limit }
   claim waits_only_if_needed(result, limits) and is_over_only_if_needed(result, limits)
   claim is_listed_in_order(result)
+  claim waiting.has_fewest_over(result, limits)
 
   // Waiting does no harm. Each lesson still teaches something new, after its prerequisites.
   claim is_in_order(class, as_lessons(result))

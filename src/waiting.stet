@@ -67,6 +67,17 @@ pub spec fn is_listed_in_order(bookings: [Booking]) -> Bool {
   }
 }
 
+pub spec fn count_over(bookings: [Booking]) -> Int { bookings.count(each => each.is_over_limit) }
+
+// Whether no other way of letting these goals wait puts fewer over the limits.
+pub spec fn has_fewest_over(bookings: [Booking], limits: ClassLimits) -> Bool {
+  every rival: List<Booking> {
+    if is_allowed(rival, bookings.map(each => each.request), limits) {
+      count_over(bookings) <= count_over(rival)
+    }
+  }
+}
+
 // Returns the goals in the order in which to teach them.
 //
 // Each grade is to take its most urgent goals first. No goal's grade depends on a less urgent one,
@@ -76,6 +87,7 @@ pub fn fit(requests: [Request], limits: ClassLimits) -> List<Booking> {
   claim waits_only_if_needed(result, limits)
   claim is_over_only_if_needed(result, limits)
   claim is_listed_in_order(result)
+  claim has_fewest_over(result, limits)
 
   by_urgency = requests.sorted_by(each => (each.latest, each.position))
   var bookings = List<Booking>(), room = copy limits
@@ -103,27 +115,42 @@ pub fn fit(requests: [Request], limits: ClassLimits) -> List<Booking> {
     if edit room.get(grade) is some(left) and left > 0 { left -= 1 }
   }
 
-  bookings.sorted_by(booking => (booking.grade, booking.request.position))
+  bookings.sort_by(booking => (booking.grade, booking.request.position))
+  proof fewest_are_over(bookings, requests, limits)
+  bookings
 }
 
-// No other way of letting the goals wait puts fewer over the limits.
-//
+proof fn fewest_are_over(best: [Booking], requests: [Request], limits: ClassLimits) {
+  require waits_only_if_needed(best, limits), is_over_only_if_needed(best, limits)
+  require is_allowed(best, requests, limits)
+  claim has_fewest_over(best, limits)
+
+  spec own = best.map(each => each.request)
+  prove every rival: List<Booking> {
+    if is_allowed(rival, own, limits) { count_over(best) <= count_over(rival) }
+  } by {
+    if is_allowed(rival, own, limits) { rival_does_no_better(best, rival, own, limits) }
+  }
+}
+
 // The goals in crowded grades can't be taken in any others, and those grades are all full. So any
 // rival has at least as many goals in them, and no more of those within the limits.
-pub proof fn fewest_are_over(requests: [Request], limits: ClassLimits, rival: [Booking]) {
-  require is_allowed(rival, requests, limits)
-  claim if fit(requests, limits) returns best {
-    best.count(each => each.is_over_limit) <= rival.count(each => each.is_over_limit)
-  }
+proof fn rival_does_no_better(
+  best: [Booking],
+  rival: [Booking],
+  requests: [Request],
+  limits: ClassLimits,
+) {
+  require waits_only_if_needed(best, limits), is_over_only_if_needed(best, limits)
+  require is_allowed(best, requests, limits), is_allowed(rival, requests, limits)
+  claim count_over(best) <= count_over(rival)
 
-  if fit(requests, limits) returns best {
-    rival_is_as_crowded(best, rival, requests, limits)
-    rival_fits_no_more(best, rival, limits, 100)
-    prove best.count(each => is_crowded(best, each.grade))
-      == best.count(each => each.is_over_limit) + crowded_load(best, best, 100)
-    prove rival.count(each => is_crowded(best, each.grade))
-      <= rival.count(each => each.is_over_limit) + crowded_load(best, rival, 100)
-  }
+  rival_is_as_crowded(best, rival, requests, limits)
+  rival_fits_no_more(best, rival, limits, 100)
+  prove best.count(each => is_crowded(best, each.grade))
+    == count_over(best) + crowded_load(best, best, 100)
+  prove rival.count(each => is_crowded(best, each.grade))
+    <= count_over(rival) + crowded_load(best, rival, 100)
 }
 
 // Whether a grade has a goal that's over the limit, or made one wait for a crowded grade.
