@@ -102,7 +102,6 @@ pub fn book(class: Journey, limits: ClassLimits) -> List<Booking> {
   proof bookings_are_in_order(class, unlimited, bookings)
   proof bookings_are_in_time(class, unlimited, bookings)
   proof bookings_are_needed(class, unlimited, bookings)
-  proof bridging.dependents_come_later(class, as_lessons(bookings))
   bookings
 }
 

@@ -11,12 +11,6 @@ proof fn all_are_booked(
   require is_permutation(bookings.map(each => each.request), requests)
   require every each in bookings { each.request.earliest <= each.grade <= each.request.latest }
   claim books_just(class, lessons, bookings)
-
-  spec booked = bookings.map(each => each.request)
-  permutation_has_same_items(booked, requests)
-  permutation_distinct(booked, requests, request => request.position)
-  prove every at in 0..lessons.size { booked.has(requests[at]) }
-  prove every at, each in bookings { booked[at] == each.request and requests.has(each.request) }
 }
 
 spec fn is_of_other_syllabus(class: Journey, goal: Int, other: Int) -> Bool {
@@ -85,6 +79,7 @@ proof fn prerequisite_must_stop(class: Journey, grade: Int, goal: Int, prerequis
     prove every topic in 0..class.curriculum.topics.size {
       if class.curriculum.depends_on(topic, own) { class.curriculum.depends_on(topic, needed) }
     } by {
+      // A topic that needs the goal needs its prerequisite too.
       curriculum.dependence_is_transitive(class.curriculum, topic, own, needed)
     }
   }
@@ -107,14 +102,6 @@ proof fn coverage_carries(
   }
 
   claim if has_covered(class, before, grade, goal) { has_covered(class, after, new_grade, goal) }
-
-  if 0 <= goal < class.curriculum.goals.size {
-    prove every other in class.pairing.counterparts[goal] {
-      is_of_other_syllabus(class, goal, other)
-    }
-
-    prove every other in class.pairing.lookalikes[goal] { is_of_other_syllabus(class, goal, other) }
-  }
 }
 
 proof fn bookings_are_in_order(class: Journey, lessons: [Lesson], bookings: [Booking]) {
@@ -142,7 +129,6 @@ proof fn booking_is_new(class: Journey, lessons: [Lesson], bookings: [Booking], 
   spec grade = bookings[at].grade
   spec before = lessons[..request.position]
   spec earlier = as_lessons(bookings)[..at]
-  prove bridging.can_follow(class, before, lessons[request.position])
   prove every each in bookings[..at] {
     if each.request.goal == request.goal
         or is_of_other_syllabus(class, request.goal, each.request.goal) {
@@ -168,7 +154,8 @@ proof fn booking_is_prepared(class: Journey, lessons: [Lesson], bookings: [Booki
   spec grade = bookings[at].grade
   spec before = lessons[..request.position]
   spec earlier = as_lessons(bookings)[..at]
-  prove bridging.can_follow(class, before, lessons[request.position])
+
+  // Each earlier lesson that could help to cover a prerequisite is still earlier.
   prove every index, each in bookings {
     if each.request.position < request.position
         and (class.curriculum.goal_depends_on(request.goal, each.request.goal)
@@ -204,9 +191,6 @@ proof fn bookings_are_in_time(class: Journey, lessons: [Lesson], bookings: [Book
   }
 
   spec booked = as_lessons(bookings)
-  prove every each in bookings {
-    booked.has(Lesson { goal: each.request.goal, grade: each.grade })
-  }
 
   prove every grade in 0..=last + 1 {
     every goal in 0..class.curriculum.goals.size {
@@ -230,14 +214,5 @@ proof fn bookings_are_needed(class: Journey, lessons: [Lesson], bookings: [Booki
   bridging.dependents_come_later(class, lessons)
   prove every each in bookings { is_needed(class, bookings, each) } by {
     prove bridging.is_needed(class, lessons, lessons[each.request.position])
-    prove every other in bookings {
-      if class.curriculum.goal_depends_on(other.request.goal, each.request.goal) {
-        other.grade >= each.grade
-      }
-    }
-
-    prove if class.needs_by(each.request.earliest, each.request.goal) {
-      each.grade == each.request.earliest
-    }
   }
 }

@@ -229,6 +229,8 @@ proof fn rival_fits_no_more(best: [Booking], rival: [Booking], limits: ClassLimi
     if is_crowded(best, end - 1) {
       prove is_full(best, limits, end - 1)
       prove crowded_load(best, best, end) == crowded_load(best, best, end - 1) + load(best, end - 1)
+
+      // This grade adds its whole limit to the best's count, and at most that to the rival's.
       prove crowded_load(best, rival, end)
         == crowded_load(best, rival, end - 1) + load(rival, end - 1)
     }
