@@ -7,9 +7,10 @@ through school, and lists its gaps, repeats, missing prerequisites and bridging 
 ## Running it
 
     stet build -o tmp/changeover
-    tmp/changeover pairs example     # which topics moved, or were split or combined
-    tmp/changeover review example    # the uncertain matches, as a sheet to fill in
-    tmp/changeover report example    # what each class misses or repeats, and how to bridge it
+    tmp/changeover pairs example      # which topics moved, or were split or combined
+    tmp/changeover review example     # the uncertain matches, as a sheet to fill in
+    tmp/changeover report example     # what each class misses or repeats, and how to bridge it
+    tmp/changeover timetable example  # every class's bridging lessons, as one sheet
 
 Part of the report for one class:
 
@@ -39,6 +40,7 @@ A folder like [example/](example), of CSV files in UTF-8, each with a heading ro
 | prerequisites.csv | syllabus, topic, prerequisite | each topic that another needs, in the `old` or the `new` syllabus. It may have no rows |
 | switch.csv | grade, year | each grade, with the first year in which it uses the new syllabus |
 | reviews.csv (optional) | see below | each match that staff have reviewed |
+| limits.csv (optional) | grade, limit, and optionally year | each grade that has only so much time for bridging |
 
 A grade is a number from 0 to 99, so write kindergarten as 0. Write the school year 2027–28 as 2027.
 If several grades have a topic of the same name, tell them apart in prerequisites.csv with the
@@ -68,9 +70,57 @@ class that misses it has a gap, marked `[may also need …, not yet reviewed]`. 
 has that effect while it's still suggested. Once you confirm one part, another stays suggested only
 if it has no certain match, and the whole goal is its likeliest. So review a goal's parts together.
 
+## Fitting the lessons into the teaching time
+
+Without limits, each goal is bridged in the first year that it can be. To spread them out, say in
+limits.csv how many goals a grade can bridge in one year, from 0 to 9999. **Limits count goals, not
+hours.** A row with a year holds for that year alone, and overrides the grade's row without one.
+Where no row applies, there's no limit.
+
+    grade,year,limit
+    9,,2
+    10,,2
+    10,2028,1
+
+A class is bridged in the same goals as before, but each may wait until its *latest grade*: the
+first in which one of the class's topics needs it, or else the class's last. **No lesson waits past
+a change of syllabus,** even if a later grade has room. Each grade takes its most urgent goals
+first. A goal that has reached its latest grade is taken even past the limit, and is marked.
+
+With that file in a copy of example/, the summary gains the column `Over limit`, and one class has:
+
+    Grade     7     8     9     10
+    Year      2025  2026  2027  2028
+    Syllabus  old   old   new   new
+    Limit     -     -     2     1
+    Bridged   0     0     2     2
+    ...
+    Bridging lessons
+      1. At the start of grade 9, in 2027: Linear equations (new grade 8)
+        - Solve a linear equation in one unknown
+        - Write an equation for a word problem
+      2. At the start of grade 10, in 2028: Area (new grade 8)
+        - Calculate the area of a triangle
+      3. At the start of grade 10, in 2028: Right triangles (new grade 8)
+        - Find a missing side with Pythagoras' theorem [over the limit]
+
+## The timetable
+
+`timetable` prints the report's lessons for a spreadsheet, with or without limits.csv. It has a row
+for each goal, by year and then by grade. `lesson` is the report's number, the next three columns
+say where the goal comes from, and `latest year` is when the class takes the goal's latest grade.
+With the limits above:
+
+    year,grade,lesson,syllabus,topic grade,topic,goal,latest year,over limit
+    2027,8,1,new,7,Expressions,Simplify an expression by collecting like terms,2027,
+    2027,9,1,new,8,Linear equations,Solve a linear equation in one unknown,2027,
+    2027,9,1,new,8,Linear equations,Write an equation for a word problem,2027,
+    2028,10,2,new,8,Area,Calculate the area of a triangle,2028,
+    2028,10,3,new,8,Right triangles,Find a missing side with Pythagoras' theorem,2028,yes
+
 ## What's proved, and what's tested
 
-Proved for any topics, verdicts and switch years, whenever the program returns an answer:
+Proved for any topics, verdicts, switch years and limits, whenever the program returns an answer:
 
 - **Ordering.** Putting the topics in teaching order keeps every one, with just its own goals and
   its own prerequisites.
@@ -93,13 +143,20 @@ Proved for any topics, verdicts and switch years, whenever the program returns a
 - **Enough lessons.** With them, a class starts each grade having covered all that the grade's
   topics need from earlier grades, and leaves school with no gap.
 - **No needless lesson.** Each one fills a gap, or is a prerequisite of one of that grade's topics
-  or of a lesson that fills a gap in that grade. It never teaches what the class has already
-  covered.
-- **The grade of a lesson.** It's later than the goal's own grade, and under the goal's syllabus. A
-  gap's lesson is in the first such grade, unless other lessons have covered it by then.
+  or of a lesson that fills a gap in that grade or a later one. It never teaches what the class has
+  already covered.
+- **The grade of a lesson.** It's later than the goal's own grade, and under the goal's syllabus.
+  Without limits, a gap's lesson is in the first such grade, unless other lessons have covered it by
+  then.
+- **Waiting.** A class is bridged in just the same goals as without limits, each once, no sooner,
+  and by its latest grade. A goal waits only past a grade that's full and has no less urgent goal.
+  Within a grade, the goals keep their order without limits.
+- **Limits.** A year's own limit overrides the grade's usual one. The goals that are marked as over
+  are exactly those listed after their grade's limit is used up, and they're in their latest grade.
+  No other way of letting goals wait, up to their latest grades, puts fewer over.
 
-The proofs start from the topics, verdicts and years as they were read, and stop at the lists of
-findings and lessons. So these are only tested:
+The proofs start from the topics, verdicts, years and limits as they were read, and stop at the
+lists of findings and lessons. So these are only tested:
 
 - Reading the files, and refusing their mistakes.
 - That a new review sheet keeps every verdict and note, and that saving it changes no result.
@@ -108,14 +165,15 @@ findings and lessons. So these are only tested:
 - That a goal which namesake topics have in several unchanged grades does get its matches. It's
   proved that it gets no wrong ones.
 - Which uncertain matches to suggest, and labeling topics as split or combined.
-- Handing each class to the proved steps, and all that's printed.
+- Handing each class to the proved steps, and all that's printed. That includes numbering the
+  lessons, and that the timetable and the report give the same ones.
 
 Random changeovers are compared with a slow model of the rules. They have up to six grades, anywhere
 from 0 to 99, with untidy files, and with names and wordings that recur. The model checks what was
-read, the certain and the suggested matches, the findings and each lesson's grade. It also reads
-back the printed report, the table of pairs and the review sheet, which is then saved and used. With
-24,000 goals in each syllabus, a command takes a few seconds, or about ten if every goal was
-reworded.
+read, the certain and the suggested matches, the findings and each lesson's grade, with and without
+random limits. It also reads back the printed report, the timetable, the table of pairs and the
+review sheet, which is then saved and used. With 24,000 goals in each syllabus, a command takes a
+few seconds, or about ten if every goal was reworded.
 
 Checked on every run: that each topic is ordered after its prerequisites, and that its grade is one
 of those that a class is followed through.
