@@ -2,7 +2,10 @@
 
 ## Open questions about the spec
 
-None.
+- **Should a waiver hold for a gap that something else needs?** The ticket on waivers says that a
+  waived gap gets no lesson, and doesn't mention prerequisites. But a lesson must follow its own
+  (rule 4), and a waiver can't stand in for teaching one (rule 14). So for now, if a topic that the
+  class studies or another of its lessons needs a waived gap, it's still bridged, as a prerequisite.
 
 ## Rules that must always hold
 
@@ -15,16 +18,18 @@ None.
    missing prerequisites is left out.
 4. A bridging lesson comes after its own prerequisites.
 5. A bridging lesson comes before anything that depends on it.
-6. With its bridging lessons, a class leaves school with no gap.
+6. With its bridging lessons, a class leaves school with no gap, except those that staff waived for
+   it.
 7. No bridging lesson teaches what the class has already covered.
-8. Every bridging lesson fills a gap, or is a prerequisite of a topic in its grade, or of a lesson
-   that fills a gap in that grade or a later one.
+8. Every bridging lesson fills a gap that isn't waived, or is a prerequisite of a topic in its
+   grade, or of a lesson that fills such a gap in that grade or a later one.
 9. No goal or prerequisite that staff gave is lost, or put under another topic.
 10. Saving a new sheet as reviews.csv loses no verdict or note, and changes no result.
 11. Whatever the limits, a class is bridged in the same goals, each once. None is sooner than it is
     without limits, or later than its latest grade.
 12. No other way of letting goals wait, up to their latest grades, puts fewer over the limits.
 13. The timetable and the report give the same lessons.
+14. A waiver never hides a gap, and never counts as having taught it.
 
 ## Other rules
 
@@ -42,8 +47,18 @@ None.
 - A gap's `[also misses …]` leaves out the wordings that the class has met in a certain match. If
   only uncertain matches are lacking, it ends `[may also need …, not yet reviewed]` instead, with
   the topics of each wording that's unmet.
-- Without limits, a gap is bridged at the start of the first later grade that the class takes under
-  the gap's syllabus. Any other lesson is given at the start of the first grade that needs it.
+- A gap's first chance is the first grade after its own that the class takes under its syllabus.
+  Without limits, it's bridged at the start of that grade, unless it's waived. Any other lesson is
+  given at the start of the first grade that needs it.
+- A row of waivers.csv waives a class's gaps in its topic if it has no `from grade`, or their first
+  chance is in that grade or later, whatever the limits. It waives nothing in a topic that's paired
+  with that one, or that needs it, or that it needs.
+- A waived gap that's bridged as a prerequisite is still marked `[waived]` under Gaps. Its lesson is
+  counted, limited and timetabled like any other.
+- waivers.csv is read by every command. A topic that isn't in that syllabus and grade is refused,
+  even if the grade is outside the syllabuses. So is a topic that's listed twice, even if the rows
+  agree, and a file with no heading row. If the heading `from grade` is misspelled, it's an unknown
+  column, so each row holds for every class.
 - With limits, a goal may wait from there until its latest grade. That's the first one in which a
   topic that the class studies needs it, or after which the class changes syllabus or leaves.
 - Each grade takes the goals that are due or waiting, earliest latest grade first, and then in their
@@ -94,5 +109,5 @@ None.
 - Cells may be separated by commas, semicolons, tabs or bars, whichever the heading row uses.
 - Only the first mistake is reported.
 - A file that's a link out of the folder is refused, so each subject needs its own switch.csv. If
-  reviews.csv or limits.csv is misnamed, or is a broken link within the folder, there are no
-  verdicts or no limits.
+  reviews.csv, limits.csv or waivers.csv is misnamed, or is a broken link within the folder, there
+  are no verdicts, no limits or no waivers.
