@@ -7,6 +7,7 @@ import ./reviews { Reviews }
 import ./schedule { Schedule, Year }
 import ./sheet { Problem }
 import ./syllabus_files
+import ./waivers { Waivers }
 import ./wording
 
 pub const switch_file = "switch.csv"
@@ -19,6 +20,7 @@ pub data Sources {
   switch_years: Text,
   reviews: Text? = none,
   limits: Text? = none,
+  waivers: Text? = none,
 }
 
 pub data Changeover {
@@ -27,6 +29,7 @@ pub data Changeover {
   pairing: Pairing,
   schedule: Schedule,
   limits: Limits?,  // This is none if staff gave no file of limits.
+  waivers: Waivers,
 }
   where pairing.counterparts.size == curriculum.goals.size,
     every topic in curriculum.topics { schedule.first_grade <= topic.grade <= schedule.last_grade }
@@ -68,6 +71,7 @@ pub fn Changeover.read(sources: Sources) -> Changeover {
   schedule = read_schedule(sources.switch_years, both)
   Changeover {
     limits: if sources.limits is some(text) { limits.read(text, schedule) } else { none },
+    waivers: if sources.waivers is some(text) { waivers.read(text, both) } else { Map() },
     schedule,
     pairing: matching.pair_goals(both, reviewed.verdicts),
     reviews: reviewed,

@@ -10,11 +10,13 @@ import ./reviews { reviews_file }
 import ./sheet { Problem }
 import ./syllabus_files { prerequisites_file, syllabus_file }
 import ./timetable
+import ./waivers { waivers_file }
 
 // Finds what each class of pupils will miss or repeat while a school syllabus changes.
 // FOLDER holds old.csv and new.csv (grade, topic, goal), switch.csv (grade, year)
 // and prerequisites.csv (syllabus, topic, prerequisite), each with a heading row.
-// It may also hold limits.csv (grade, limit, and optionally year).
+// It may also hold limits.csv (grade, limit, and optionally year)
+// and waivers.csv (syllabus, grade, topic, and optionally from grade).
 data Options { command: Command }
 
 type Command =
@@ -33,6 +35,7 @@ fn load(folder: Path) -> Changeover {
     switch_years: io.read_text("{folder}/{changeover.switch_file}"),
     reviews: read_if_present("{folder}/{reviews_file}"),
     limits: read_if_present("{folder}/{limits_file}"),
+    waivers: read_if_present("{folder}/{waivers_file}"),
   })
 }
 

@@ -104,6 +104,19 @@ test "so does a mistake in limits.csv, whatever the command" with scenarios {
   })
 }
 
+test "and so does one in waivers.csv" with scenarios {
+  command = each("pairs", "review", "report", "timetable")
+  (rows, mistake) = each(
+    ("new,8,Ratio,", `row 2: new.csv has no topic "Ratio" in grade 8`),
+    ("new,7,Ratio,8\nnew,7,ratio,9", "row 3: Ratio (new grade 7) is listed twice"),
+  )
+  with_example(() => {
+    write_file("in/waivers.csv", "syllabus,grade,topic,from grade\n{rows}\n")
+    expect run_command("{command} in")
+      == CommandResult { exit_code: 1, stderr: "changeover: waivers.csv, {mistake}\n" }
+  })
+}
+
 test "a file that can't be read, or a wrong command, exits with 2" with scenarios {
   with_example(() => {
     expect run_command("pairs x")

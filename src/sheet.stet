@@ -1,7 +1,7 @@
 // Reads a CSV file that was saved from a spreadsheet, and says where its mistakes are. Writes one
 // for a spreadsheet to open.
 import csv
-import ./schedule { Grade, Year }
+import ./schedule { Edition, Grade, Year }
 import ./wording
 
 // A mistake in one of the input files. `row` is the number that a spreadsheet shows.
@@ -34,6 +34,12 @@ pub fn Row.grade(self, column: Str) -> Grade {
   cell = @text(column)
   if cell.to_int() is some(number) and Grade.of(number) is some(grade) { return grade }
   fail @problem("the {column} must be a number from 0 to 99, not \"{cell}\"")
+}
+
+pub fn Row.edition(self, column: Str) -> Edition {
+  cell = @text(column)
+  Edition.all.first_where(each => each.word == wording.key(cell))
+    else fail @problem("the {column} must be old or new, not \"{cell}\"")
 }
 
 pub fn Row.year(self, column: Str) -> Year {

@@ -55,9 +55,7 @@ fn Draft.find_or_add(edit self, topic: Topic) -> Size {
 }
 
 fn Draft.add_prerequisite(edit self, row: Row) {
-  word = row.text("syllabus")
-  edition = Edition.all.first_where(each => each.word == wording.key(word))
-    else fail row.problem("the syllabus must be old or new, not \"{word}\"")
+  edition = row.edition("syllabus")
   dependent = @find(row, edition, "topic")
   need = @find(row, edition, "prerequisite")
 
