@@ -1,7 +1,9 @@
 // Fits a class's bridging lessons into its teaching time, without making any of them too late.
 part booking_lemmas
 
-import ./bridging { Lesson, has_covered, has_met, is_in_order, is_ready_for }
+import ./bridging {
+  Lesson, has_covered, has_met, is_in_order, is_ready_for, is_waived_gap, must_fill,
+}
 import ./curriculum
 import ./journey { Journey }
 import ./limits { ClassLimits }
@@ -50,11 +52,11 @@ pub spec fn as_lessons(bookings: [Booking]) -> [Lesson] {
 }
 
 pub spec fn is_needed(class: Journey, bookings: [Booking], booking: Booking) -> Bool {
-  class.is_gap(booking.request.goal)
+  must_fill(class, booking.request.goal)
     or class.needs_by(booking.grade, booking.request.goal)
     or any other in bookings {
       other.grade >= booking.grade
-        and class.is_gap(other.request.goal)
+        and must_fill(class, other.request.goal)
         and class.curriculum.goal_depends_on(other.request.goal, booking.request.goal)
     }
 }
@@ -83,15 +85,16 @@ pub fn book(class: Journey, limits: ClassLimits) -> List<Booking> {
     }
   }
 
-  // The class is ready for each grade, and leaves school with no gap.
+  // The class is ready for each grade, and leaves school with no gap but those waived for it.
   claim every grade in first..=last { is_ready_for(class, as_lessons(result), grade) }
   claim every goal in 0..class.curriculum.goals.size {
-    if class.is_under_syllabus_of(goal, last) {
+    if class.is_under_syllabus_of(goal, last) and not is_waived_gap(class, goal) {
       has_covered(class, as_lessons(result), last + 1, goal)
     }
   }
 
-  // Each fills a gap, or is needed by its grade's topics, or by a gap that isn't filled sooner.
+  // Each fills a gap that isn't waived, or is needed by its grade's topics, or by such a gap that
+  // isn't filled sooner.
   claim every each in result { is_needed(class, result, each) }
 
   unlimited = bridging.plan(class)

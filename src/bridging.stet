@@ -49,9 +49,28 @@ pub spec fn can_bridge(class: Journey, grade: Int, goal: Int) -> Bool {
     and class.curriculum.topics[class.curriculum.goals[goal].topic].grade < grade
 }
 
-// Whether a goal is a gap whose time has come.
+pub spec fn is_first_chance(class: Journey, grade: Int, goal: Int) -> Bool {
+  can_bridge(class, grade, goal) and every sooner in class.cohort.schedule.first_grade..grade {
+    not can_bridge(class, sooner, goal)
+  }
+}
+
+// Whether a goal is a gap that staff waived for this class.
+pub spec fn is_waived_gap(class: Journey, goal: Int) -> Bool {
+  if not class.is_gap(goal) { return false }
+  waiver = class.waivers.get(class.curriculum.goals[goal].topic) else return false
+  from_grade = waiver.from_grade else return true
+  any grade in from_grade..=class.cohort.schedule.last_grade { is_first_chance(class, grade, goal) }
+}
+
+// Whether a goal is a gap that they didn't waive.
+pub spec fn must_fill(class: Journey, goal: Int) -> Bool {
+  class.is_gap(goal) and not is_waived_gap(class, goal)
+}
+
+// Whether it's such a gap, and its time has come.
 pub spec fn is_ripe(class: Journey, grade: Int, goal: Int) -> Bool {
-  class.is_gap(goal) and can_bridge(class, grade, goal)
+  must_fill(class, goal) and can_bridge(class, grade, goal)
 }
 
 pub spec fn has_filled_gaps(class: Journey, lessons: [Lesson], grade: Int) -> Bool {
@@ -60,17 +79,35 @@ pub spec fn has_filled_gaps(class: Journey, lessons: [Lesson], grade: Int) -> Bo
   }
 }
 
-// Whether a lesson fills a gap, or else one of that grade's topics depends on it, or a lesson that
-// fills a gap in that grade does.
+// Whether a lesson fills a gap that isn't waived, or else one of that grade's topics depends on it,
+// or a lesson that fills such a gap in that grade does.
 pub spec fn is_needed(class: Journey, lessons: [Lesson], lesson: Lesson) -> Bool {
-  class.is_gap(lesson.goal) or class.needs_by(lesson.grade, lesson.goal) or any other in lessons {
-    other.grade == lesson.grade
-      and class.is_gap(other.goal)
-      and class.curriculum.goal_depends_on(other.goal, lesson.goal)
-  }
+  must_fill(class, lesson.goal)
+    or class.needs_by(lesson.grade, lesson.goal)
+    or any other in lessons {
+      other.grade == lesson.grade
+        and must_fill(class, other.goal)
+        and class.curriculum.goal_depends_on(other.goal, lesson.goal)
+    }
 }
 
-// Returns the lessons in the order in which to teach them.
+pub fn is_waived(class: Journey, gap: Size) -> Bool {
+  waiver = class.waivers.get(class.curriculum.goals[gap].topic) else return false
+  from_grade = waiver.from_grade else return true
+  first_chance(class, gap) >= from_grade
+}
+
+fn first_chance(class: Journey, gap: Size) -> Int {
+  topic = class.curriculum.topic_of(gap)
+  for grade in topic.grade + 1..class.cohort.schedule.last_grade + 1 {
+    if class.cohort.edition_in(grade) == topic.edition { return grade }
+  }
+
+  panic("the last grade is under a gap's syllabus, and isn't the gap's own")
+}
+
+// Returns the lessons in the order in which to teach them. A waived gap gets one only if it's a
+// prerequisite, since waiving it doesn't teach it.
 pub fn plan(class: Journey) -> List<Lesson> {
   spec first = class.cohort.schedule.first_grade
   spec last = class.cohort.schedule.last_grade
@@ -89,26 +126,29 @@ pub fn plan(class: Journey) -> List<Lesson> {
     }
   }
 
-  // The class leaves school with no gap.
+  // The class leaves school with no gap, except those that staff waived for it.
   claim every goal in 0..class.curriculum.goals.size {
-    if class.is_under_syllabus_of(goal, last) { has_covered(class, result, last + 1, goal) }
+    if class.is_under_syllabus_of(goal, last) and not is_waived_gap(class, goal) {
+      has_covered(class, result, last + 1, goal)
+    }
   }
 
-  // A gap is filled in the first later grade that's under its syllabus. No lesson is sooner than
-  // that, no gap is still open after it, and so no gap's lesson is later.
+  // A gap that isn't waived is filled in the first later grade that's under its syllabus. No lesson
+  // is sooner than that, no such gap is still open after it, and so its lesson is no later.
   claim every lesson in result { can_bridge(class, lesson.grade, lesson.goal) }
   claim every grade in first..=last { has_filled_gaps(class, result, grade) }
   claim every lesson in result {
     every grade in first..lesson.grade { not is_ripe(class, grade, lesson.goal) }
   }
 
-  var is_gap = List.filled(class.curriculum.goals.size, false)
+  var is_to_fill = List.filled(class.curriculum.goals.size, false)
   gaps = class.gaps()
   for at, goal in gaps {
-    invariant is_gap.size == class.curriculum.goals.size
-      and every other, flag in is_gap { flag == gaps[..at].has(other) }
+    invariant is_to_fill.size == class.curriculum.goals.size and every other, flag in is_to_fill {
+      flag == (gaps[..at].has(other) and must_fill(class, other))
+    }
 
-    is_gap[goal] = true
+    is_to_fill[goal] = not is_waived(class, goal)
   }
 
   var lessons = List<Lesson>()
@@ -119,7 +159,7 @@ pub fn plan(class: Journey) -> List<Lesson> {
     invariant every lesson in lessons { can_bridge(class, lesson.grade, lesson.goal) }
     invariant every lesson in lessons { is_needed(class, lessons, lesson) }
 
-    add_lessons(class, grade, is_gap, edit lessons)
+    add_lessons(class, grade, is_to_fill, edit lessons)
   }
 
   proof dependents_come_later(class, lessons)
@@ -163,9 +203,9 @@ pub proof fn dependents_come_later(class: Journey, lessons: [Lesson]) {
   }
 }
 
-spec fn are_gaps(class: Journey, is_gap: [Bool]) -> Bool {
-  is_gap.size == class.curriculum.goals.size
-    and every goal, flag in is_gap { flag == class.is_gap(goal) }
+spec fn are_gaps_to_fill(class: Journey, is_to_fill: [Bool]) -> Bool {
+  is_to_fill.size == class.curriculum.goals.size
+    and every goal, flag in is_to_fill { flag == must_fill(class, goal) }
 }
 
 spec fn is_flagged_covered(class: Journey, is_met: [Bool], goal: Int) -> Bool {
@@ -174,8 +214,8 @@ spec fn is_flagged_covered(class: Journey, is_met: [Bool], goal: Int) -> Bool {
 
 // Adds the lessons for the start of one grade. Goals are numbered so that prerequisites come first,
 // so taking them in order is all that it takes to order the lessons.
-fn add_lessons(class: Journey, grade: Int, is_gap: [Bool], edit lessons: List<Lesson>) {
-  proved require are_gaps(class, is_gap)
+fn add_lessons(class: Journey, grade: Int, is_to_fill: [Bool], edit lessons: List<Lesson>) {
+  proved require are_gaps_to_fill(class, is_to_fill)
   proved require class.cohort.schedule.first_grade <= grade <= class.cohort.schedule.last_grade
   proved require is_in_order(class, lessons) and every lesson in lessons { lesson.grade < grade }
   claim is_in_order(class, lessons) and every lesson in lessons { lesson.grade <= grade }
@@ -189,16 +229,16 @@ fn add_lessons(class: Journey, grade: Int, is_gap: [Bool], edit lessons: List<Le
 
   var is_met = class.taught_before(grade)
   for at, lesson in lessons {
-    invariant is_met.size == is_gap.size
+    invariant is_met.size == is_to_fill.size
       and every goal, flag in is_met { flag == has_met(class, lessons[..at], grade, goal) }
 
     is_met[lesson.goal] = true
   }
 
-  is_due = goals_due(class, grade, is_gap, is_met)
+  is_due = goals_due(class, grade, is_to_fill, is_met)
   spec was_met = is_met
   for goal in 0..class.curriculum.goals.size {
-    invariant is_met.size == is_gap.size
+    invariant is_met.size == is_to_fill.size
       and every other, flag in is_met { flag == has_met(class, lessons, grade, other) }
     invariant is_in_order(class, lessons) and every lesson in lessons { lesson.grade <= grade }
     invariant every lesson in old lessons { lessons.has(lesson) }
@@ -236,16 +276,16 @@ fn add_lessons(class: Journey, grade: Int, is_gap: [Bool], edit lessons: List<Le
   }
 
   // Lessons only add to what's covered.
-  prove every goal in 0..is_gap.size {
+  prove every goal in 0..is_to_fill.size {
     if is_flagged_covered(class, was_met, goal) { has_covered(class, lessons, grade, goal) }
   }
 }
 
 // Flags the goals that the class must have covered before this grade's topics begin. Those are the
-// gaps whose time has come, and the prerequisites of those gaps and of the grade's topics.
-fn goals_due(class: Journey, grade: Int, is_gap: [Bool], is_met: [Bool]) -> List<Bool> {
+// gaps to fill whose time has come, and the prerequisites of those gaps and of the grade's topics.
+fn goals_due(class: Journey, grade: Int, is_to_fill: [Bool], is_met: [Bool]) -> List<Bool> {
   spec count = class.curriculum.goals.size
-  proved require are_gaps(class, is_gap) and is_met.size == count
+  proved require are_gaps_to_fill(class, is_to_fill) and is_met.size == count
   claim result.size == count
   claim every goal in 0..count {
     if result[goal] { can_bridge(class, grade, goal) }
@@ -266,10 +306,10 @@ fn goals_due(class: Journey, grade: Int, is_gap: [Bool], is_met: [Bool]) -> List
   }
 
   claim every goal in 0..count {
-    if result[goal] and not class.is_gap(goal) and not class.needs_by(grade, goal) {
+    if result[goal] and not must_fill(class, goal) and not class.needs_by(grade, goal) {
       any gap in 0..count {
         result[gap]
-          and class.is_gap(gap)
+          and must_fill(class, gap)
           and not is_flagged_covered(class, is_met, gap)
           and class.curriculum.goal_depends_on(gap, goal)
       }
@@ -280,7 +320,7 @@ fn goals_due(class: Journey, grade: Int, is_gap: [Bool], is_met: [Bool]) -> List
   is_owed_now = class.cohort.edition_in(grade) == class.cohort.final_edition()
   is_due_gap = List.filled_by(curriculum.goals.size, goal => {
     is_owed_now
-      and is_gap[goal]
+      and is_to_fill[goal]
       and curriculum.topic_of(goal).grade < grade
       and not class.pairing.is_covered(goal, other => is_met[other])
   })

@@ -78,3 +78,48 @@ test "nor does one in a goal make it a gap" {
   goal = each("Add frac\u{ad}tions (x)", "Add fractions (\u{200e}x\u{200e})")
   expect lessons_of(changeover_of("8,A,{goal}", "8,A,Add fractions (x)")) == ""
 }
+
+test "a waived gap gets no lesson, and the other gaps still do" {
+  expect lessons_of(changeover_of("", "7,A,x\n7,A,y\n7,B,z", waivers: "new,7,A,")) == "z in 9"
+}
+
+test "from grade waives it for just the classes whose first chance is then or later" {
+  added = changeover_of("", "7,A,x", waivers: "new,7,A,9")
+  expect lessons_of(added, 2026) == "x in 8"
+  expect lessons_of(added, 2025) == "" and lessons_of(added, 2024) == ""
+}
+
+test "the first chance is after the topic's own grade, and under its syllabus" {
+  // The class takes grade 7 under the new syllabus too, but that's too soon.
+  from = each(0, 7, 8, 9, 10, 11, 12, 99)
+  late = changeover_of("11,End,leave", "11,End,leave\n8,A,x", "", alternating, "", "new,8,A,{from}")
+  expect lessons_of(late) == if from <= 9 { "" } else { "x in 9" }
+}
+
+test "a waived gap doesn't bring its prerequisites forward" {
+  years = "7,2030\n8,2025\n9,2030\n10,2025"
+  expect lessons_of(changeover_of("9,A,x", "7,A,x\n7,B,y", "new,B,A", years, "", "new,7,B,")) == ""
+}
+
+test "nor does it waive a gap that it needs" {
+  expect lessons_of(changeover_of("", "7,A,x\n7,B,y", "new,B,A", waivers: "new,7,B,")) == "x in 9"
+}
+
+test "a waived gap is still bridged for a lesson that needs it, unless that's waived too" {
+  rows = "7,A,x\n8,B,y"
+  expect lessons_of(changeover_of("", rows, "new,B,A", waivers: "new,7,A,")) == "x in 9, y in 9"
+  expect lessons_of(changeover_of("", rows, "new,B,A", waivers: "new,7,A,\nnew,8,B,")) == ""
+}
+
+test "and for a topic that needs it, even indirectly, in the first grade that does" {
+  needed = changeover_of("", "7,A,x\n8,B,y", "new,Last,B\nnew,B,A", waivers: "new,7,A,\nnew,8,B,")
+  expect lessons_of(needed) == "x in 10, y in 10"
+}
+
+test "a waived gap doesn't cover its match in the other syllabus" {
+  // The class takes grades 8 and 10 under the old syllabus, and the new x would be due in grade 9.
+  old_rows = "9,A,x\n10,B,y\n11,End,leave"
+  (waivers, lessons) = each(("", "x in 9"), ("new,8,A,", "x in 10"))
+  expect lessons_of(changeover_of(old_rows, "8,A,x", "old,B,A", alternating, "", waivers))
+    == lessons
+}

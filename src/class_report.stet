@@ -1,6 +1,7 @@
 // The text that `changeover report` prints.
 import unicode
 import ./booking
+import ./bridging
 import ./changeover { Changeover }
 import ./curriculum { Curriculum }
 import ./journey { Journey, MissingPrerequisite }
@@ -125,9 +126,12 @@ fn section(title: Str, entries: [Entry]) -> Text {
 fn place(curriculum: Curriculum, goal: Size) -> Text { curriculum.topic_of(goal).label() }
 
 fn gap_entries(class: Journey, gaps: [Size]) -> List<Entry> {
-  gaps.map(goal => Entry {
-    heading: place(class.curriculum, goal),
-    line: "{class.curriculum.goals[goal].wording} [{why_missed(class, goal)}]",
+  gaps.map(goal => {
+    mark = if bridging.is_waived(class, goal) { " [waived]" } else { "" }
+    Entry {
+      heading: place(class.curriculum, goal),
+      line: "{class.curriculum.goals[goal].wording} [{why_missed(class, goal)}]{mark}",
+    }
   })
 }
 

@@ -3,8 +3,14 @@ import ./changeover { Changeover }
 import ./curriculum { Curriculum, Topic }
 import ./pairing { Match, Pairing }
 import ./schedule { Cohort }
+import ./waivers { Waivers }
 
-pub data Journey { curriculum: read Curriculum, pairing: read Pairing, cohort: Cohort }
+pub data Journey {
+  curriculum: read Curriculum,
+  pairing: read Pairing,
+  waivers: read Waivers,
+  cohort: Cohort,
+}
   where pairing.counterparts.size == curriculum.goals.size,
     every pair in pairing.matches {
       curriculum.topic_of(pair.old_goal).edition != curriculum.topic_of(pair.new_goal).edition
@@ -17,6 +23,7 @@ pub fn Journey.new(changeover: Changeover, start_year: Int) -> Journey {
   Journey {
     curriculum: changeover.curriculum,
     pairing: changeover.pairing,
+    waivers: changeover.waivers,
     cohort: Cohort { schedule: changeover.schedule, start_year },
   }
 }

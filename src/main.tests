@@ -303,8 +303,8 @@ test "a new sheet keeps staff's own columns, and the rows that have text in them
 // The rows of a folder's files, with no headings.
 data Subject { old_rows: Str, new_rows: Str, prerequisites: Str, years: Str }
 
-// `limits` is the whole of limits.csv.
-fn Subject.output(self, command: Str, limits: Str?) -> Text {
+// `limits` and `waivers` are whole files.
+fn Subject.output(self, command: Str, limits: Str?, waivers: Str? = none) -> Text {
   var result = CommandResult {}
   scenarios.run(main, autostart: false, () => {
     write_file("in/old.csv", "grade,topic,goal\n{@old_rows}")
@@ -312,6 +312,7 @@ fn Subject.output(self, command: Str, limits: Str?) -> Text {
     write_file("in/prerequisites.csv", "syllabus,topic,prerequisite\n{@prerequisites}")
     write_file("in/switch.csv", "grade,year\n{@years}")
     if limits is some(text) { write_file("in/limits.csv", text) }
+    if waivers is some(text) { write_file("in/waivers.csv", text) }
     result = run_command("{command} in")
   })
 
@@ -552,4 +553,95 @@ test "timetable quotes its text, and guards it from a spreadsheet" with scenario
     (`Café,"Add, then ""check"""`, `2027,5,1,new,4,Café,"Add, then ""check""",2027,`),
   )
   expect output_of("timetable", "5,Angles,Measure an angle", "4,{given}") == timetable_of([row])
+}
+
+// Patterns is new, Time moves down a grade and gains a goal, and Money moves up one.
+const new_patterns = Subject {
+  old_rows: """
+    1,Counting,Count to twenty
+    2,Money,Give change from a dollar
+    3,Time,Read an analog clock
+    4,Fractions,Compare simple fractions
+    """,
+  new_rows: """
+    1,Counting,Count to twenty
+    1,Patterns,Continue a bead pattern
+    1,Patterns,Sort blocks by color
+    2,Time,Read an analog clock
+    2,Time,Name the months in order
+    3,Money,Give change from a dollar
+    4,Fractions,Compare simple fractions
+    """,
+  prerequisites: "new,Fractions,Counting",
+  years: "1,2027\n2,2027\n3,2027\n4,2027",
+}
+
+const waivers_heading = "syllabus,grade,topic,from grade"
+const one_a_grade = "grade,limit\n2,1\n3,1\n4,1\n"
+const waived_for_all: [u8] = embed "../test/expected/waived_for_all.txt"
+const waived_from_grade: [u8] = embed "../test/expected/waived_from_grade.txt"
+const waived_with_limits: [u8] = embed "../test/expected/waived_with_limits.txt"
+const waived_old_topic: [u8] = embed "../test/expected/waived_old_topic.txt"
+
+test "report lists, counts and marks a waived gap, and gives it no lesson" with scenarios {
+  expect new_patterns.output("report", none, "syllabus,grade,topic\nnew,1,Patterns\n")
+    == waived_for_all.utf8_lossy()
+}
+
+test "with from grade, a class that can bridge it sooner still does" with scenarios {
+  expect new_patterns.output("report", none, "{waivers_heading}\nnew,1,Patterns,3\n")
+    == waived_from_grade.utf8_lossy()
+}
+
+test "a gap that isn't waived may still wait past from grade" with scenarios {
+  waivers = "{waivers_heading}\nnew,1,Patterns,3\n"
+  expect new_patterns.output("timetable", one_a_grade, waivers) == timetable_of([
+    "2027,2,1,new,1,Patterns,Continue a bead pattern,2029,",
+    "2027,3,1,new,2,Time,Read an analog clock,2028,",
+    "2027,4,1,new,2,Time,Name the months in order,2027,",
+    "2028,3,2,new,1,Patterns,Sort blocks by color,2029,",
+    "2028,4,2,new,2,Time,Name the months in order,2028,",
+  ])
+}
+
+test "a waived gap uses none of a limit" with scenarios {
+  waivers = "{waivers_heading}\nnew,1,PATTERNS,\nnew,2,time,4\nnew,3,Money,\n"
+  expect new_patterns.output("report", one_a_grade, waivers) == waived_with_limits.utf8_lossy()
+}
+
+test "a gap in the old syllabus can be waived too" with scenarios {
+  subject = Subject { ..new_patterns, years: "1,2027\n2,2027\n3,2027\n4,2029" }
+  expect subject.output("report", none, "{waivers_heading}\nold,3,Time,\nnew,3,Money,\n")
+    == waived_old_topic.utf8_lossy()
+}
+
+test "a file with no rows, or a row for a topic with no gap, changes nothing" with scenarios {
+  waivers = "{waivers_heading}\n{each("", "new,1,Counting,\nold,3,Time,")}"
+  expect new_patterns.output("report", none, waivers) == new_patterns.output("report", none)
+  expect new_patterns.output("timetable", none, waivers) == timetable_of([
+    "2027,2,1,new,1,Patterns,Continue a bead pattern,2029,",
+    "2027,2,1,new,1,Patterns,Sort blocks by color,2029,",
+    "2027,3,1,new,1,Patterns,Continue a bead pattern,2028,",
+    "2027,3,1,new,1,Patterns,Sort blocks by color,2028,",
+    "2027,3,2,new,2,Time,Read an analog clock,2028,",
+    "2027,3,2,new,2,Time,Name the months in order,2028,",
+    "2027,4,1,new,1,Patterns,Continue a bead pattern,2027,",
+    "2027,4,1,new,1,Patterns,Sort blocks by color,2027,",
+    "2027,4,2,new,2,Time,Name the months in order,2027,",
+  ])
+}
+
+test "a waived gap that a topic needs is marked, and is still missing and bridged" with scenarios {
+  waivers = "{waivers_heading}\nnew,6,Expressions,\n"
+  limits = "grade,limit\n7,1\n8,2\n9,2\n"
+  reason = "[also misses Expressions (old grade 8)]"
+  report = moved_down.output("report", limits, waivers)
+  expect report.contains(moved_down_findings.replace(reason, "{reason} [waived]"))
+  expect moved_down.output("timetable", limits, waivers) == timetable_of([
+    "2027,7,1,new,6,Charts,Draw a bar chart,2029,",
+    "2028,8,2,new,6,Expressions,Collect like terms,2028,",
+    "2028,8,2,new,6,Expressions,Expand a bracket,2028,",
+    "2029,9,3,new,6,Charts,Read a pie chart,2029,",
+    "2029,9,4,new,6,Angles,Measure an angle,2029,",
+  ])
 }

@@ -21,6 +21,7 @@ pub fn changeover_of(
   prerequisites: Str = "",
   years: Str = "7,2027\n8,2027\n9,2027\n10,2027",
   reviews: Str = "",
+  waivers: Str = "",
 ) -> Changeover {
   // Both syllabuses span grades 7 to 10, whatever else they have.
   ends = "7,First,begin\n10,Last,end"
@@ -30,6 +31,7 @@ pub fn changeover_of(
     prerequisites: "syllabus,topic,prerequisite\n{prerequisites}",
     switch_years: "grade,year\n{years}",
     reviews: "{reviews_heading}\n{reviews}",
+    waivers: "syllabus,grade,topic,from grade\n{waivers}",
   })
 }
 
