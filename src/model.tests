@@ -170,9 +170,22 @@ fn Model.grade_to_fill(self, start_year: Int, gap: Aim) -> Int {
   ) else panic("the last grade is under a gap's syllabus, and isn't the gap's own")
 }
 
+// That grade is the class's first chance.
+pub fn Model.is_waived(self, start_year: Int, gap: Aim) -> Bool {
+  @world.waivers.any((unit, from_grade) => {
+    unit == gap.unit
+      and (from_grade is none
+        or (from_grade is some(from) and from <= @grade_to_fill(start_year, gap)))
+  })
+}
+
+fn Model.gaps_to_fill(self, start_year: Int) -> List<Aim> {
+  @gaps(start_year).filter(gap => not @is_waived(start_year, gap))
+}
+
 // Each aim to bridge and its grade, in no particular order within that grade.
 pub fn Model.lessons(self, start_year: Int) -> List<(Aim, Int)> {
-  gaps = @gaps(start_year)
+  gaps = @gaps_to_fill(start_year)
   var met = List<Aim>(), lessons = List<(Aim, Int)>()
   for grade in @grades {
     due = gaps.filter(gap => @grade_to_fill(start_year, gap) == grade and not @covers(met, gap))
@@ -275,6 +288,11 @@ fn Model.check_reading(self, changeover: Changeover) {
   expect listed(topics.map(unit_of)) == listed(@world.units)
   expect listed(needs) == listed(@world.needs)
   expect listed(aims_in(changeover)) == listed(@world.aims)
+  expect Map.of_pairs(
+    changeover.waivers.map(
+      (at, waiver) => (unit_of(topics[at]), waiver.from_grade.map(grade => Int(grade)))
+    )
+  ) == @world.waivers
   expect changeover.schedule.caught_start_years() == start_years.filter(year => @is_caught(year))
 }
 
@@ -335,7 +353,7 @@ fn Model.check_schooling(self, start_year: Int, lessons: [(Aim, Int)], may_wait:
   expect lessons.map(lesson => lesson.1).is_sorted()
     and lessons.all(lesson => @grades.has(lesson.1))
 
-  gaps = @gaps(start_year)
+  gaps = @gaps_to_fill(start_year)
   var met = List<Aim>()
   for grade in @grades {
     bridged = lessons.filter(lesson => lesson.1 == grade).map(lesson => lesson.0)
@@ -355,7 +373,9 @@ fn Model.check_schooling(self, start_year: Int, lessons: [(Aim, Int)], may_wait:
     expect @needed_for(taught).all(need => @covers(met, need))
   }
 
-  expect @world.aims_of(@final_syllabus(start_year)).all(aim => @covers(met, aim))
+  waived = @gaps(start_year).filter(gap => @is_waived(start_year, gap))
+  expect @world.aims_of(@final_syllabus(start_year))
+    .all(aim => @covers(met, aim) or waived.has(aim))
 }
 
 // Returns how many lessons the world's classes had.
@@ -422,6 +442,26 @@ test "with limits, goals wait as the model's do, and keep the rules" (seed: u64)
 test "the random limits do make goals wait, and put some over" {
   counts = List.filled_by(10, seed => check_waiting(u64(seed)))
   expect counts.sum(each => each.0) > 50 and counts.sum(each => each.1) > 50
+}
+
+test "the random waivers hold for some classes and not others, and some waived gaps are needed" {
+  set_time_limit(120s)
+
+  // For each gap whose unit has a row: whether that has a from grade, whether the gap is waived,
+  // and whether it's bridged.
+  var kinds = Set<(Bool, Bool, Bool)>()
+  for seed in 0..60 {
+    (model, _) = model_and_changeover(u64(seed))
+    for start_year in start_years {
+      bridged = model.lessons(start_year).map(lesson => lesson.0)
+      for gap in model.gaps(start_year) {
+        from_grade = model.world.waivers.get(gap.unit) else continue
+        kinds.add((from_grade is not none, model.is_waived(start_year, gap), bridged.has(gap)))
+      }
+    }
+  }
+
+  expect kinds.count(((_, is_waived, _)) => is_waived) == 4 and kinds.has((true, false, true))
 }
 
 test "the random worlds have every kind of grade range, and of repeated wording" {

@@ -1,6 +1,6 @@
 // Reads back what staff are given for random changeovers, and checks every line against the model.
 import csv
-import ./changeover { Changeover }
+import ./changeover { Changeover, Sources }
 import ./class_report
 import ./model {
   Model, Slot, listed, model_and_changeover, of_unmet_wordings, start_years, uncertain_in,
@@ -70,7 +70,8 @@ fn gap_item(model: Model, start_year: Int, gap: Aim) -> Item {
     "no certain match in the other syllabus"
   }
 
-  Item { heading: label(gap.unit), line: "{gap.wording} [{reason}]" }
+  mark = if model.is_waived(start_year, gap) { " [waived]" } else { "" }
+  Item { heading: label(gap.unit), line: "{gap.wording} [{reason}]{mark}" }
 }
 
 fn repeat_item(model: Model, pair: (Aim, Aim)) -> Item {
@@ -290,6 +291,30 @@ test "the timetable has just the report's lessons, with or without limits" (seed
     expect printed[1..].map(cells => plain(cells.join(",")))
       == expected.sorted_by(row => (row.0, row.1)).map(row => row.2)
   }
+}
+
+// Waivers
+
+// Gaps, repeats and missing prerequisites, for each class.
+fn findings_in(report: Str) -> List<List<Text>> {
+  report.split_text("\n== ").list()[1..].map(details => copy paragraphs_in(details)[..5])
+}
+
+test "waiving every topic hides no finding, and marks every gap" (seed: u64) {
+  set_time_limit(120s)
+  world = random_world(seed)
+  without = Sources { ..world.sources(seed), waivers: none }
+  rows = world.units.map(unit => "{unit.syllabus},{unit.grade},{unit.name}\n")
+  waived = Changeover.read(Sources { ..without, waivers: "syllabus,grade,topic\n{rows.join("")}" })
+
+  var expected = findings_in(class_report.render(Changeover.read(without)))
+  for edit sections in expected {
+    sections[2] = sections[2].lines()
+      .map(line => if line.starts_with("    - ") { "{line} [waived]" } else { "{line}" })
+      .join("\n")
+  }
+
+  expect findings_in(class_report.render(waived)) == expected
 }
 
 // The pairs and the review sheet

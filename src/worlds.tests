@@ -18,6 +18,7 @@ pub data World {
   verdicts: Map<(Aim, Aim), Text> = Map(),  // On an old aim and a new one.
   switch_years: Map<Int, Int> = Map(),
   limits: List<LimitRow> = [],
+  waivers: Map<Unit, Int?> = Map(),  // Each has its from grade, if it has one.
 }
 
 // Real syllabuses use the same few names and wordings in grade after grade. Some wordings have
@@ -52,6 +53,8 @@ pub fn random_world(seed: u64) -> World {
   }
 
   for grade in grades { world.add_limits(grade, edit rng) }
+
+  if rng.below(2) == 0 { world.add_waivers(grades, edit rng) }
 
   world
 }
@@ -148,6 +151,17 @@ fn World.add_limits(edit self, grade: Int, edit rng: random.Rng) {
   }
 }
 
+fn World.add_waivers(edit self, grades: [Int], edit rng: random.Rng) {
+  for unit in @units {
+    match rng.below(5) {
+      0 => @waivers.put(unit, none)
+      1 => @waivers.put(unit, pick(grades, edit rng))
+      2 => @waivers.put(unit, pick([0, 99, unit.grade, min(unit.grade + 2, 99)], edit rng))
+      else => {}
+    }
+  }
+}
+
 fn World.units_of(self, syllabus: Str) -> List<Unit> {
   @units.filter(unit => unit.syllabus == syllabus)
 }
@@ -177,7 +191,18 @@ pub fn World.sources(self, seed: u64) -> Sources {
     prerequisites: untidy_file(needs_heading, needs, edit rng),
     switch_years: laid_out("grade,year", @switch_rows(edit rng), edit rng),
     reviews: untidy_file(reviews_heading, reviews, edit rng),
+    waivers: if @waivers.is_empty() { none } else { @waivers_file(edit rng) },
   }
+}
+
+fn World.waivers_file(self, edit rng: random.Rng) -> Text {
+  var rows = @waivers.map((unit, from_grade) => {
+    from = if from_grade is some(grade) { "{grade}" } else { "" }
+    "{typed(unit.syllabus, edit rng)},{unit.grade},{typed(unit.name, edit rng)},{from}"
+  })
+
+  rng.shuffle(edit rows)
+  laid_out("syllabus,grade,topic,from grade", rows, edit rng)
 }
 
 // The same files, and limits.csv too. It may have rows for other subjects' grades.
