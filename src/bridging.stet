@@ -92,12 +92,16 @@ pub spec fn is_needed(class: Journey, lessons: [Lesson], lesson: Lesson) -> Bool
 }
 
 pub fn is_waived(class: Journey, gap: Size) -> Bool {
+  claim if class.is_gap(gap) { result == is_waived_gap(class, gap) }
+
   waiver = class.waivers.get(class.curriculum.goals[gap].topic) else return false
   from_grade = waiver.from_grade else return true
   first_chance(class, gap) >= from_grade
 }
 
 fn first_chance(class: Journey, gap: Size) -> Int {
+  claim result <= class.cohort.schedule.last_grade and is_first_chance(class, result, gap)
+
   topic = class.curriculum.topic_of(gap)
   for grade in topic.grade + 1..class.cohort.schedule.last_grade + 1 {
     if class.cohort.edition_in(grade) == topic.edition { return grade }

@@ -196,6 +196,21 @@ pub proof fn unlisted_class_needs_nothing(class: Journey) {
   }
 }
 
+// Waivers hide nothing and teach nothing. Whatever they are, a class has the same gaps, repeats and
+// missing prerequisites.
+pub proof fn waivers_hide_nothing(class: Journey, other: Journey) {
+  require identical(other.curriculum, class.curriculum),
+    identical(other.pairing, class.pairing),
+    identical(other.cohort, class.cohort)
+  claim every goal: Int { class.is_gap(goal) == other.is_gap(goal) }
+  claim every grade: Int {
+    every goal: Int {
+      class.meets_before(grade, goal) == other.meets_before(grade, goal)
+        and class.lacks(grade, goal) == other.lacks(grade, goal)
+    }
+  }
+}
+
 // Flags the goals that this grade's topics need and the class hasn't covered. A prerequisite in the
 // same grade as its topic is taught that year, under the same syllabus, so it's never lacking.
 fn Journey.lacking_in(self, grade: Int) -> List<Bool> {
