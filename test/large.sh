@@ -50,10 +50,27 @@ awk 'BEGIN { print "grade,limit"; for (grade = 1; grade <= 12; grade++) print gr
 "$PROGRAM" report in > report
 expect_count report '^Starts grade 1 in .*  2000  *1500$' 11
 
-# With no prerequisites they can. A class with n grades left has room for 500n of its 2,000.
+# Waiving every topic spares only the class that switches in grade 12, which has no new topic to
+# need its gaps.
+awk -F, 'NR == 1 { print "syllabus,grade,topic,from grade" } NR > 1 && !seen[$2]++ { print "new," $1 "," $2 ",7" }' in/new.csv > waivers.csv
+sed 's/,7$/,/' waivers.csv > in/waivers.csv
+"$PROGRAM" report in > report
+expect_count report '^Starts grade 1 in .*  2000  *1500$' 10
+expect_count report '^Starts grade 1 in 2016  *2000  *0  *0  *0  *0$' 1
+expect_count report '] \[waived\]$' 22000
+rm in/waivers.csv
+
+# With no prerequisites they can wait. A class with n grades left has room for 500n of its 2,000.
 echo syllabus,topic,prerequisite > in/prerequisites.csv
 "$PROGRAM" report in > report
 expect_count report '^    - .* \[over the limit\]$' 3000
 "$PROGRAM" timetable in > timetable
 expect_count timetable ',new,' 22000
 expect_count timetable ',yes' 3000
+
+# And they can be waived. From grade 7, that leaves the five classes that switch in grades 2 to 6.
+cp waivers.csv in/waivers.csv
+"$PROGRAM" report in > report
+expect_count report '] \[waived\]$' 12000
+"$PROGRAM" timetable in > timetable
+expect_count timetable ',new,' 10000
