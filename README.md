@@ -41,6 +41,7 @@ A folder like [example/](example), of CSV files in UTF-8, each with a heading ro
 | switch.csv | grade, year | each grade, with the first year in which it uses the new syllabus |
 | reviews.csv (optional) | see below | each match that staff have reviewed |
 | limits.csv (optional) | grade, limit, and optionally year | each grade that has only so much time for bridging |
+| waivers.csv (optional) | syllabus, grade, topic, and optionally from grade | each topic whose gaps aren't worth bridging |
 
 A grade is a number from 0 to 99, so write kindergarten as 0. Write the school year 2027–28 as 2027.
 If several grades have a topic of the same name, tell them apart in prerequisites.csv with the
@@ -104,12 +105,36 @@ With that file in a copy of example/, the summary gains the column `Over limit`,
       3. At the start of grade 10, in 2028: Right triangles (new grade 8)
         - Find a missing side with Pythagoras' theorem [over the limit]
 
+## Waiving a gap
+
+To let classes leave school without a topic's goals, list the topic in waivers.csv. If `from grade`
+is blank or left out, the row holds for every class. Otherwise it holds for a class whose *first
+chance* to bridge the topic is in that grade or later. That's the first grade after the topic's own
+that the class takes under the topic's syllabus, whatever the limits. So a gap that isn't waived may
+still wait past `from grade`.
+
+    syllabus,grade,topic,from grade
+    new,8,Area,9
+
+With that file in a copy of example/, the class that starts in 2025 still has four gaps, but only
+three goals to bridge:
+
+    Gaps
+      ...
+      Area (new grade 8)
+        - Calculate the area of a triangle [uncertain match with Triangles (old grade 8), not counted] [waived]
+
+A waived gap gets no lesson to fill it, so it uses none of a limit and isn't in the timetable. But
+**a waiver doesn't count as teaching.** If one of the class's topics or other lessons needs the
+goal, it's still bridged, as a prerequisite, though it's marked `[waived]` under Gaps. In example/,
+waiving Right triangles spares no lesson, because Trigonometry needs it.
+
 ## The timetable
 
 `timetable` prints the report's lessons for a spreadsheet, with or without limits.csv. It has a row
 for each goal, by year and then by grade. `lesson` is the report's number, the next three columns
 say where the goal comes from, and `latest year` is when the class takes the goal's latest grade.
-With the limits above:
+With the limits above, and no waivers:
 
     year,grade,lesson,syllabus,topic grade,topic,goal,latest year,over limit
     2027,8,1,new,7,Expressions,Simplify an expression by collecting like terms,2027,
@@ -120,7 +145,8 @@ With the limits above:
 
 ## What's proved, and what's tested
 
-Proved for any topics, verdicts, switch years and limits, whenever the program returns an answer:
+Proved for any topics, verdicts, switch years, limits and waivers, whenever the program returns an
+answer:
 
 - **Ordering.** Putting the topics in teaching order keeps every one, with just its own goals and
   its own prerequisites.
@@ -138,16 +164,20 @@ Proved for any topics, verdicts, switch years and limits, whenever the program r
   and its repeats are exactly the certain matches of which it's taught both goals. Its missing
   prerequisites are found exactly, including indirect ones, and each once, for the first grade that
   needs it.
+- **Waivers.** A gap is waived exactly when its topic has a row with no `from grade`, or with one
+  that's no later than the class's first chance. Whatever the waivers, a class is taught the same
+  goals in its ordinary lessons, and has the same gaps, repeats and missing prerequisites.
 - **The order of lessons.** A bridging lesson comes after the class has covered its prerequisites,
   and never after a lesson or a later grade's topic that depends on it.
 - **Enough lessons.** With them, a class starts each grade having covered all that the grade's
-  topics need from earlier grades, and leaves school with no gap.
-- **No needless lesson.** Each one fills a gap, or is a prerequisite of one of that grade's topics
-  or of a lesson that fills a gap in that grade or a later one. It never teaches what the class has
-  already covered.
+  topics need from earlier grades, waived or not. It leaves school with no gap, except those that
+  staff waived for it.
+- **No needless lesson.** Each one fills a gap that isn't waived, or is a prerequisite of one of
+  that grade's topics or of a lesson that fills such a gap in that grade or a later one. It never
+  teaches what the class has already covered.
 - **The grade of a lesson.** It's later than the goal's own grade, and under the goal's syllabus.
-  Without limits, a gap's lesson is in the first such grade, unless other lessons have covered it by
-  then.
+  Without limits, a gap that isn't waived has its lesson in the first such grade, unless other
+  lessons have covered it by then.
 - **Waiting.** A class is bridged in just the same goals as without limits, each once, no sooner,
   and by its latest grade. A goal waits only past a grade that's full and has no less urgent goal.
   Within a grade, the goals keep their order without limits.
@@ -155,8 +185,8 @@ Proved for any topics, verdicts, switch years and limits, whenever the program r
   are exactly those listed after their grade's limit is used up, and they're in their latest grade.
   No other way of letting goals wait, up to their latest grades, puts fewer over.
 
-The proofs start from the topics, verdicts, years and limits as they were read, and stop at the
-lists of findings and lessons. So these are only tested:
+The proofs start from the topics, verdicts, years, limits and waivers as they were read, and stop at
+the lists of findings and lessons. So these are only tested:
 
 - Reading the files, and refusing their mistakes.
 - That a new review sheet keeps every verdict and note, and that saving it changes no result.
@@ -165,15 +195,15 @@ lists of findings and lessons. So these are only tested:
 - That a goal which namesake topics have in several unchanged grades does get its matches. It's
   proved that it gets no wrong ones.
 - Which uncertain matches to suggest, and labeling topics as split or combined.
-- Handing each class to the proved steps, and all that's printed. That includes numbering the
-  lessons, and that the timetable and the report give the same ones.
+- Handing each class to the proved steps, and all that's printed. That includes the mark
+  `[waived]`, numbering the lessons, and that the timetable and the report give the same ones.
 
 Random changeovers are compared with a slow model of the rules. They have up to six grades, anywhere
 from 0 to 99, with untidy files, and with names and wordings that recur. The model checks what was
 read, the certain and the suggested matches, the findings and each lesson's grade, with and without
-random limits. It also reads back the printed report, the timetable, the table of pairs and the
-review sheet, which is then saved and used. With 24,000 goals in each syllabus, a command takes a
-few seconds, or about ten if every goal was reworded.
+random limits and waivers. It also reads back the printed report, the timetable, the table of pairs
+and the review sheet, which is then saved and used. With 24,000 goals in each syllabus, a command
+takes a few seconds, or about ten if every goal was reworded.
 
 Checked on every run: that each topic is ordered after its prerequisites, and that its grade is one
 of those that a class is followed through.
