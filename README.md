@@ -127,7 +127,7 @@ three goals to bridge:
 A waived gap gets no lesson to fill it, so it uses none of a limit and isn't in the timetable. But
 **a waiver doesn't count as teaching.** If one of the class's topics or other lessons needs the
 goal, it's still bridged, as a prerequisite, though it's marked `[waived]` under Gaps. In example/,
-waiving Right triangles spares no lesson, because Trigonometry needs it.
+waiving Right triangles only puts its lesson off until grade 10, when Trigonometry needs it.
 
 ## The timetable
 
