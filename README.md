@@ -150,40 +150,46 @@ answer:
 
 - **Ordering.** Putting the topics in teaching order keeps every one, with just its own goals and
   its own prerequisites.
-- **Matches.** A match is certain only if staff said `same`, or if they gave no verdict and the
-  goals have the same wording and clearly go together, as NOTES.md defines that. A pair marked
-  `different` is never certain, and one marked `same` always is. With no verdict, so are two goals
-  that alone have their wording, in the two syllabuses or in topics of their shared name.
+- **Matches.** A pair of goals marked `same` is always a certain match, and one marked `different`
+  never is. With no verdict, a match is certain only if the goals have the same wording and clearly
+  go together, as NOTES.md defines that. It always is if no other goal has that wording, or if
+  their topics share a name and no other goal under that name has it.
 - **Coverage.** A goal counts as taught exactly when its syllabus is in force for its grade in the
   year that the class takes that grade. Any other goal is covered exactly when it has certain
-  matches, the class meets one of each wording, and it meets one of each other wording among the
-  uncertain matches too. Whatever is covered would still be covered with no uncertain matches.
+  matches, and the class meets one of each wording among them, and one of each other wording among
+  its uncertain matches. Parts that are worded alike count as one, even in different topics.
+  Whatever is covered would still be covered with no uncertain matches.
 - **Classes.** The classes that are followed are exactly those that meet both syllabuses. No other
   class has a gap, a repeat or a missing prerequisite.
-- **Findings.** A class's gaps are exactly the goals of its final syllabus that it doesn't cover,
-  and its repeats are exactly the certain matches of which it's taught both goals. Its missing
-  prerequisites are found exactly, including indirect ones, and each once, for the first grade that
-  needs it.
+- **Findings.** A class's gaps are exactly the goals that it doesn't cover, in the syllabus under
+  which it takes its last grade. Its repeats are exactly the certain matches of which it's taught
+  both goals. Its missing prerequisites are found exactly, including indirect ones, and each once,
+  for the first grade that needs it.
 - **Waivers.** A gap is waived exactly when its topic has a row with no `from grade`, or with one
   that's no later than the class's first chance. Whatever the waivers, a class is taught the same
   goals in its ordinary lessons, and has the same gaps, repeats and missing prerequisites.
 - **The order of lessons.** A bridging lesson comes after the class has covered its prerequisites,
-  and never after a lesson or a later grade's topic that depends on it.
+  and before any lesson or topic that depends on it.
 - **Enough lessons.** With them, a class starts each grade having covered all that the grade's
   topics need from earlier grades, waived or not. It leaves school with no gap, except those that
   staff waived for it.
 - **No needless lesson.** Each one fills a gap that isn't waived, or is a prerequisite of one of
-  that grade's topics or of a lesson that fills such a gap in that grade or a later one. It never
-  teaches what the class has already covered.
+  that grade's topics, or of a lesson that fills such a gap then or later. None teaches a goal that
+  the class has already covered. But a goal that one syllabus lists in two grades or topics counts
+  as two, so a class may be bridged in both.
 - **The grade of a lesson.** It's later than the goal's own grade, and under the goal's syllabus.
   Without limits, a gap that isn't waived has its lesson in the first such grade, unless other
   lessons have covered it by then.
 - **Waiting.** A class is bridged in just the same goals as without limits, each once, no sooner,
-  and by its latest grade. A goal waits only past a grade that's full and has no less urgent goal.
-  Within a grade, the goals keep their order without limits.
+  and by its latest grade. A goal waits only past a grade that's full of goals at least as urgent.
+  Within a grade, the goals stay in the order that they have without limits.
 - **Limits.** A year's own limit overrides the grade's usual one. The goals that are marked as over
   are exactly those listed after their grade's limit is used up, and they're in their latest grade.
-  No other way of letting goals wait, up to their latest grades, puts fewer over.
+  No other way of letting goals wait, up to their latest grades, puts fewer over. Giving a lesson
+  sooner isn't tried, so a waiver that puts a prerequisite off can push it over a limit.
+
+In all of these, a topic needs only what prerequisites.csv says for its own syllabus. A prerequisite
+in the topic's own grade is assumed to be taught first.
 
 The proofs start from the topics, verdicts, years, limits and waivers as they were read, and stop at
 the lists of findings and lessons. So these are only tested:
@@ -192,11 +198,14 @@ the lists of findings and lessons. So these are only tested:
 - That a new review sheet keeps every verdict and note, and that saving it changes no result.
 - Which differences of case, spacing, punctuation and invisible characters still count as the same
   wording.
-- That a goal which namesake topics have in several unchanged grades does get its matches. It's
-  proved that it gets no wrong ones.
-- Which uncertain matches to suggest, and labeling topics as split or combined.
-- Handing each class to the proved steps, and all that's printed. That includes the mark
-  `[waived]`, numbering the lessons, and that the timetable and the report give the same ones.
+- That a goal is matched grade by grade, if both syllabuses have it in the same several grades,
+  under one topic name.
+- Which uncertain matches to suggest. If staff confirm one part of a goal, and another part is
+  neither suggested nor confirmed, a gap in that part goes unreported.
+- Labeling topics as split or combined.
+- Handing each class and its limits to the proved steps, and all that's printed. That includes the
+  summary's counts, the notes in brackets such as `[waived]`, numbering the lessons, and that the
+  timetable and the report give the same ones.
 
 Random changeovers are compared with a slow model of the rules. They have up to six grades, anywhere
 from 0 to 99, with untidy files, and with names and wordings that recur. The model checks what was
