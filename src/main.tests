@@ -645,3 +645,36 @@ test "a waived gap that a topic needs is marked, and is still missing and bridge
     "2029,9,4,new,6,Angles,Measure an angle,2029,",
   ])
 }
+
+test "a plural doesn't hide a part that's not yet reviewed" with scenarios {
+  old_rows = "4,Equations,Solve an equation\n5,Inequalities,Solve an inequality"
+  whole = "Solve equations and inequalities"
+  reviews = "{reviews_heading}\n4,Equations,Solve an equation,4,Algebra,{whole},same"
+  expect output_of("report", old_rows, "4,Algebra,{whole}", reviews: reviews)
+    == report_of([1, 0, 0, 1], one_uncertain, [
+      "Gaps\n  Algebra (new grade 4)\n"
+        + "    - {whole} [may also need Inequalities (old grade 5), not yet reviewed]",
+      "Repeats: none",
+      "Missing prerequisites: none",
+      lesson_on("Algebra", whole),
+    ])
+}
+
+fn sheet_of(rows: [Text]) -> Text {
+  "\u{feff}{reviews_heading}\r\n" + rows.map(row => "{row}\r\n").join("")
+}
+
+test "review offers each word its plural" with scenarios {
+  words = [
+    ("Angle", "Angles"),
+    ("Box", "Boxes"),
+    ("Class", "Classes"),
+    ("Property", "Properties"),
+    ("Inch", "Inches"),
+    ("Case", "Cases"),
+  ]
+  old_rows = words.map(((one, _)) => "4,Words,{one}").join("\n")
+  new_rows = words.map(((_, many)) => "5,Terms,{many}").join("\n")
+  expect output_of("review", old_rows, new_rows)
+    == sheet_of(words.map(((one, many)) => "4,Words,{one},5,Terms,{many},"))
+}
