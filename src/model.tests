@@ -5,6 +5,7 @@ import ./bridging
 import ./changeover { Changeover }
 import ./curriculum { Topic }
 import ./journey { Journey }
+import ./samples { plurals_of }
 import ./worlds { Aim, Unit, World, plain, random_world }
 
 // The rules
@@ -54,12 +55,14 @@ fn namesake_grades(world: World, aim: Aim) -> List<Int> {
 fn likeness(aim: Aim, other: Aim) -> Int {
   if aim.wording == other.wording { return 100 }
   [own, others] = [aim, other].map(each => {
-    each.wording.words()
-      .filter(word => word is not "a" | "the" | "to" | "and" | "+" | "-")
-      .map(word => "{word.trim_suffix("s")}")
+    each.wording.words().filter(word => word is not "a" | "the" | "to" | "and" | "+" | "-")
   }) else panic("there are two")
 
-  200 * own.count(word => others.has(word)) / (own.size + others.size)
+  200 * own.count(word => others.any(each => are_one_word(word, each))) / (own.size + others.size)
+}
+
+fn are_one_word(word: Str, other: Str) -> Bool {
+  word == other or plurals_of(word).has(other) or plurals_of(other).has(word)
 }
 
 // The aims that staff could be offered for one that has no certain match. They're equally likely.

@@ -1,5 +1,5 @@
 import ./matching
-import ./samples { curriculum_of }
+import ./samples { curriculum_of, plurals_of }
 
 fn suggested(old_rows: Str, new_rows: Str) -> Text {
   both = curriculum_of(old_rows, new_rows)
@@ -52,4 +52,16 @@ test "the same wording is offered before another that has the same terms" {
 
 test "the same wording is offered even if it has no terms" {
   expect suggested("7,A,+ and -\n8,B,+ and -", "8,C,+ and -") == "A 100% C, B 100% C"
+}
+
+// Between them, these spell every kind of ending that a noun can have.
+type Sound = b | ch | e | i | o | s | sh | x | y | z
+
+// `suggested` leaves out certain matches, so this also shows that a plural doesn't make one.
+test "any word is offered its regular plural" (ending: List<Sound>) {
+  word = each("e", "s", "k", "é") + ending.map(sound => sound.name).join("")
+  for plural in plurals_of(word) {
+    expect suggested("7,A,Draw a {word}", "8,B,Draw {plural}") == "A 100% B"
+    expect suggested("7,A,Draw {plural}", "8,B,Draw a {word}") == "A 100% B"
+  }
 }

@@ -45,7 +45,8 @@ pub fn random_world(seed: u64) -> World {
   for idea in 0..10 { world.add_shared_aim(idea, edit rng) }
   for _ in 0..3 { world.add_random_verdicts(edit rng) }
 
-  for at in 0..2 { world.add_combined_aim(at, edit rng) }
+  world.add_combined_aim("angles and boxes", ["angle", "box"], edit rng)
+  world.add_combined_aim("classes and properties", ["class", "property"], edit rng)
 
   // Staff may have given no prerequisites for one syllabus, or for either.
   for syllabus in ["old", "new"] {
@@ -121,14 +122,14 @@ fn World.add_random_verdicts(edit self, edit rng: random.Rng) {
 }
 
 // One syllabus has an aim in two parts, each of which it may teach twice. Staff confirm only some.
-fn World.add_combined_aim(edit self, at: Int, edit rng: random.Rng) {
+fn World.add_combined_aim(edit self, wording: Str, parts: [Str], edit rng: random.Rng) {
   is_old = rng.below(2) == 0
   (own, other) = if is_old { ("old", "new") } else { ("new", "old") }
-  whole = Aim { unit: pick(@units_of(own), edit rng), wording: "left{at} and right{at}" }
+  whole = Aim { unit: pick(@units_of(own), edit rng), wording }
   @aims.push(whole)
-  for side in ["left", "right"] {
+  for side in parts {
     for _ in 0..1 + rng.below(2) {
-      part = Aim { unit: pick(@units_of(other), edit rng), wording: "{side}{at}" }
+      part = Aim { unit: pick(@units_of(other), edit rng), wording: side }
       @aims.push_unique(part)
       if rng.below(2) == 0 {
         @verdicts[if is_old { (whole, part) } else { (part, whole) }] = "same"
