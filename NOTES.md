@@ -92,7 +92,7 @@
 - A goal with no certain match is offered the likeliest goal of the other syllabus, leaving out
   those matched by the same wording. They must share half of their words, or a quarter if their
   topics have the same name. One with its very wording comes first. Only English filler words and
-  plurals are set aside. So confirming one part of a goal withdraws the match that the goal itself
+  regular plurals are set aside. So confirming one part of a goal withdraws the match that the goal itself
   was offered, unless the other goal is offered it too. A withdrawn match makes no gap.
 - A verdict on a goal that's no longer in its syllabus is refused, and so are opposite verdicts.
 - A new sheet has the other named columns of reviews.csv after `verdict`, in order. It begins with

@@ -54,6 +54,12 @@ Goals with the same wording match, unless several topics share it and it's uncle
 which. Those, and goals with similar wording, are *uncertain* matches. They never count as coverage,
 so a goal that depends on one stays a gap until staff confirm it.
 
+In suggesting matches, a word and its regular English plural count as one, as with box and boxes, or
+property and properties. The rule ignores any e's and s's at the end of a word, and then reads a
+final i as y, and zz as z. So it joins some unrelated words, such as plan and plane, and **it misses
+irregular plurals,** such as vertex and vertices, or half and halves. Add a row for such a match
+yourself. A plural never makes a match certain.
+
 1. Run `tmp/changeover review example > tmp/sheet.csv`. Don't send it straight to reviews.csv, which
    your shell would empty first.
 2. In the `verdict` column, write `same` or `different`, or leave it blank. You can add rows for

@@ -42,9 +42,9 @@ const filler_words: Set<Text> = Set.of(
     .map(word => "{word}")
 )
 
-// The words that carry a text's meaning, roughly, and without a plural's s. They're only used to
-// suggest matches, so a wrong guess here can't hide a gap. A text with no such words is its own
-// term, so that it's still like itself.
+// The stems of the words that carry a text's meaning, roughly. They're only used to suggest
+// matches, and never make one certain. A text with no such words is its own term, so that it's
+// still like itself.
 pub fn terms(text: Str) -> Set<Text> {
   folded = key(text)
   var found = Set<Text>()
@@ -53,11 +53,21 @@ pub fn terms(text: Str) -> Set<Text> {
     c => c.is_space() or unicode.is_punctuation_or_symbol(c),
   ) {
     if word.is_empty() or filler_words.has(word) { continue }
-    found.add(if word.size > 3 { word.trim_suffix("s") } else { word })
+    found.add(stem(word))
   }
 
   if found.is_empty() { found.add(folded) }
   found
+}
+
+// What a word shares with its regular English plural. Some unrelated words share one too, such as
+// plan and plane. That's the safer mistake, since a match that isn't suggested can hide a gap.
+fn stem(word: Str) -> Text {
+  bare = word.trim_end_chars(ascii_set("es"))
+  if bare.size <= 1 { return word[..1] }
+  if bare.strip_suffix("i") is some(start) { return "{start}y" }    // properties
+  if bare.ends_with("zz") { return "{bare.trim_end_chars("z")}z" }  // quizzes
+  bare
 }
 
 expect tidy(" Add\r\n  fractions\u{a0}") == "Add fractions"
@@ -65,4 +75,4 @@ expect tidy("a\u{1b}b\u{202e}") == "a b"
 expect key("Add  FRACTIONS.") == key("add fractions")
 expect key("Cafe\u{301}") == key("café")
 expect key("Solve x < 1") != key("Solve x > 1")
-expect terms("Find the areas of 2D shapes (area)").keys().join(" ") == "find area 2d shape"
+expect terms("Find the areas of 2D shapes (area)").keys().join(" ") == "find area 2d shap"
