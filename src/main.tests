@@ -678,3 +678,21 @@ test "review offers each word its plural" with scenarios {
   expect output_of("review", old_rows, new_rows)
     == sheet_of(words.map(((one, many)) => "4,Words,{one},5,Terms,{many},"))
 }
+
+test "a misspelled heading that would change what the rows mean is refused" with scenarios {
+  command = each("pairs", "review", "report", "timetable")
+  (file, text, unknown, missing) = each(
+    ("waivers.csv", "syllabus,grade,topic,from-grade\nnew,8,Area,10\n", "from-grade", "from grade"),
+    ("limits.csv", "grade,school year,limit\n9,2031,0\n", "school year", "year"),
+    ("waivers.csv", "Why,syllabus,grade,topic,who\n", "Why", "from grade"),
+    ("limits.csv", "grade,,limit,Agreed_By,notes\n", "Agreed_By", "year"),
+  )
+  with_example(() => {
+    write_file("in/{file}", text)
+    expect run_command("{command} in") == CommandResult {
+      exit_code: 1,
+      stderr: "changeover: {file}, row 1: the column \"{unknown}\" is unknown, and there's no "
+        + "column called \"{missing}\". Adding that column, even blank, allows columns of notes\n",
+    }
+  })
+}
