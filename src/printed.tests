@@ -317,6 +317,51 @@ test "waiving every topic hides no finding, and marks every gap" (seed: u64) {
   expect findings_in(class_report.render(waived)) == expected
 }
 
+// Headings
+
+// What the commands print, apart from the review sheet.
+fn results_of(sources: Sources) -> List<Text> {
+  changeover = Changeover.read(sources)
+  [pairs_report.render(changeover), class_report.render(changeover), timetable.render(changeover)]
+}
+
+// A copy of a file for each of its headings, with a slip in that one.
+fn misspellings(text: Str) -> List<Text> {
+  lines = text.lines()
+  heading = lines.first_where(line => line.contains("grade")) else panic("it has a heading")
+  separator = separators.first_where(each => heading.contains(each)) else panic("it has columns")
+  names = heading.split_text(separator).map(name => "{name}")
+  List.filled_by(names.size, at => {
+    text.replace(heading, (names[..at] + ["{names[at]}x"] + names[at + 1..]).join(separator))
+  })
+}
+
+test "a slip in any heading of any file is refused, or else changes no result" (seed: u64) {
+  set_time_limit(120s)
+  given = random_world(seed).sources_with_limits(seed)
+  var slips = misspellings(given.old_syllabus).map(text => Sources { ..given, old_syllabus: text })
+    + misspellings(given.new_syllabus).map(text => Sources { ..given, new_syllabus: text })
+    + misspellings(given.prerequisites).map(text => Sources { ..given, prerequisites: text })
+    + misspellings(given.switch_years).map(text => Sources { ..given, switch_years: text })
+  if given.reviews is some(file) {
+    slips += misspellings(file).map(text => Sources { ..given, reviews: text })
+  }
+
+  if given.limits is some(file) {
+    slips += misspellings(file).map(text => Sources { ..given, limits: text })
+  }
+
+  if given.waivers is some(file) {
+    slips += misspellings(file).map(text => Sources { ..given, waivers: text })
+  }
+
+  expected = results_of(given)
+  for slip in slips {
+    results = results_of(slip) catch _ { continue }
+    expect results == expected
+  }
+}
+
 // The pairs and the review sheet
 
 fn partners(model: Model, unit: Unit) -> List<Unit> {
