@@ -57,8 +57,7 @@
   counted, limited and timetabled like any other.
 - waivers.csv is read by every command. A topic that isn't in that syllabus and grade is refused,
   even if the grade is outside the syllabuses. So is a topic that's listed twice, even if the rows
-  agree, and a file with no heading row. If the heading `from grade` is misspelled, it's an unknown
-  column, so each row holds for every class.
+  agree, and a file with no heading row.
 - With limits, a goal may wait from there until its latest grade. That's the first one in which a
   topic that the class studies needs it, or after which the class changes syllabus or leaves.
 - Each grade takes the goals that are due or waiting, earliest latest grade first, and then in their
@@ -106,6 +105,8 @@
   heading is refused, and so is a row that has more cells than the heading and text in an unknown
   column. Both are signs of a comma that's missing its quotes. There's no such sign if the row also
   leaves off its last cell, so then the rest of its text is read as that cell.
+- If waivers.csv has no `from grade` column, or limits.csv no `year` column, the first unknown column
+  that has a heading is refused, even with no rows. A missing required column is reported before it.
 - Cells may be separated by commas, semicolons, tabs or bars, whichever the heading row uses.
 - Only the first mistake is reported.
 - A file that's a link out of the folder is refused, so each subject needs its own switch.csv. If

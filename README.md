@@ -48,6 +48,9 @@ If several grades have a topic of the same name, tell them apart in prerequisite
 columns `topic grade` and `prerequisite grade`. Give each syllabus its own prerequisites, since one
 never borrows the other's. The report warns you if only the old one has any.
 
+You can add columns of notes to any file. But limits.csv must then have its `year` column, and
+waivers.csv its `from grade`, even if blank, so that a misspelled heading isn't taken for notes.
+
 ## Reviewing uncertain matches
 
 Goals with the same wording match, unless several topics share it and it's unclear which goes with

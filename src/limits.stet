@@ -15,7 +15,7 @@ pub type ClassLimits = Map<Int, Limit>
 // Like switch.csv, the file may list more grades than the syllabuses have.
 pub fn read(text: Str, schedule: Schedule) -> Limits {
   var limits = Limits {}
-  for row in sheet.read(limits_file, text, ["grade", "limit"], optional: ["year"]) {
+  for row in sheet.read(limits_file, text, ["grade", "limit"], narrowed_by: "year") {
     grade = row.grade("grade")
     if not schedule.first_grade <= grade <= schedule.last_grade { continue }
     if row.optional_text("year") is none {

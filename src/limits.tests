@@ -46,3 +46,9 @@ test "the file's other mistakes are refused like any file's" {
   text = each("", "grade,limit\nK,1", "grade,year,limit\n7,27,1", "grade,year,year,limit")
   expect read(text, grades_7_to_9) fails Problem { file: "limits.csv", .. }
 }
+
+test "a column of notes needs the year column beside it, but one with no heading doesn't" {
+  expect limits_of("grade,limit,notes,Year\n7,2,agreed") == "2 in 7"
+  expect limits_of("grade,,limit,\n7,,2,") == "2 in 7"
+  expect read("grade,limit,notes\n7,2,agreed", grades_7_to_9) fails Problem { row: some(1), .. }
+}

@@ -50,12 +50,27 @@ pub fn Row.year(self, column: Str) -> Year {
 
 // Returns the rows under the heading, leaving out blank ones. The heading must name all of
 // `columns`, in any order. It may name the `optional` ones, and others that aren't used.
-pub fn read(file: Str, text: Str, columns: [Str], optional: [Str] = []) -> List<Row> {
-  read_whole(file, text, columns, optional).rows
+//
+// `narrowed_by` is an optional column too, but without it the rows hold more widely. So if it's
+// missing, the heading may name no unused column, which could be that one misspelled.
+pub fn read(
+  file: Str,
+  text: Str,
+  columns: [Str],
+  optional: [Str] = [],
+  narrowed_by: Str? = none,
+) -> List<Row> {
+  read_whole(file, text, columns, optional, narrowed_by).rows
 }
 
 // The same, with the headings of the notes.
-pub fn read_whole(file: Str, text: Str, columns: [Str], optional: [Str] = []) -> Sheet {
+pub fn read_whole(
+  file: Str,
+  text: Str,
+  columns: [Str],
+  optional: [Str] = [],
+  narrowed_by: Str? = none,
+) -> Sheet {
   lines = read_lines(file, text, separator_of(text, columns))
   heading = lines.first() else fail Problem {
     file,
@@ -63,7 +78,8 @@ pub fn read_whole(file: Str, text: Str, columns: [Str], optional: [Str] = []) ->
   }
 
   names = heading.column_names()
-  used = columns + optional
+  var used = columns + optional
+  if narrowed_by is some(column) { used.push(column) }
   if heading_mistake(names, columns, used) is some(message) {
     fail Problem { file, row: heading.number, message }
   }
@@ -71,6 +87,15 @@ pub fn read_whole(file: Str, text: Str, columns: [Str], optional: [Str] = []) ->
   note_columns = List
     .filled_by(names.size, at => at)
     .filter(at => not names[at].is_empty() and not used.has(names[at]))
+  if narrowed_by is some(column) and not names.has(column) and note_columns.first() is some(at) {
+    fail Problem {
+      file,
+      row: heading.number,
+      message: "the column \"{heading.cells[at]}\" is unknown, and there's no column called "
+        + "\"{column}\". Adding that column, even blank, allows columns of notes",
+    }
+  }
+
   var rows = List<Row>()
   for line in lines[1..] {
     var row = Row { file, number: line.number, cells: Map(), notes: line.notes_in(note_columns) }

@@ -22,7 +22,7 @@ pub fn read(text: Str, curriculum: Curriculum) -> Waivers {
 
   var waivers: Waivers = Map()
   columns: List<Str> = ["syllabus", "grade", "topic"]
-  for row in sheet.read(waivers_file, text, columns, optional: ["from grade"]) {
+  for row in sheet.read(waivers_file, text, columns, narrowed_by: "from grade") {
     edition = row.edition("syllabus")
     grade = row.grade("grade")
     name = row.text("topic")
