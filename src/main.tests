@@ -144,7 +144,7 @@ test "a goal that's cut at a comma is refused, even beside a column of notes" wi
   })
 }
 
-// Runs a command on syllabuses of grades 4 and 5, which both switch in 2027. The syllabuses and the
+// Runs a command on syllabuses whose grades all switch in 2027. The syllabuses and the
 // prerequisites are given as rows with no heading.
 fn output_of(
   command: Str,
@@ -158,7 +158,7 @@ fn output_of(
     write_file("in/old.csv", "grade,topic,goal\n{old_rows}")
     write_file("in/new.csv", "grade,topic,goal\n{new_rows}")
     write_file("in/prerequisites.csv", "syllabus,topic,prerequisite\n{prerequisites}")
-    write_file("in/switch.csv", "grade,year\n4,2027\n5,2027\n")
+    write_file("in/switch.csv", "grade,year\n3,2027\n4,2027\n5,2027\n9,2027\n10,2027\n")
     write_file("in/reviews.csv", reviews)
     result = run_command("{command} in")
   })
@@ -167,7 +167,7 @@ fn output_of(
   result.stdout
 }
 
-// The whole report on those syllabuses, given its one class's counts and sections.
+// The whole report on grades 4 and 5, given its one class's counts and sections.
 fn report_of(counts: [Int], remark: Str, sections: [Str]) -> Text {
   [gaps, repeats, missing, lessons] = counts else panic("the summary has four counts")
   paragraphs: List<Text> = [
@@ -695,4 +695,44 @@ test "a misspelled heading that would change what the rows mean is refused" with
         + "column called \"{missing}\". Adding that column, even blank, allows columns of notes\n",
     }
   })
+}
+
+test "a gap is reported whichever of two tied goals is listed first" with scenarios {
+  old_rows = "4,Adding,Add fractions\n5,Subtracting,Subtract fractions"
+  reviews = "{reviews_heading}\n4,Adding,Add fractions,4,Fractions,Add and subtract fractions,same"
+  mixed = ("Mixed", "Subtract mixed fractions", "no certain match in the other syllabus")
+  both = (
+    "Fractions",
+    "Add and subtract fractions",
+    "may also need Subtracting (old grade 5), not yet reviewed",
+  )
+  goals = each([mixed, both], [both, mixed])
+  new_rows = goals.map(((topic, goal, _)) => "4,{topic},{goal}").join("\n")
+  gaps = goals.map(((topic, goal, why)) => "\n  {topic} (new grade 4)\n    - {goal} [{why}]")
+  expect output_of("report", old_rows, new_rows, reviews: reviews)
+    == report_of(
+      [2, 0, 0, 2],
+      "Not counted as coverage: 2 uncertain matches (see changeover review).",
+      [
+        "Gaps{gaps.join("")}",
+        "Repeats: none",
+        "Missing prerequisites: none",
+        lesson_on(goals[0].0, goals[0].1)
+          + "\n  2. At the start of grade 5, in 2027: {goals[1].0} (new grade 4)\n    - {goals[1].1}",
+      ],
+    )
+}
+
+test "review offers all the goals that tie in the nearest grade" with scenarios {
+  skills = [(3, "words"), (4, "dates"), (4, "prices")]
+  old_rows = skills.map(((grade, what)) => "{grade},Reading,Read and write {what}")
+  new_rows = skills.map(((grade, what)) => "{grade},Reading,Read and write simple {what}")
+  confirmed = List.filled_by(3, at => "{old_rows[at]},{new_rows[at]},same")
+  roman = "5,Roman,Read and write Roman numerals"
+  expect output_of(
+    "review",
+    "{old_rows.join("\n")}\n{roman}",
+    new_rows.join("\n"),
+    reviews: sheet_of(confirmed),
+  ) == sheet_of(confirmed + ["{roman},{new_rows[1]},", "{roman},{new_rows[2]},"])
 }
