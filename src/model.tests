@@ -17,7 +17,7 @@ pub data Model {
   uncertain: List<(Aim, Aim)>,
 }
 
-// The uncertain matches are the program's own, since the model leaves ties between them open.
+// The uncertain matches are the program's own, since the model is slow to find them.
 // check_suggestions checks them.
 pub fn Model.new(world: World, uncertain: [(Aim, Aim)] = []) -> Model {
   used = world.units.map(unit => unit.grade).sorted()
@@ -65,7 +65,7 @@ fn are_one_word(word: Str, other: Str) -> Bool {
   word == other or plurals_of(word).has(other) or plurals_of(other).has(word)
 }
 
-// The aims that staff could be offered for one that has no certain match. They're equally likely.
+// The aims that staff are offered for one that has no certain match. They're equally likely.
 fn Model.likeliest(self, aim: Aim) -> List<Aim> {
   if not @counterparts(aim).is_empty() { return [] }
   open = @world.aims.filter(other => {
@@ -314,22 +314,17 @@ fn Model.check_matches(self, changeover: Changeover) {
   expect listed(certain) == listed(@same)
 }
 
-// Each aim is offered one of its likeliest, if it has any, and nothing else is offered.
+// Each aim is offered all of its likeliest, and nothing else is offered.
 fn Model.check_suggestions(self, changeover: Changeover) {
   aims = aims_in(changeover)
-  var offered = Set<(Aim, Aim)>()
   for found in changeover.pairing.matches {
     :uncertain(percent) = found.basis else continue
-    (from, to) = (aims[found.old_goal], aims[found.new_goal])
-    expect percent == likeness(from, to)
-    expect @likeliest(from).has(to) or @likeliest(to).has(from)
-    offered.extend([(from, to), (to, from)])
+    expect percent == likeness(aims[found.old_goal], aims[found.new_goal])
   }
 
-  for aim in aims {
-    choices = @likeliest(aim)
-    expect choices.is_empty() or choices.any(other => offered.has((aim, other)))
-  }
+  expected = @world.aims_of("old").flat_map(from => @likeliest(from).map(to => (from, to)))
+    + @world.aims_of("new").flat_map(to => @likeliest(to).map(from => (from, to)))
+  expect listed(uncertain_in(changeover)) == listed(Set.of(expected).keys())
 }
 
 fn Model.check_findings(self, changeover: Changeover, start_year: Int) {
@@ -407,6 +402,20 @@ test "every class's findings and lessons agree with the model" (seed: u64) {
 
 test "the random worlds do need bridging" {
   expect List.filled_by(10, seed => check_world(u64(seed))).sum() > 100
+}
+
+// The matches that are offered, and then each class's gaps.
+fn offers_and_gaps(changeover: Changeover) -> List<List<Text>> {
+  aims = aims_in(changeover)
+  [listed(uncertain_in(changeover))]
+    + start_years.map(year => listed(Journey(changeover, year).gaps().map(goal => aims[goal])))
+}
+
+test "the order of the rows changes no suggestion, and no class's gaps" (seed: u64, order: u64) {
+  set_time_limit(120s)
+  world = random_world(seed)
+  expect offers_and_gaps(Changeover.read(world.sources(order)))
+    == offers_and_gaps(Changeover.read(world.sources(seed +% 1)))
 }
 
 // Returns how many goals waited, and how many were over the limit.
