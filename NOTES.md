@@ -30,6 +30,8 @@
 12. No other way of letting goals wait, up to their latest grades, puts fewer over the limits.
 13. The timetable and the report give the same lessons.
 14. A waiver never hides a gap, and never counts as having taught it.
+15. Reordering the rows of a syllabus never changes which matches are offered, or which gaps a class
+    has.
 
 ## Other rules
 
@@ -90,9 +92,11 @@
   of the same name. If there are several of those too, their grades must be unchanged.
 - A goal with no certain match is offered the likeliest goal of the other syllabus, leaving out
   those matched by the same wording. They must share half of their words, or a quarter if their
-  topics have the same name. One with its very wording comes first. Only English filler words and
-  regular plurals are set aside. So confirming one part of a goal withdraws the match that the goal itself
-  was offered, unless the other goal is offered it too. A withdrawn match makes no gap.
+  topics have the same name. Only English filler words and regular plurals are set aside. Among
+  goals that are equally alike, to a whole percent, its very wording comes first, then a topic of
+  the same name, and then the nearest grade. Those that still tie are all offered.
+- Confirming one part of a goal withdraws the matches that the goal itself was offered, unless the
+  other goal is offered it too. A withdrawn match makes no gap.
 - A verdict on a goal that's no longer in its syllabus is refused, and so are opposite verdicts.
 - A new sheet has the other named columns of reviews.csv after `verdict`, in order. It begins with
   each row that has a verdict or text in one of those, in order, even a duplicate. Then come the

@@ -63,6 +63,10 @@ final i as y, and zz as z. So it joins some unrelated words, such as plan and pl
 irregular plurals,** such as vertex and vertices, or half and halves. Add a row for such a match
 yourself. A plural never makes a match certain.
 
+A goal with no certain match is offered its likeliest one, or all of those that tie. So **many goals
+that are worded alike make a long sheet.** If one grade of each syllabus has "Solve word problems"
+in 30 topics, and none of them keeps its name, that's 900 rows.
+
 1. Run `tmp/changeover review example > tmp/sheet.csv`. Don't send it straight to reviews.csv, which
    your shell would empty first.
 2. In the `verdict` column, write `same` or `different`, or leave it blank. You can add rows for
@@ -78,7 +82,8 @@ that was taught in two grades need only be met once. A repeat of one part is mar
 An uncertain match of another wording may prove to be one more part. Until you've reviewed it, a
 class that misses it has a gap, marked `[may also need …, not yet reviewed]`. But a blank row only
 has that effect while it's still suggested. Once you confirm one part, another stays suggested only
-if it has no certain match, and the whole goal is its likeliest. So review a goal's parts together.
+if it has no certain match, and the whole goal is among its likeliest. So review a goal's parts
+together.
 
 ## Fitting the lessons into the teaching time
 

@@ -11,7 +11,7 @@ const least_percent_for_namesakes = 25
 
 data Candidate { goal: Size, grade: Int, topic_key: Text, key: Text, terms: Set<Text> }
 
-// Each goal with no certain match gets the likeliest goal of the other syllabus, if any is alike
+// Each goal with no certain match gets the likeliest goals of the other syllabus, if any is alike
 // enough. A goal that has a match with the same wording is spoken for, and isn't suggested.
 pub fn suggest(curriculum: Curriculum, certain: [Match], verdicts: Verdicts) -> List<Match> {
   // However alike two goals are, a suggestion is only ever uncertain.
@@ -26,8 +26,7 @@ pub fn suggest(curriculum: Curriculum, certain: [Match], verdicts: Verdicts) -> 
   var percents = Map<(Size, Size), Int>()
   for seeker in old_pool.candidates {
     if matched.has(seeker.goal) { continue }
-    if new_pool.likeliest(seeker, other => verdicts.has((seeker.goal, other)))
-        is some((goal, percent)) {
+    for (goal, percent) in new_pool.likeliest(seeker, other => verdicts.has((seeker.goal, other))) {
       percents[(seeker.goal, goal)] = percent
     }
   }
@@ -36,8 +35,7 @@ pub fn suggest(curriculum: Curriculum, certain: [Match], verdicts: Verdicts) -> 
     invariant every pair, _ in percents { curriculum.is_old_and_new(pair.0, pair.1) }
 
     if matched.has(seeker.goal) { continue }
-    if old_pool.likeliest(seeker, other => verdicts.has((other, seeker.goal)))
-        is some((goal, percent)) {
+    for (goal, percent) in old_pool.likeliest(seeker, other => verdicts.has((other, seeker.goal))) {
       percents[(goal, seeker.goal)] = percent
     }
   }
@@ -78,12 +76,12 @@ fn Pool.new(curriculum: Curriculum, edition: Edition, spoken_for: Set<Size>) -> 
   pool
 }
 
-// Returns a goal and the percentage of the two goals' terms that they share. A tie goes to the same
-// wording, then to a topic of the same name, then to the nearest grade, and then to the earlier
-// goal.
-fn Pool.likeliest(self, seeker: Candidate, is_reviewed: fn(Size) -> Bool) -> (Size, Int)? {
-  claim if result is some((goal, _)) {
-    any each in @candidates { each.goal == goal }
+// Returns goals, each with the percentage of its terms and the seeker's that they share. A tie goes
+// to the same wording, then to a topic of the same name, and then to the nearest grade. Goals that
+// still tie are all returned, since the order of the rows mustn't choose between them.
+fn Pool.likeliest(self, seeker: Candidate, is_reviewed: fn(Size) -> Bool) -> List<(Size, Int)> {
+  claim every found in result {
+    any each in @candidates { each.goal == found.0 }
   }
 
   var shared = List.filled(@candidates.size, 0)
@@ -91,19 +89,20 @@ fn Pool.likeliest(self, seeker: Candidate, is_reviewed: fn(Size) -> Bool) -> (Si
     for at in @with_term.get(term) else continue { shared[at] += 1 }
   }
 
-  var best: (Size, Int)? = none, best_rank = (0, false, false, 0)
+  var best = List<(Size, Int)>(), best_rank = (0, false, false, 0)
   for at, other in @candidates {
     if shared[at] == 0 { continue }
     percent = 200 * shared[at] / (seeker.terms.size + other.terms.size)
+    if percent < best_rank.0 { continue }  // This spares most goals the comparisons of text below.
     is_namesake = other.topic_key == seeker.topic_key
     if percent < if is_namesake { least_percent_for_namesakes } else { least_percent } { continue }
 
     is_same_wording = percent == 100 and other.key == seeker.key
     rank = (percent, is_same_wording, is_namesake, -(other.grade - seeker.grade).abs())
-    if rank > best_rank and not is_reviewed(other.goal) {
-      best = (other.goal, percent)
-      best_rank = rank
-    }
+    if rank < best_rank or is_reviewed(other.goal) { continue }
+    if rank > best_rank { best.clear() }
+    best.push((other.goal, percent))
+    best_rank = rank
   }
 
   best
