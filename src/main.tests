@@ -152,6 +152,7 @@ fn output_of(
   new_rows: Str,
   prerequisites: Str = "",
   reviews: Str = reviews_heading,
+  waivers: Str? = none,
 ) -> Text {
   var result = CommandResult {}
   scenarios.run(main, autostart: false, () => {
@@ -160,6 +161,7 @@ fn output_of(
     write_file("in/prerequisites.csv", "syllabus,topic,prerequisite\n{prerequisites}")
     write_file("in/switch.csv", "grade,year\n3,2027\n4,2027\n5,2027\n9,2027\n10,2027\n")
     write_file("in/reviews.csv", reviews)
+    if waivers is some(text) { write_file("in/waivers.csv", text) }
     result = run_command("{command} in")
   })
 
@@ -735,4 +737,14 @@ test "review offers all the goals that tie in the nearest grade" with scenarios 
     new_rows.join("\n"),
     reviews: sheet_of(confirmed),
   ) == sheet_of(confirmed + ["{roman},{new_rows[1]},", "{roman},{new_rows[2]},"])
+}
+
+test "agreeing with a certain match makes no gap, and the next sheet keeps the row" with scenarios {
+  new_rows = "4,Fractions,Add fractions"
+  old_rows = "{new_rows}\n5,Mixed,Add mixed fractions"
+  reviews = sheet_of(["{new_rows},{new_rows},same"])
+  waivers = each(none, some("{waivers_heading},reason\nold,5,Mixed,,No longer examined\n"))
+  expect output_of("report", old_rows, new_rows, reviews: reviews, waivers: waivers)
+    == report_of([0, 0, 0, 0], "", nothing_found)
+  expect output_of("review", old_rows, new_rows, reviews: reviews) == reviews
 }
