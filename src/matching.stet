@@ -28,6 +28,18 @@ pub fn pair_goals(curriculum: Curriculum, verdicts: Verdicts = Map()) -> Pairing
     }
   }
 
+  // Unless staff reject that match, neither goal is offered another, which could make it a gap.
+  claim every old_goal in 0..keys.size {
+    every new_goal in 0..keys.size {
+      if are_only_candidates(keys, old_goal, new_goal)
+          and not is_rejected(verdicts, old_goal, new_goal) {
+        every pair in result.matches {
+          if pair.basis is :uncertain(_) { pair.old_goal != old_goal and pair.new_goal != new_goal }
+        }
+      }
+    }
+  }
+
   // Staff have the last word, either way.
   claim every pair, verdict in verdicts {
     are_same(result.matches, pair.0, pair.1) == (verdict == :same)
@@ -39,6 +51,10 @@ pub fn pair_goals(curriculum: Curriculum, verdicts: Verdicts = Map()) -> Pairing
     goal_keys.map(key => key.wording),
     certain + suggestions.suggest(curriculum, certain, verdicts),
   )
+}
+
+pub spec fn is_rejected(verdicts: Verdicts, old_goal: Int, new_goal: Int) -> Bool {
+  verdicts.get((old_goal, new_goal)) is some(:different)
 }
 
 // Whether a match has the certain basis that its verdict, or else its wording, gives it.

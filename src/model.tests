@@ -34,6 +34,10 @@ pub fn Model.new(world: World, uncertain: [(Aim, Aim)] = []) -> Model {
 
 fn is_certain(world: World, from: Aim, to: Aim) -> Bool {
   if world.verdicts.get((from, to)) is some(verdict) { return verdict == "same" }
+  is_certain_unreviewed(world, from, to)
+}
+
+fn is_certain_unreviewed(world: World, from: Aim, to: Aim) -> Bool {
   if from.wording != to.wording { return false }
   if world.aims.count(aim => aim.wording == from.wording) == 2 { return true }
   if from.unit.name != to.unit.name { return false }
@@ -72,7 +76,7 @@ fn Model.likeliest(self, aim: Aim) -> List<Aim> {
     other.unit.syllabus != aim.unit.syllabus
       and likeness(aim, other) >= (if other.unit.name == aim.unit.name { 25 } else { 50 })
       and not @is_judged(aim, other)
-      and @counterparts(other).all(same => @is_judged(other, same))
+      and not @counterparts(other).any(same => is_certain_unreviewed(@world, other, same))
   })
 
   open.filter(other => open.all(rival => rank(aim, rival) <= rank(aim, other)))

@@ -1,5 +1,6 @@
 // Reads back what staff are given for random changeovers, and checks every line against the model.
 import csv
+import random
 import ./changeover { Changeover, Sources }
 import ./class_report
 import ./model {
@@ -465,4 +466,30 @@ test "the review sheet keeps every verdict and note, and saving it changes nothi
   expect timetable.render(after) == timetable.render(before)
   expect pairs_report.render(after) == pairs_report.render(before)
   expect next_sheet(after) == sheet
+}
+
+test "confirming matches that are already certain changes no result" (seed: u64) {
+  set_time_limit(120s)
+  world = random_world(seed)
+  var rows = world.verdicts.map(((from, to), verdict) => "{from.cells()},{to.cells()},{verdict}")
+  before = Sources {
+    ..world.sources_with_limits(seed),
+    reviews: "{reviews_heading}\n{rows.join("\n")}",
+  }
+
+  var rng = random.new(seed)
+  for (from, to) in Model(world).same {
+    if world.verdicts.has((from, to)) or rng.below(3) == 0 { continue }
+    rows.insert(rng.below(rows.size + 1), "{from.cells()},{to.cells()},same")
+  }
+
+  after = Sources { ..before, reviews: "{reviews_heading}\n{rows.join("\n")}" }
+  expect results_of(after) == results_of(before)
+
+  [old_sheet, new_sheet] = [before, after].map(
+    each => sheet_rows(next_sheet(Changeover.read(each)))
+  ) else panic("there are two")
+  expect new_sheet[1..=rows.size].map(row => "{row.goals},{row.verdict}")
+    == rows.map(row => row.replace(",+", ",'+"))
+  expect new_sheet[1 + rows.size..] == old_sheet[1 + world.verdicts.size..]
 }
