@@ -32,6 +32,7 @@
 14. A waiver never hides a gap, and never counts as having taught it.
 15. Reordering the rows of a syllabus never changes which matches are offered, or which gaps a class
     has.
+16. Confirming a match that's already certain changes no result.
 
 ## Other rules
 
@@ -91,10 +92,11 @@
 - If several topics of one syllabus have a goal with the same wording, it only matches within topics
   of the same name. If there are several of those too, their grades must be unchanged.
 - A goal with no certain match is offered the likeliest goal of the other syllabus, leaving out
-  those matched by the same wording. They must share half of their words, or a quarter if their
-  topics have the same name. Only English filler words and regular plurals are set aside. Among
-  goals that are equally alike, to a whole percent, its very wording comes first, then a topic of
-  the same name, and then the nearest grade. Those that still tie are all offered.
+  those matched by the same wording, even if that match is marked `same` too. They must share half
+  of their words, or a quarter if their topics have the same name. Only English filler words and
+  regular plurals are set aside. Among goals that are equally alike, to a whole percent, its very
+  wording comes first, then a topic of the same name, and then the nearest grade. Those that still
+  tie are all offered.
 - Confirming one part of a goal withdraws the matches that the goal itself was offered, unless the
   other goal is offered it too. A withdrawn match makes no gap.
 - A verdict on a goal that's no longer in its syllabus is refused, and so are opposite verdicts.

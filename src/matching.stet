@@ -6,7 +6,8 @@ import ./schedule { Edition }
 import ./suggestions
 import ./wording
 
-// A verdict from staff overrules whatever the wording suggests.
+// A verdict from staff overrules whatever the wording suggests. One that agrees with a match of
+// wording leaves that match just as it was.
 pub fn pair_goals(curriculum: Curriculum, verdicts: Verdicts = Map()) -> Pairing {
   proved require every pair, _ in verdicts { curriculum.is_old_and_new(pair.0, pair.1) }
   claim result.counterparts.size == curriculum.goals.size
@@ -57,11 +58,13 @@ pub spec fn is_rejected(verdicts: Verdicts, old_goal: Int, new_goal: Int) -> Boo
   verdicts.get((old_goal, new_goal)) is some(:different)
 }
 
-// Whether a match has the certain basis that its verdict, or else its wording, gives it.
+// Whether a match has a certain basis, which its wording or its verdict gives it.
 pub spec fn is_earned(keys: [GoalKey], verdicts: Verdicts, pair: Match) -> Bool {
-  match verdicts.get((pair.old_goal, pair.new_goal)) {
-    some(verdict) => verdict == :same and pair.basis == :confirmed
-    none => is_clear_match(keys, pair.old_goal, pair.new_goal) and pair.basis == :same_wording
+  match pair.basis {
+    :same_wording => is_clear_match(keys, pair.old_goal, pair.new_goal)
+      and not is_rejected(verdicts, pair.old_goal, pair.new_goal)
+    :confirmed => verdicts.get((pair.old_goal, pair.new_goal)) is some(:same)
+    :uncertain(_) => false
   }
 }
 
@@ -69,8 +72,11 @@ fn certain_matches(keys: [GoalKey], verdicts: Verdicts) -> List<Match> {
   claim every pair in result { is_earned(keys, verdicts, pair) }
   claim every old_goal in 0..keys.size {
     every new_goal in 0..keys.size {
-      if are_only_candidates(keys, old_goal, new_goal) and not verdicts.has((old_goal, new_goal)) {
-        has_pair(result, old_goal, new_goal)
+      if are_only_candidates(keys, old_goal, new_goal)
+          and not is_rejected(verdicts, old_goal, new_goal) {
+        any pair in result {
+          pair.old_goal == old_goal and pair.new_goal == new_goal and pair.basis == :same_wording
+        }
       }
     }
   }
@@ -79,10 +85,11 @@ fn certain_matches(keys: [GoalKey], verdicts: Verdicts) -> List<Match> {
     if verdict == :same { has_pair(result, pair.0, pair.1) }
   }
 
-  var certain =
-    same_wording_matches(keys).filter(pair => not verdicts.has((pair.old_goal, pair.new_goal)))
+  var certain = same_wording_matches(keys)
+    .filter(pair => verdicts.get((pair.old_goal, pair.new_goal)) is not some(:different))
+  by_wording = Set.of(certain.map(pair => (pair.old_goal, pair.new_goal)))
   for (old_goal, new_goal), verdict in verdicts {
-    if verdict == :same {
+    if verdict == :same and not by_wording.has((old_goal, new_goal)) {
       certain.push(Match { old_goal, new_goal, basis: :confirmed })
     }
   }

@@ -2,7 +2,7 @@
 
 pub type Basis =
   | same_wording
-  | confirmed                // Staff said that they're the same.
+  | confirmed                // Staff said that they're the same, and the wording alone wouldn't.
   | uncertain(percent: Int)  // This much of their wording is alike.
 
 pub data Match { old_goal: Size, new_goal: Size, basis: Basis }

@@ -18,6 +18,15 @@ pub fn suggest(curriculum: Curriculum, certain: [Match], verdicts: Verdicts) -> 
   claim every pair in result { pair.basis is :uncertain(_) }
   claim every pair in result { curriculum.is_old_and_new(pair.old_goal, pair.new_goal) }
 
+  // No goal that's matched by its wording is suggested for another.
+  claim every pair in result {
+    every taken in certain {
+      if taken.basis == :same_wording {
+        pair.old_goal != taken.old_goal and pair.new_goal != taken.new_goal
+      }
+    }
+  }
+
   matched = goals_in(certain)
   spoken_for = goals_in(certain.filter(pair => pair.basis == :same_wording))
   old_pool = Pool(curriculum, :outgoing, spoken_for)
@@ -33,6 +42,9 @@ pub fn suggest(curriculum: Curriculum, certain: [Match], verdicts: Verdicts) -> 
 
   for seeker in new_pool.candidates {
     invariant every pair, _ in percents { curriculum.is_old_and_new(pair.0, pair.1) }
+    invariant every pair, _ in percents {
+      not spoken_for.has(pair.0) and not spoken_for.has(pair.1)
+    }
 
     if matched.has(seeker.goal) { continue }
     for (goal, percent) in old_pool.likeliest(seeker, other => verdicts.has((other, seeker.goal))) {
@@ -46,6 +58,8 @@ pub fn suggest(curriculum: Curriculum, certain: [Match], verdicts: Verdicts) -> 
 }
 
 fn goals_in(matches: [Match]) -> Set<Size> {
+  claim every pair in matches { result.has(pair.old_goal) and result.has(pair.new_goal) }
+
   Set.of(matches.map(pair => pair.old_goal) + matches.map(pair => pair.new_goal))
 }
 
@@ -53,7 +67,9 @@ fn goals_in(matches: [Match]) -> Set<Size> {
 type Pool { candidates: List<Candidate> = [], with_term: Map<Text, List<Size>> = Map() }
 
 fn Pool.new(curriculum: Curriculum, edition: Edition, spoken_for: Set<Size>) -> Pool {
-  claim every each in result.candidates { curriculum.is_goal_of(edition, each.goal) }
+  claim every each in result.candidates {
+    curriculum.is_goal_of(edition, each.goal) and not spoken_for.has(each.goal)
+  }
 
   var pool = Pool {}
   for at, goal in curriculum.goals {
