@@ -748,3 +748,18 @@ test "agreeing with a certain match makes no gap, and the next sheet keeps the r
     == report_of([0, 0, 0, 0], "", nothing_found)
   expect output_of("review", old_rows, new_rows, reviews: reviews) == reviews
 }
+
+test "a row is accepted if it spells a name with apostrophes as the syllabus does" with scenarios {
+  goal = each("'-ing' endings", "'=' means equal", "'90s music", "\"Use '+','-' and '='\"")
+  old_rows = ["9,'1984' by Orwell,Discuss the novel", "9,Spelling,{goal}"]
+  new_rows = ["9,Dystopia,Analyse a theme", "9,Grammar,Form the present participle"]
+  expect output_of(
+    "report",
+    old_rows.join("\n"),
+    "{new_rows.join("\n")}\n10,Poetry,Recite a sonnet",
+    reviews: sheet_of(["{old_rows[0]},{new_rows[0]},same", "{old_rows[1]},{new_rows[1]},same"]),
+  )
+    == report_of([0, 0, 0, 0], "", nothing_found)
+      .replace("grade 4", "grade 9")
+      .replace("4     5", "9     10")
+}
