@@ -58,6 +58,42 @@ fn csv_text(rows: [List<Text>]) -> Text {
   writer.take_text()
 }
 
+// The cells that a new sheet has for two goals, up to their verdict.
+fn cells_on_sheet(both: Curriculum, old_goal: Size, new_goal: Size) -> List<Text> {
+  sheet = write(both, Reviews {}, [Match { old_goal, new_goal, basis: :uncertain(100) }])
+  copy csv.rows(sheet, ',')[1][..6]
+}
+
+fn pair_named(both: Curriculum, cells: List<Text>) -> (Size, Size) {
+  read("{reviews_heading}\n{csv_text([cells + ["same"]])}", both).verdicts.keys()[0]
+}
+
+test "any name is accepted as its syllabus spells it, or as the sheet does" (
+  topic: List<Piece>,
+  goal: List<Piece>,
+) {
+  start = each("", "'", "'-")
+  names = [topic, goal].map(pieces => "{start}{pieces.map(piece => piece.text).join("")}1")
+  typed: List<Text> = ["7", names[0], names[1]]
+  both = curriculum_of(csv_text([typed]), csv_text([typed]))
+
+  var cells = cells_on_sheet(both, 0, 1)
+  for at in [1, 2, 4, 5] {
+    if each(false, true) { cells[at] = typed[at % 3] }
+  }
+
+  expect pair_named(both, cells) == (0, 1)
+}
+
+test "the sheet's rows name their own goals, even among names that differ by just a mark" {
+  names = ["=a", "'=a", "''=a", "a,-b", "a,'-b"]
+  rows = csv_text(names.flat_map(topic => names.map(goal => ["7", "{topic}", "{goal}"])))
+  both = curriculum_of(rows, rows)
+  for goal in 0..25 {
+    expect pair_named(both, cells_on_sheet(both, goal, 49 - goal)) == (goal, 49 - goal)
+  }
+}
+
 // The sheet that follows this one, when no match is uncertain.
 fn next_sheet(text: Str) -> Text {
   both = curriculum_of("7,A,x", "7,B,y")
