@@ -100,6 +100,10 @@
 - Confirming one part of a goal withdraws the matches that the goal itself was offered, unless the
   other goal is offered it too. A withdrawn match makes no gap.
 - A verdict on a goal that's no longer in its syllabus is refused, and so are opposite verdicts.
+- A row of reviews.csv is first read without the `'` marks that a sheet adds. If that doesn't name
+  two goals, each topic and goal is taken as it's spelled, or else without its marks. So if a topic
+  has both `=a` and `'=a`, write `''=a` for the second, as the sheet does. A name that isn't found
+  is quoted as the row has it.
 - A new sheet has the other named columns of reviews.csv after `verdict`, in order. It begins with
   each row that has a verdict or text in one of those, in order, even a duplicate. Then come the
   other uncertain matches. A row with no verdict decides nothing, and is kept even if its goals are

@@ -70,8 +70,8 @@ in 30 topics, and none of them keeps its name, that's 900 rows.
 1. Run `tmp/changeover review example > tmp/sheet.csv`. Don't send it straight to reviews.csv, which
    your shell would empty first.
 2. In the `verdict` column, write `same` or `different`, or leave it blank. You can add rows for
-   matches that weren't suggested, or to reject one whose wording is the same. Writing `same` for
-   a match that's already certain changes nothing.
+   matches that weren't suggested, or to reject one whose wording is the same. Spell their topics
+   and goals as the syllabuses do. Writing `same` for a match that's already certain changes nothing.
 3. Save the sheet in the folder as reviews.csv. The next sheet begins with your rows that have a
    verdict or a note, and keeps any named columns that you added, after `verdict`.
 

@@ -81,20 +81,45 @@ fn undecided(row: Row, curriculum: Curriculum, goals: Map<Address, Size>) -> Kep
   KeptRow { pair, cells: row_cells(curriculum, pair, "", row.notes) }
 }
 
-fn find_pair(row: Row, goals: Map<Address, Size>) -> (Size, Size) {
-  (find_goal(row, :outgoing, goals), find_goal(row, :incoming, goals))
+// The ' that stops a spreadsheet from running or changing a cell can't be told from one that's part
+// of a name, such as '1984' by Orwell. So a cell can be read in two ways.
+type Reading = without_marks | as_spelled
+
+fn Reading.key(self, cell: Str) -> Text {
+  match self {
+    :without_marks => wording.key(csv.unescape_formula(cell))
+    :as_spelled => wording.key(cell)
+  }
 }
 
-fn find_goal(row: Row, edition: Edition, goals: Map<Address, Size>) -> Size {
+// The row is first read as `write` would mean it, so a saved sheet always names its own goals.
+// Failing that, staff typed some or all of it.
+fn find_pair(row: Row, goals: Map<Address, Size>) -> (Size, Size) {
+  read_pair(row, [:without_marks], goals) catch _ {
+    read_pair(row, [:as_spelled, :without_marks], goals)
+  }
+}
+
+fn read_pair(row: Row, readings: [Reading], goals: Map<Address, Size>) -> (Size, Size) {
+  (find_goal(row, :outgoing, readings, goals), find_goal(row, :incoming, readings, goals))
+}
+
+fn find_goal(row: Row, edition: Edition, readings: [Reading], goals: Map<Address, Size>) -> Size {
   claim if succeeds {
     any address, goal in goals { address.edition == edition and goal == result }
   }
 
   grade = row.grade("{edition.word} grade")
-  topic = csv.unescape_formula(row.text("{edition.word} topic"))
-  goal = csv.unescape_formula(row.text("{edition.word} goal"))
-  goals.get(Address { edition, grade, topic: wording.key(topic), goal: wording.key(goal) })
-    else fail row.problem("\"{topic}\" in {edition.word} grade {grade} has no goal \"{goal}\"")
+  topic = row.text("{edition.word} topic")
+  goal = row.text("{edition.word} goal")
+  for of_topic in readings {
+    for of_goal in readings {
+      address = Address { edition, grade, topic: of_topic.key(topic), goal: of_goal.key(goal) }
+      if goals.get(address) is some(found) { return found }
+    }
+  }
+
+  fail row.problem("\"{topic}\" in {edition.word} grade {grade} has no goal \"{goal}\"")
 }
 
 // Writes the kept rows and then the other uncertain matches, so the sheet can replace the last one.

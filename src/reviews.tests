@@ -94,6 +94,17 @@ test "the sheet's rows name their own goals, even among names that differ by jus
   }
 }
 
+test "a row that the sheet can't have written names the goals that it spells" {
+  both = curriculum_of("7,A,=a\n7,A,'=a", "7,B,'-b\n7,B,c")
+  expect pair_named(both, ["7", "A", "'=a", "7", "B", "'-b"]) == (1, 2)
+  expect pair_named(both, ["7", "A", "'=a", "7", "B", "c"]) == (0, 3)
+}
+
+test "a name that isn't found is quoted as it was typed" {
+  expect matches_after("7,'1984' by Orwell,'-ing,9,D,Draw,same")
+    == `reviews.csv, row 2: "'1984' by Orwell" in old grade 7 has no goal "'-ing"`
+}
+
 // The sheet that follows this one, when no match is uncertain.
 fn next_sheet(text: Str) -> Text {
   both = curriculum_of("7,A,x", "7,B,y")
