@@ -2,10 +2,7 @@
 
 ## Open questions about the spec
 
-- **Should a waiver hold for a gap that something else needs?** The ticket on waivers says that a
-  waived gap gets no lesson, and doesn't mention prerequisites. But a lesson must follow its own
-  (rule 4), and a waiver can't stand in for teaching one (rule 14). So for now, if a topic that the
-  class studies or another of its lessons needs a waived gap, it's still bridged, as a prerequisite.
+None.
 
 ## Rules that must always hold
 
@@ -33,6 +30,8 @@
 15. Reordering the rows of a syllabus never changes which matches are offered, or which gaps a class
     has.
 16. Confirming a match that's already certain changes no result.
+17. A waived gap is still bridged, as a prerequisite, if a topic that the class studies or another
+    of its lessons needs it.
 
 ## Other rules
 
