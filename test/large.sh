@@ -74,3 +74,17 @@ cp waivers.csv in/waivers.csv
 expect_count report '] \[waived\]$' 12000
 "$PROGRAM" timetable in > timetable
 expect_count timetable ',new,' 10000
+
+# A thousand goals of one wording in each syllabus all tie, so every pair of them is offered.
+mkdir alike
+cp in/switch.csv in/prerequisites.csv alike
+for side in old new; do
+  awk -v side=$side 'BEGIN {
+    print "grade,topic,goal\n5,Angles,Measure an angle"
+    for (topic = 0; topic < 1000; topic++) print "4," side topic ",Solve word problems"
+  }' > alike/$side.csv
+done
+"$PROGRAM" review alike > sheet
+expect_count sheet '^4,old' 1000000
+"$PROGRAM" report alike > report
+expect_count report '^Starts grade 4 in 2026  *1000  *0  *0  *1000$' 1
