@@ -2,7 +2,10 @@
 
 ## Open questions about the spec
 
-None.
+- **Should the report list a goal's confirmed parts in the syllabus's order?** In `[also misses …]`
+  and under Repeats, they follow their first rows in reviews.csv. So a second `same` row for a pair,
+  put above the first, can change that order, though no finding or lesson (rule 16). Sorting them
+  would reword reports that are right today, so for now they stay as they are.
 
 ## Rules that must always hold
 
@@ -90,7 +93,7 @@ None.
   Such a match isn't offered for review.
 - If several topics of one syllabus have a goal with the same wording, it only matches within topics
   of the same name. If there are several of those too, their grades must be unchanged.
-- A goal with no certain match is offered the likeliest goal of the other syllabus, leaving out
+- A goal with no certain match is offered the likeliest goals of the other syllabus, leaving out
   those matched by the same wording, even if that match is marked `same` too. They must share half
   of their words, or a quarter if their topics have the same name. Only English filler words and
   regular plurals are set aside. Among goals that are equally alike, to a whole percent, its very
@@ -114,8 +117,8 @@ None.
   heading is refused, and so is a row that has more cells than the heading and text in an unknown
   column. Both are signs of a comma that's missing its quotes. There's no such sign if the row also
   leaves off its last cell, so then the rest of its text is read as that cell.
-- If waivers.csv has no `from grade` column, or limits.csv no `year` column, the first unknown column
-  that has a heading is refused, even with no rows. A missing required column is reported before it.
+- If waivers.csv has no `from grade` column, or limits.csv no `year` column, the first unknown
+  column that has a heading is refused, even with no rows. A missing required column comes first.
 - Cells may be separated by commas, semicolons, tabs or bars, whichever the heading row uses.
 - Only the first mistake is reported.
 - A file that's a link out of the folder is refused, so each subject needs its own switch.csv. If

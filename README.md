@@ -71,7 +71,8 @@ in 30 topics, and none of them keeps its name, that's 900 rows.
    your shell would empty first.
 2. In the `verdict` column, write `same` or `different`, or leave it blank. You can add rows for
    matches that weren't suggested, or to reject one whose wording is the same. Spell their topics
-   and goals as the syllabuses do. Writing `same` for a match that's already certain changes nothing.
+   and goals as the syllabuses do. Writing `same` for a match that's already certain changes no
+   result.
 3. Save the sheet in the folder as reviews.csv. The next sheet begins with your rows that have a
    verdict or a note, and keeps any named columns that you added, after `verdict`.
 
@@ -168,7 +169,8 @@ answer:
 - **Matches.** A pair of goals marked `same` is always a certain match, and one marked `different`
   never is. With no verdict, a match is certain only if the goals have the same wording and clearly
   go together, as NOTES.md defines that. It always is if no other goal has that wording, or if
-  their topics share a name and no other goal under that name has it.
+  their topics share a name and no other goal under that name has it. In those two cases, neither
+  goal has an uncertain match, whether the pair is marked `same` or has no verdict.
 - **Coverage.** A goal counts as taught exactly when its syllabus is in force for its grade in the
   year that the class takes that grade. Any other goal is covered exactly when it has certain
   matches, and the class meets one of each wording among them, and one of each other wording among
@@ -215,8 +217,10 @@ the lists of findings and lessons. So these are only tested:
   wording.
 - That a goal is matched grade by grade, if both syllabuses have it in the same several grades,
   under one topic name.
-- Which uncertain matches to suggest. If staff confirm one part of a goal, and another part is
-  neither suggested nor confirmed, a gap in that part goes unreported.
+- Which uncertain matches to suggest, including plurals and ties. If staff confirm one part of a
+  goal, and another part is neither suggested nor confirmed, a gap in that part goes unreported.
+- That reordering a syllabus's rows changes no suggestion or gap, and that confirming a match that's
+  already certain changes no result.
 - Labeling topics as split or combined.
 - Handing each class and its limits to the proved steps, and all that's printed. That includes the
   summary's counts, the notes in brackets such as `[waived]`, numbering the lessons, and that the
@@ -227,7 +231,8 @@ from 0 to 99, with untidy files, and with names and wordings that recur. The mod
 read, the certain and the suggested matches, the findings and each lesson's grade, with and without
 random limits and waivers. It also reads back the printed report, the timetable, the table of pairs
 and the review sheet, which is then saved and used. With 24,000 goals in each syllabus, a command
-takes a few seconds, or about ten if every goal was reworded.
+takes a few seconds, or about ten if every goal was reworded. Each million uncertain matches adds
+about a second, and some 250 MB of memory.
 
 Checked on every run: that each topic is ordered after its prerequisites, and that its grade is one
 of those that a class is followed through.
