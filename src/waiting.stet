@@ -228,6 +228,8 @@ proof fn rival_fits_no_more(best: [Booking], rival: [Booking], limits: ClassLimi
     rival_fits_no_more(best, rival, limits, end - 1)
     if is_crowded(best, end - 1) {
       prove is_full(best, limits, end - 1)
+
+      // So its load joins the best's count.
       prove crowded_load(best, best, end) == crowded_load(best, best, end - 1) + load(best, end - 1)
 
       // This grade adds its whole limit to the best's count, and at most that to the rival's.
