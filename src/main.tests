@@ -1,6 +1,64 @@
-// These tests run the real main on a simulated machine, which has the example in the folder "in".
+// These tests run the real main on a simulated machine.
 import server/scenarios { CommandResult, run_command, start_command, write_file }
 import ./samples { reviews_heading }
+
+// The text of each of a folder's files, by name.
+data Folder { files: Map<Text, Text> }
+
+const waivers_heading = "syllabus,grade,topic,from grade"
+const all_in_2027 = "3,2027\n4,2027\n5,2027\n9,2027\n10,2027"
+
+// Each of the four required files is given as rows with no heading.
+fn Folder.new(
+  old_rows: Str,
+  new_rows: Str,
+  prerequisites: Str = "",
+  years: Str = all_in_2027,
+) -> Folder {
+  Folder { files: Map() }
+    .plus("old.csv", "grade,topic,goal\n{old_rows}")
+    .plus("new.csv", "grade,topic,goal\n{new_rows}")
+    .plus("prerequisites.csv", "syllabus,topic,prerequisite\n{prerequisites}")
+    .switching(years)
+}
+
+fn Folder.of(files: [(Str, [u8])]) -> Folder {
+  Folder { files: Map.of(files, ((name, contents)) => ("{name}", contents.utf8_lossy())) }
+}
+
+// A copy that has this file, in place of any with the same name.
+fn Folder.plus(self, name: Str, text: Str) -> Folder {
+  var folder = self
+  folder.files[name] = text
+  folder
+}
+
+fn Folder.switching(self, years: Str) -> Folder { @plus("switch.csv", "grade,year\n{years}") }
+
+fn Folder.waiving(self, rows: Str) -> Folder { @plus("waivers.csv", "{waivers_heading}\n{rows}") }
+
+fn Folder.reviewed(self, rows: Str) -> Folder { @plus("reviews.csv", "{reviews_heading}\n{rows}") }
+
+// Plays a scene on a machine that has this folder as "in".
+fn Folder.open(self, scene: fn()) {
+  scenarios.run(main, autostart: false, () => {
+    for name, text in @files { write_file("in/{name}", text) }
+    scene()
+  })
+}
+
+fn Folder.run(self, command: Str) -> CommandResult {
+  var result = CommandResult {}
+  @open(() => { result = run_command("{command} in") })
+  result
+}
+
+// What a command prints. It has to succeed, with no message.
+fn Folder.output(self, command: Str) -> Text {
+  result = @run(command)
+  expect result.exit_code == 0 and result.stderr == ""
+  result.stdout
+}
 
 const old_csv: [u8] = embed "../example/old.csv"
 const new_csv: [u8] = embed "../example/new.csv"
@@ -9,26 +67,19 @@ const switch_csv: [u8] = embed "../example/switch.csv"
 const expected_pairs: [u8] = embed "../test/expected/pairs.txt"
 const expected_report: [u8] = embed "../test/expected/report.txt"
 
-fn with_example(scene: fn()) {
-  files: List<(Str, [u8])> = [
-    ("in/old.csv", old_csv),
-    ("in/new.csv", new_csv),
-    ("in/prerequisites.csv", prerequisites_csv),
-    ("in/switch.csv", switch_csv),
-  ]
-  scenarios.run(main, autostart: false, files: files, scene)
-}
+const example = Folder.of([
+  ("old.csv", old_csv),
+  ("new.csv", new_csv),
+  ("prerequisites.csv", prerequisites_csv),
+  ("switch.csv", switch_csv),
+])
 
 test "pairs shows how the example's topics changed" with scenarios {
-  with_example(() => {
-    expect run_command("pairs in") == CommandResult { stdout: expected_pairs.utf8_lossy() }
-  })
+  expect example.output("pairs") == expected_pairs.utf8_lossy()
 }
 
 test "report lists what each of the example's classes needs" with scenarios {
-  with_example(() => {
-    expect run_command("report in") == CommandResult { stdout: expected_report.utf8_lossy() }
-  })
+  expect example.output("report") == expected_report.utf8_lossy()
 }
 
 const back_and_forth = embed "../test/back_and_forth/"
@@ -37,15 +88,11 @@ const expected_back_and_forth: [u8] = embed "../test/expected/back_and_forth.txt
 // Both classes finish under the old syllabus. One has lessons in two grades, and its lesson on
 // Fractions needs the one on Decimals, which old.csv lists later.
 test "report follows classes that go back and forth between the syllabuses" with scenarios {
-  scenarios.run(main, autostart: false, () => {
-    for (name, contents) in back_and_forth { write_file("in/{name}", contents) }
-    expect run_command("report in")
-      == CommandResult { stdout: expected_back_and_forth.utf8_lossy() }
-  })
+  expect Folder.of(back_and_forth).output("report") == expected_back_and_forth.utf8_lossy()
 }
 
 test "confirming a match on the review sheet closes its gap" with scenarios {
-  with_example(() => {
+  example.open(() => {
     triangles = "8,Triangles,Find the area of a triangle,8,Area,Calculate the area of a triangle,"
     blank = run_command("review in").stdout
     expect blank.lines().size == 3 and blank.lines()[1] == triangles
@@ -65,30 +112,25 @@ test "confirming a match on the review sheet closes its gap" with scenarios {
   })
 }
 
+test "a review sheet with no rows decides nothing" with scenarios {
+  command = each("report", "review", "timetable")
+  expect example.reviewed("").output(command) == example.output(command)
+}
+
 test "report says so if no class is caught" with scenarios {
-  with_example(() => {
-    write_file("in/switch.csv", "grade,year\n7,2027\n8,2028\n9,2029\n10,2030\n")
-    expect run_command("report in")
-      == CommandResult { stdout: "No class meets both syllabuses, so none needs bridging.\n" }
-  })
+  expect example.switching("7,2027\n8,2028\n9,2029\n10,2030\n").output("report")
+    == "No class meets both syllabuses, so none needs bridging.\n"
 }
 
 test "control characters in a file don't reach the terminal" with scenarios {
-  with_example(() => {
-    write_file("in/new.csv", new_csv.utf8_lossy() + "7,Odd\u{1b}[2J,Clear\u{1b}[2J\n")
-    for command in ["pairs in", "report in", "timetable in"] {
-      output = run_command(command).stdout
-      expect output.contains("Odd [2J") and not output.contains("\u{1b}")
-    }
-  })
+  folder = example.plus("new.csv", new_csv.utf8_lossy() + "7,Odd\u{1b}[2J,Clear\u{1b}[2J\n")
+  output = folder.output(each("pairs", "report", "timetable"))
+  expect output.contains("Odd [2J") and not output.contains("\u{1b}")
 }
 
 test "a mistake in a file exits with 1, and prints no results" with scenarios {
-  with_example(() => {
-    write_file("in/new.csv", "grade,topic,goal\n7,,Add\n")
-    expect run_command("pairs in")
-      == CommandResult { exit_code: 1, stderr: "changeover: new.csv, row 2: the topic is blank\n" }
-  })
+  expect example.plus("new.csv", "grade,topic,goal\n7,,Add\n").run("pairs")
+    == CommandResult { exit_code: 1, stderr: "changeover: new.csv, row 2: the topic is blank\n" }
 }
 
 test "so does a mistake in limits.csv, whatever the command" with scenarios {
@@ -97,11 +139,8 @@ test "so does a mistake in limits.csv, whatever the command" with scenarios {
     ("grade,year,limit\n7,,2\n7,2027,1\n7,2027,3\n", "row 4: grade 7 is listed twice for 2027"),
     ("grade,limit\n7,-1\n", `row 2: the limit must be a whole number from 0 to 9999, not "-1"`),
   )
-  with_example(() => {
-    write_file("in/limits.csv", text)
-    expect run_command("{command} in")
-      == CommandResult { exit_code: 1, stderr: "changeover: limits.csv, {mistake}\n" }
-  })
+  expect example.plus("limits.csv", text).run(command)
+    == CommandResult { exit_code: 1, stderr: "changeover: limits.csv, {mistake}\n" }
 }
 
 test "and so does one in waivers.csv" with scenarios {
@@ -110,15 +149,12 @@ test "and so does one in waivers.csv" with scenarios {
     ("new,8,Ratio,", `row 2: new.csv has no topic "Ratio" in grade 8`),
     ("new,7,Ratio,8\nnew,7,ratio,9", "row 3: Ratio (new grade 7) is listed twice"),
   )
-  with_example(() => {
-    write_file("in/waivers.csv", "syllabus,grade,topic,from grade\n{rows}\n")
-    expect run_command("{command} in")
-      == CommandResult { exit_code: 1, stderr: "changeover: waivers.csv, {mistake}\n" }
-  })
+  expect example.waiving("{rows}\n").run(command)
+    == CommandResult { exit_code: 1, stderr: "changeover: waivers.csv, {mistake}\n" }
 }
 
 test "a file that can't be read, or a wrong command, exits with 2" with scenarios {
-  with_example(() => {
+  example.open(() => {
     expect run_command("pairs x")
       == CommandResult { exit_code: 2, stderr: "changeover: x/old.csv: no such file or folder\n" }
     expect run_command("pair in").exit_code == 2
@@ -127,7 +163,7 @@ test "a file that can't be read, or a wrong command, exits with 2" with scenario
 }
 
 test "a reader that goes away ends the tool with 141" with scenarios {
-  with_example(() => {
+  example.open(() => {
     process = start_command("pairs in")
     process.close_output()
     expect process.wait_for_exit(1m) == 141
@@ -135,38 +171,11 @@ test "a reader that goes away ends the tool with 141" with scenarios {
 }
 
 test "a goal that's cut at a comma is refused, even beside a column of notes" with scenarios {
-  with_example(() => {
-    with_notes = new_csv.utf8_lossy().replace("\n", ",\n").replace("goal,\n", "goal,notes\n")
-    write_file("in/new.csv", with_notes.replace("a bar chart", "a bar chart, and a pie chart"))
-    result = run_command("report in")
-    expect result.exit_code == 1 and result.stdout == ""
-    expect result.stderr.contains("new.csv, row 11:") and result.stderr.contains("be in quotes")
-  })
-}
-
-// Runs a command on syllabuses whose grades all switch in 2027. The syllabuses and the
-// prerequisites are given as rows with no heading.
-fn output_of(
-  command: Str,
-  old_rows: Str,
-  new_rows: Str,
-  prerequisites: Str = "",
-  reviews: Str = reviews_heading,
-  waivers: Str? = none,
-) -> Text {
-  var result = CommandResult {}
-  scenarios.run(main, autostart: false, () => {
-    write_file("in/old.csv", "grade,topic,goal\n{old_rows}")
-    write_file("in/new.csv", "grade,topic,goal\n{new_rows}")
-    write_file("in/prerequisites.csv", "syllabus,topic,prerequisite\n{prerequisites}")
-    write_file("in/switch.csv", "grade,year\n3,2027\n4,2027\n5,2027\n9,2027\n10,2027\n")
-    write_file("in/reviews.csv", reviews)
-    if waivers is some(text) { write_file("in/waivers.csv", text) }
-    result = run_command("{command} in")
-  })
-
-  expect result.exit_code == 0 and result.stderr == ""
-  result.stdout
+  with_notes = new_csv.utf8_lossy().replace("\n", ",\n").replace("goal,\n", "goal,notes\n")
+  with_comma = with_notes.replace("a bar chart", "a bar chart, and a pie chart")
+  result = example.plus("new.csv", with_comma).run("report")
+  expect result.exit_code == 1 and result.stdout == ""
+  expect result.stderr.contains("new.csv, row 11:") and result.stderr.contains("be in quotes")
 }
 
 // The whole report on grades 4 and 5, given its one class's counts and sections.
@@ -200,7 +209,7 @@ test "report warns if only the old syllabus has prerequisites" with scenarios {
     ("new,Fractions,Angles", ""),
     ("", ""),
   )
-  expect output_of("report", rows, rows, prerequisites)
+  expect Folder(rows, rows, prerequisites).output("report")
     == report_of([0, 0, 0, 0], remark, nothing_found)
 }
 
@@ -215,8 +224,8 @@ fn lesson_on(topic: Str, goal: Str) -> Text {
 }
 
 test "a half-filled sheet doesn't hide a gap" with scenarios {
-  reviews = "{reviews_heading}\n{adding},same\n{subtracting},\n"
-  expect output_of("report", parts, combined, "new,Mixed numbers,Fractions", reviews)
+  folder = Folder(parts, combined, "new,Mixed numbers,Fractions")
+  expect folder.reviewed("{adding},same\n{subtracting},\n").output("report")
     == report_of([1, 0, 1, 1], one_uncertain, [
       "Gaps\n  Fractions (new grade 4)\n    - Add and subtract fractions "
         + "[may also need More fractions (old grade 5), not yet reviewed]",
@@ -231,15 +240,14 @@ test "a half-filled sheet doesn't hide a gap" with scenarios {
 test "nor does it make one, if the class meets the part that's not yet reviewed" with scenarios {
   old_rows =
     "4,Fractions,Add fractions\n4,More fractions,Subtract fractions\n5,Angles,Measure an angle"
-  expect output_of("report", old_rows, combined, reviews: "{reviews_heading}\n{adding},same")
+  expect Folder(old_rows, combined).reviewed("{adding},same").output("report")
     == report_of([0, 0, 0, 0], one_uncertain, nothing_found)
 }
 
 test "a repeat is only in part while another part is not yet reviewed" with scenarios {
   new_rows = "4,Angles,Measure an angle\n5,Fractions,Add and subtract fractions"
-  reviews =
-    "{reviews_heading}\n4,Fractions,Add fractions,5,Fractions,Add and subtract fractions,same"
-  expect output_of("report", parts, new_rows, reviews: reviews)
+  reviews = "4,Fractions,Add fractions,5,Fractions,Add and subtract fractions,same"
+  expect Folder(parts, new_rows).reviewed(reviews).output("report")
     == report_of([1, 1, 0, 1], one_uncertain, [
       "Gaps\n  Angles (new grade 4)\n    - Measure an angle [no certain match in the other syllabus]",
       "Repeats\n  Fractions (new grade 5), already taught in Fractions (old grade 4)\n"
@@ -254,16 +262,16 @@ const taught_once = "4,Fractions,Add fractions\n5,Angles,Measure an angle"
 
 fn confirming(old_grades: [Int]) -> Text {
   rows = old_grades.map(grade => "{grade},Fractions,Add fractions,4,Fractions,Add fractions,same")
-  "{reviews_heading}\n{rows.join("\n")}"
+  rows.join("\n")
 }
 
 test "a goal that was taught twice is covered by meeting it once" with scenarios {
-  expect output_of("report", taught_twice, taught_once, reviews: confirming([4, 5]))
+  expect Folder(taught_twice, taught_once).reviewed(confirming([4, 5])).output("report")
     == report_of([0, 0, 0, 0], "", nothing_found)
 }
 
 test "but not if the one that the class meets is an uncertain match" with scenarios {
-  expect output_of("report", taught_twice, taught_once, reviews: confirming([5]))
+  expect Folder(taught_twice, taught_once).reviewed(confirming([5])).output("report")
     == report_of([1, 0, 0, 1], one_uncertain, [
       "Gaps\n  Fractions (new grade 4)\n    - Add fractions [also misses Fractions (old grade 5)]",
       "Repeats: none",
@@ -274,8 +282,8 @@ test "but not if the one that the class meets is an uncertain match" with scenar
 
 test "a gap's note leaves out a part that the class met in another grade" with scenarios {
   revising = "5,Revision,Add fractions,4,Fractions,Add and subtract fractions"
-  reviews = "{reviews_heading}\n{adding},same\n{revising},same\n{subtracting},same"
-  expect output_of("report", "5,Revision,Add fractions\n{parts}", combined, reviews: reviews)
+  reviews = "{adding},same\n{revising},same\n{subtracting},same"
+  expect Folder("5,Revision,Add fractions\n{parts}", combined).reviewed(reviews).output("report")
     == report_of([1, 0, 0, 1], "", [
       "Gaps\n  Fractions (new grade 4)\n"
         + "    - Add and subtract fractions [also misses More fractions (old grade 5)]",
@@ -293,7 +301,7 @@ test "a new sheet keeps staff's own columns, and the rows that have text in them
     ",{subtracting},,",
     "Panel A,{adding},same,agreed in May",
   ].join("\n")
-  expect output_of("review", parts, combined, reviews: reviews)
+  expect Folder(parts, combined).plus("reviews.csv", reviews).output("review")
     == [
       "\u{feff}{reviews_heading},Checked by,Notes\r\n",
       "{gone},,Panel B,\"dropped, we think\"\r\n",
@@ -302,28 +310,8 @@ test "a new sheet keeps staff's own columns, and the rows that have text in them
     ].join("")
 }
 
-// The rows of a folder's files, with no headings.
-data Subject { old_rows: Str, new_rows: Str, prerequisites: Str, years: Str }
-
-// `limits` and `waivers` are whole files.
-fn Subject.output(self, command: Str, limits: Str?, waivers: Str? = none) -> Text {
-  var result = CommandResult {}
-  scenarios.run(main, autostart: false, () => {
-    write_file("in/old.csv", "grade,topic,goal\n{@old_rows}")
-    write_file("in/new.csv", "grade,topic,goal\n{@new_rows}")
-    write_file("in/prerequisites.csv", "syllabus,topic,prerequisite\n{@prerequisites}")
-    write_file("in/switch.csv", "grade,year\n{@years}")
-    if limits is some(text) { write_file("in/limits.csv", text) }
-    if waivers is some(text) { write_file("in/waivers.csv", text) }
-    result = run_command("{command} in")
-  })
-
-  expect result.exit_code == 0 and result.stderr == ""
-  result.stdout
-}
-
 // Three topics move down to grade 6. One class misses them, and needs one of them by grade 8.
-const moved_down = Subject {
+const moved_down = Folder(
   old_rows: """
     6,Integers,Add negative numbers
     7,Charts,Draw a bar chart
@@ -346,7 +334,7 @@ const moved_down = Subject {
     """,
   prerequisites: "new,Equations,Expressions",
   years: "6,2027\n7,2027\n8,2028\n9,2029",
-}
+)
 
 const moved_down_findings = """
   Gaps
@@ -395,7 +383,7 @@ test "report spreads the lessons over the grades that have room" with scenarios 
       5. At the start of grade 9, in 2029: Angles (new grade 6)
         - Measure an angle
     """
-  expect moved_down.output("report", "grade,limit\n7,1\n8,2\n9,2\n")
+  expect moved_down.plus("limits.csv", "grade,limit\n7,1\n8,2\n9,2\n").output("report")
     == "{tables}\n\n{moved_down_findings}\n\n{lessons}\n"
 }
 
@@ -425,13 +413,13 @@ test "report marks and counts the goals that are over the limit" with scenarios 
       3. At the start of grade 9, in 2029: Angles (new grade 6)
         - Measure an angle [over the limit]
     """
-  expect moved_down.output("report", "grade,limit\n7,0\n8,1\n9,2\n")
+  expect moved_down.plus("limits.csv", "grade,limit\n7,0\n8,1\n9,2\n").output("report")
     == "{tables}\n\n{moved_down_findings}\n\n{lessons}\n"
 }
 
 test "a file of limits with no rows adds just the column and the two rows" with scenarios {
-  expect moved_down.output("report", "grade,limit\n")
-    == moved_down.output("report", none)
+  expect moved_down.plus("limits.csv", "grade,limit\n").output("report")
+    == moved_down.output("report")
       .replace("To bridge\n", "To bridge  Over limit\n")
       .replace("   5\n", "   5           0\n")
       .replace("new\n", "new\nLimit     -     -     -     -\nBridged   0     5     0     0\n")
@@ -443,12 +431,11 @@ const old_again_in_7 = "4,2027\n5,2027\n6,2028\n7,2030\n8,2030"
 test "no lesson waits past a change of syllabus, though a later grade has room" with scenarios {
   later = "5,Money,Give change\n6,Time,Read a clock\n7,Mass,Weigh in grams\n8,Maps,Use a scale"
   shapes = "4,Shapes,Name a polygon\n4,Shapes,Find a mirror line\n4,Shapes,Sort solids"
-  subject = Subject {
+  folder = Folder(
     old_rows: "4,Counting,Count in tens\n{later}",
     new_rows: "{shapes}\n{later}",
-    prerequisites: "",
     years: old_again_in_7,
-  }
+  )
 
   expected = """
     These classes meet both syllabuses. The numbers count learning goals.
@@ -481,7 +468,8 @@ test "no lesson waits past a change of syllabus, though a later grade has room" 
         - Find a mirror line
         - Sort solids [over the limit]
     """
-  expect subject.output("report", "grade,limit\n5,1\n6,1\n8,5\n") == "{expected}\n"
+  expect folder.plus("limits.csv", "grade,limit\n5,1\n6,1\n8,5\n").output("report")
+    == "{expected}\n"
 }
 
 fn timetable_of(rows: [Str]) -> Text {
@@ -489,10 +477,10 @@ fn timetable_of(rows: [Str]) -> Text {
   "\u{feff}{heading}\r\n" + rows.map(row => "{row}\r\n").join("")
 }
 
-const all_at_once = Subject { ..moved_down, years: "6,2027\n7,2027\n8,2027\n9,2027" }
+const all_at_once = moved_down.switching("6,2027\n7,2027\n8,2027\n9,2027")
 
 test "timetable lists every class's lessons by year and grade" with scenarios {
-  expect all_at_once.output("timetable", none) == timetable_of([
+  expect all_at_once.output("timetable") == timetable_of([
     "2027,7,1,new,6,Charts,Draw a bar chart,2029,",
     "2027,7,1,new,6,Charts,Read a pie chart,2029,",
     "2027,7,2,new,6,Expressions,Collect like terms,2028,",
@@ -509,7 +497,7 @@ test "timetable lists every class's lessons by year and grade" with scenarios {
 
 test "timetable follows each year's own limits" with scenarios {
   limits = "grade,year,limit\n7,,1\n8,,1\n8,2027,3\n9,2027,0\n12,,4\n"
-  expect all_at_once.output("timetable", limits) == timetable_of([
+  expect all_at_once.plus("limits.csv", limits).output("timetable") == timetable_of([
     "2027,7,1,new,6,Expressions,Collect like terms,2028,",
     "2027,8,1,new,6,Expressions,Collect like terms,2027,",
     "2027,8,1,new,6,Expressions,Expand a bracket,2027,",
@@ -525,26 +513,27 @@ test "timetable follows each year's own limits" with scenarios {
 }
 
 test "a prerequisite may be bridged a year before the lesson that needs it" with scenarios {
-  subject = Subject {
+  folder = Folder(
     old_rows: "4,Counting,Count in tens\n7,Factors,List the factors of a number",
     new_rows: "4,Factors,List the factors of a number\n4,Primes,Recognize a prime\n"
       + "5,Money,Give change\n6,Time,Read a clock\n8,Maps,Use a scale",
     prerequisites: "new,Primes,Factors",
     years: old_again_in_7,
-  }
+  )
 
-  expect subject.output("timetable", "grade,limit\n5,1\n6,1\n") == timetable_of([
+  expect folder.plus("limits.csv", "grade,limit\n5,1\n6,1\n").output("timetable") == timetable_of([
     "2027,5,1,new,4,Factors,List the factors of a number,2028,",
     "2028,6,2,new,4,Primes,Recognize a prime,2028,",
   ])
 }
 
 test "with no lessons, or no class that's caught, timetable has only its heading" with scenarios {
-  subject = each(
-    Subject { ..moved_down, old_rows: moved_down.new_rows },
-    Subject { ..moved_down, years: "6,2027\n7,2028\n8,2029\n9,2030" },
+  folder = each(
+    moved_down.plus("old.csv", moved_down.files["new.csv"]),
+    moved_down.switching("6,2027\n7,2028\n8,2029\n9,2030"),
   )
-  expect subject.output("timetable", each(none, some("grade,limit\n7,0"))) == timetable_of([])
+  limited = folder.plus("limits.csv", "grade,limit\n7,0")
+  expect each(folder, limited).output("timetable") == timetable_of([])
 }
 
 // As on the review sheet, a row that has a guarded cell is quoted throughout.
@@ -554,11 +543,11 @@ test "timetable quotes its text, and guards it from a spreadsheet" with scenario
     ("1-2,3-4", `"2027","5","1","new","4","'1-2","'3-4","2027",""`),
     (`Café,"Add, then ""check"""`, `2027,5,1,new,4,Café,"Add, then ""check""",2027,`),
   )
-  expect output_of("timetable", "5,Angles,Measure an angle", "4,{given}") == timetable_of([row])
+  expect Folder("5,Angles,Measure an angle", "4,{given}").output("timetable") == timetable_of([row])
 }
 
 // Patterns is new, Time moves down a grade and gains a goal, and Money moves up one.
-const new_patterns = Subject {
+const new_patterns = Folder(
   old_rows: """
     1,Counting,Count to twenty
     2,Money,Give change from a dollar
@@ -576,9 +565,8 @@ const new_patterns = Subject {
     """,
   prerequisites: "new,Fractions,Counting",
   years: "1,2027\n2,2027\n3,2027\n4,2027",
-}
+)
 
-const waivers_heading = "syllabus,grade,topic,from grade"
 const one_a_grade = "grade,limit\n2,1\n3,1\n4,1\n"
 const waived_for_all: [u8] = embed "../test/expected/waived_for_all.txt"
 const waived_from_grade: [u8] = embed "../test/expected/waived_from_grade.txt"
@@ -586,18 +574,18 @@ const waived_with_limits: [u8] = embed "../test/expected/waived_with_limits.txt"
 const waived_old_topic: [u8] = embed "../test/expected/waived_old_topic.txt"
 
 test "report lists, counts and marks a waived gap, and gives it no lesson" with scenarios {
-  expect new_patterns.output("report", none, "syllabus,grade,topic\nnew,1,Patterns\n")
+  expect new_patterns.plus("waivers.csv", "syllabus,grade,topic\nnew,1,Patterns\n").output("report")
     == waived_for_all.utf8_lossy()
 }
 
 test "with from grade, a class that can bridge it sooner still does" with scenarios {
-  expect new_patterns.output("report", none, "{waivers_heading}\nnew,1,Patterns,3\n")
+  expect new_patterns.waiving("new,1,Patterns,3\n").output("report")
     == waived_from_grade.utf8_lossy()
 }
 
 test "a gap that isn't waived may still wait past from grade" with scenarios {
-  waivers = "{waivers_heading}\nnew,1,Patterns,3\n"
-  expect new_patterns.output("timetable", one_a_grade, waivers) == timetable_of([
+  folder = new_patterns.plus("limits.csv", one_a_grade).waiving("new,1,Patterns,3\n")
+  expect folder.output("timetable") == timetable_of([
     "2027,2,1,new,1,Patterns,Continue a bead pattern,2029,",
     "2027,3,1,new,2,Time,Read an analog clock,2028,",
     "2027,4,1,new,2,Time,Name the months in order,2027,",
@@ -607,20 +595,21 @@ test "a gap that isn't waived may still wait past from grade" with scenarios {
 }
 
 test "a waived gap uses none of a limit" with scenarios {
-  waivers = "{waivers_heading}\nnew,1,PATTERNS,\nnew,2,time,4\nnew,3,Money,\n"
-  expect new_patterns.output("report", one_a_grade, waivers) == waived_with_limits.utf8_lossy()
+  waivers = "new,1,PATTERNS,\nnew,2,time,4\nnew,3,Money,\n"
+  expect new_patterns.plus("limits.csv", one_a_grade).waiving(waivers).output("report")
+    == waived_with_limits.utf8_lossy()
 }
 
 test "a gap in the old syllabus can be waived too" with scenarios {
-  subject = Subject { ..new_patterns, years: "1,2027\n2,2027\n3,2027\n4,2029" }
-  expect subject.output("report", none, "{waivers_heading}\nold,3,Time,\nnew,3,Money,\n")
+  folder = new_patterns.switching("1,2027\n2,2027\n3,2027\n4,2029")
+  expect folder.waiving("old,3,Time,\nnew,3,Money,\n").output("report")
     == waived_old_topic.utf8_lossy()
 }
 
 test "a file with no rows, or a row for a topic with no gap, changes nothing" with scenarios {
-  waivers = "{waivers_heading}\n{each("", "new,1,Counting,\nold,3,Time,")}"
-  expect new_patterns.output("report", none, waivers) == new_patterns.output("report", none)
-  expect new_patterns.output("timetable", none, waivers) == timetable_of([
+  waivers = each("", "new,1,Counting,\nold,3,Time,")
+  expect new_patterns.waiving(waivers).output("report") == new_patterns.output("report")
+  expect new_patterns.waiving(waivers).output("timetable") == timetable_of([
     "2027,2,1,new,1,Patterns,Continue a bead pattern,2029,",
     "2027,2,1,new,1,Patterns,Sort blocks by color,2029,",
     "2027,3,1,new,1,Patterns,Continue a bead pattern,2028,",
@@ -634,12 +623,12 @@ test "a file with no rows, or a row for a topic with no gap, changes nothing" wi
 }
 
 test "a waived gap that a topic needs is marked, and is still missing and bridged" with scenarios {
-  waivers = "{waivers_heading}\nnew,6,Expressions,\n"
-  limits = "grade,limit\n7,1\n8,2\n9,2\n"
+  folder =
+    moved_down.plus("limits.csv", "grade,limit\n7,1\n8,2\n9,2\n").waiving("new,6,Expressions,\n")
   reason = "[also misses Expressions (old grade 8)]"
-  report = moved_down.output("report", limits, waivers)
+  report = folder.output("report")
   expect report.contains(moved_down_findings.replace(reason, "{reason} [waived]"))
-  expect moved_down.output("timetable", limits, waivers) == timetable_of([
+  expect folder.output("timetable") == timetable_of([
     "2027,7,1,new,6,Charts,Draw a bar chart,2029,",
     "2028,8,2,new,6,Expressions,Collect like terms,2028,",
     "2028,8,2,new,6,Expressions,Expand a bracket,2028,",
@@ -651,8 +640,8 @@ test "a waived gap that a topic needs is marked, and is still missing and bridge
 test "a plural doesn't hide a part that's not yet reviewed" with scenarios {
   old_rows = "4,Equations,Solve an equation\n5,Inequalities,Solve an inequality"
   whole = "Solve equations and inequalities"
-  reviews = "{reviews_heading}\n4,Equations,Solve an equation,4,Algebra,{whole},same"
-  expect output_of("report", old_rows, "4,Algebra,{whole}", reviews: reviews)
+  reviews = "4,Equations,Solve an equation,4,Algebra,{whole},same"
+  expect Folder(old_rows, "4,Algebra,{whole}").reviewed(reviews).output("report")
     == report_of([1, 0, 0, 1], one_uncertain, [
       "Gaps\n  Algebra (new grade 4)\n"
         + "    - {whole} [may also need Inequalities (old grade 5), not yet reviewed]",
@@ -677,7 +666,7 @@ test "review offers each word its plural" with scenarios {
   ]
   old_rows = words.map(((one, _)) => "4,Words,{one}").join("\n")
   new_rows = words.map(((_, many)) => "5,Terms,{many}").join("\n")
-  expect output_of("review", old_rows, new_rows)
+  expect Folder(old_rows, new_rows).output("review")
     == sheet_of(words.map(((one, many)) => "4,Words,{one},5,Terms,{many},"))
 }
 
@@ -689,19 +678,16 @@ test "a misspelled heading that would change what the rows mean is refused" with
     ("waivers.csv", "Why,syllabus,grade,topic,who\n", "Why", "from grade"),
     ("limits.csv", "grade,,limit,Agreed_By,notes\n", "Agreed_By", "year"),
   )
-  with_example(() => {
-    write_file("in/{file}", text)
-    expect run_command("{command} in") == CommandResult {
-      exit_code: 1,
-      stderr: "changeover: {file}, row 1: the column \"{unknown}\" is unknown, and there's no "
-        + "column called \"{missing}\". Adding that column, even blank, allows columns of notes\n",
-    }
-  })
+  expect example.plus(file, text).run(command) == CommandResult {
+    exit_code: 1,
+    stderr: "changeover: {file}, row 1: the column \"{unknown}\" is unknown, and there's no "
+      + "column called \"{missing}\". Adding that column, even blank, allows columns of notes\n",
+  }
 }
 
 test "a gap is reported whichever of two tied goals is listed first" with scenarios {
   old_rows = "4,Adding,Add fractions\n5,Subtracting,Subtract fractions"
-  reviews = "{reviews_heading}\n4,Adding,Add fractions,4,Fractions,Add and subtract fractions,same"
+  reviews = "4,Adding,Add fractions,4,Fractions,Add and subtract fractions,same"
   mixed = ("Mixed", "Subtract mixed fractions", "no certain match in the other syllabus")
   both = (
     "Fractions",
@@ -711,7 +697,7 @@ test "a gap is reported whichever of two tied goals is listed first" with scenar
   goals = each([mixed, both], [both, mixed])
   new_rows = goals.map(((topic, goal, _)) => "4,{topic},{goal}").join("\n")
   gaps = goals.map(((topic, goal, why)) => "\n  {topic} (new grade 4)\n    - {goal} [{why}]")
-  expect output_of("report", old_rows, new_rows, reviews: reviews)
+  expect Folder(old_rows, new_rows).reviewed(reviews).output("report")
     == report_of(
       [2, 0, 0, 2],
       "Not counted as coverage: 2 uncertain matches (see changeover review).",
@@ -731,34 +717,28 @@ test "review offers all the goals that tie in the nearest grade" with scenarios 
   new_rows = skills.map(((grade, what)) => "{grade},Reading,Read and write simple {what}")
   confirmed = List.filled_by(3, at => "{old_rows[at]},{new_rows[at]},same")
   roman = "5,Roman,Read and write Roman numerals"
-  expect output_of(
-    "review",
-    "{old_rows.join("\n")}\n{roman}",
-    new_rows.join("\n"),
-    reviews: sheet_of(confirmed),
-  ) == sheet_of(confirmed + ["{roman},{new_rows[1]},", "{roman},{new_rows[2]},"])
+  folder = Folder("{old_rows.join("\n")}\n{roman}", new_rows.join("\n"))
+  expect folder.plus("reviews.csv", sheet_of(confirmed)).output("review")
+    == sheet_of(confirmed + ["{roman},{new_rows[1]},", "{roman},{new_rows[2]},"])
 }
 
 test "agreeing with a certain match makes no gap, and the next sheet keeps the row" with scenarios {
   new_rows = "4,Fractions,Add fractions"
   old_rows = "{new_rows}\n5,Mixed,Add mixed fractions"
   reviews = sheet_of(["{new_rows},{new_rows},same"])
-  waivers = each(none, some("{waivers_heading},reason\nold,5,Mixed,,No longer examined\n"))
-  expect output_of("report", old_rows, new_rows, reviews: reviews, waivers: waivers)
-    == report_of([0, 0, 0, 0], "", nothing_found)
-  expect output_of("review", old_rows, new_rows, reviews: reviews) == reviews
+  folder = Folder(old_rows, new_rows).plus("reviews.csv", reviews)
+  waived = folder.plus("waivers.csv", "{waivers_heading},reason\nold,5,Mixed,,No longer examined\n")
+  expect each(folder, waived).output("report") == report_of([0, 0, 0, 0], "", nothing_found)
+  expect folder.output("review") == reviews
 }
 
 test "a row is accepted if it spells a name with apostrophes as the syllabus does" with scenarios {
   goal = each("'-ing' endings", "'=' means equal", "'90s music", "\"Use '+','-' and '='\"")
   old_rows = ["9,'1984' by Orwell,Discuss the novel", "9,Spelling,{goal}"]
   new_rows = ["9,Dystopia,Analyse a theme", "9,Grammar,Form the present participle"]
-  expect output_of(
-    "report",
-    old_rows.join("\n"),
-    "{new_rows.join("\n")}\n10,Poetry,Recite a sonnet",
-    reviews: sheet_of(["{old_rows[0]},{new_rows[0]},same", "{old_rows[1]},{new_rows[1]},same"]),
-  )
+  reviews = sheet_of(["{old_rows[0]},{new_rows[0]},same", "{old_rows[1]},{new_rows[1]},same"])
+  folder = Folder(old_rows.join("\n"), "{new_rows.join("\n")}\n10,Poetry,Recite a sonnet")
+  expect folder.plus("reviews.csv", reviews).output("report")
     == report_of([0, 0, 0, 0], "", nothing_found)
       .replace("grade 4", "grade 9")
       .replace("4     5", "9     10")
