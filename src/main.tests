@@ -60,12 +60,19 @@ fn Folder.output(self, command: Str) -> Text {
   result.stdout
 }
 
+const expected_files = embed "../test/expected/"
+
+// Each report that a test expects is a file in test/expected/.
+fn expected(name: Str) -> Text {
+  (_, contents) = expected_files.first_where(file => file.0 == "{name}.txt")
+    else panic("test/expected/ has no {name}.txt")
+  contents.utf8_lossy()
+}
+
 const old_csv: [u8] = embed "../example/old.csv"
 const new_csv: [u8] = embed "../example/new.csv"
 const prerequisites_csv: [u8] = embed "../example/prerequisites.csv"
 const switch_csv: [u8] = embed "../example/switch.csv"
-const expected_pairs: [u8] = embed "../test/expected/pairs.txt"
-const expected_report: [u8] = embed "../test/expected/report.txt"
 
 const example = Folder.of([
   ("old.csv", old_csv),
@@ -75,20 +82,19 @@ const example = Folder.of([
 ])
 
 test "pairs shows how the example's topics changed" with scenarios {
-  expect example.output("pairs") == expected_pairs.utf8_lossy()
+  expect example.output("pairs") == expected("pairs")
 }
 
 test "report lists what each of the example's classes needs" with scenarios {
-  expect example.output("report") == expected_report.utf8_lossy()
+  expect example.output("report") == expected("report")
 }
 
 const back_and_forth = embed "../test/back_and_forth/"
-const expected_back_and_forth: [u8] = embed "../test/expected/back_and_forth.txt"
 
 // Both classes finish under the old syllabus. One has lessons in two grades, and its lesson on
 // Fractions needs the one on Decimals, which old.csv lists later.
 test "report follows classes that go back and forth between the syllabuses" with scenarios {
-  expect Folder.of(back_and_forth).output("report") == expected_back_and_forth.utf8_lossy()
+  expect Folder.of(back_and_forth).output("report") == expected("back_and_forth")
 }
 
 test "confirming a match on the review sheet closes its gap" with scenarios {
@@ -98,7 +104,7 @@ test "confirming a match on the review sheet closes its gap" with scenarios {
     expect blank.lines().size == 3 and blank.lines()[1] == triangles
 
     write_file("in/reviews.csv", blank)
-    expect run_command("report in") == CommandResult { stdout: expected_report.utf8_lossy() }
+    expect run_command("report in") == CommandResult { stdout: expected("report") }
 
     filled = blank.replace(triangles, "{triangles}same")
     write_file("in/reviews.csv", filled)
@@ -178,83 +184,39 @@ test "a goal that's cut at a comma is refused, even beside a column of notes" wi
   expect result.stderr.contains("new.csv, row 11:") and result.stderr.contains("be in quotes")
 }
 
-// The whole report on grades 4 and 5, given its one class's counts and sections.
-fn report_of(counts: [Int], remark: Str, sections: [Str]) -> Text {
-  [gaps, repeats, missing, lessons] = counts else panic("the summary has four counts")
-  paragraphs: List<Text> = [
-    "These classes meet both syllabuses. The numbers count learning goals.",
-    "Class                   Gaps  Repeats  Missing prerequisites  To bridge\n"
-      + "Starts grade 4 in 2026     {gaps}        {repeats}                      {missing}          {lessons}",
-    remark,
-    "== Starts grade 4 in 2026 ==",
-    "Grade     4     5\nYear      2026  2027\nSyllabus  old   new",
-    sections.join("\n\n"),
-  ]
-  paragraphs.filter(paragraph => not paragraph.is_empty()).join("\n\n") + "\n"
-}
-
-const nothing_found: List<Str> = [
-  "Gaps: none",
-  "Repeats: none",
-  "Missing prerequisites: none",
-  "Bridging lessons: none",
-]
-
 test "report warns if only the old syllabus has prerequisites" with scenarios {
   rows = "4,Angles,Measure an angle\n5,Fractions,Add fractions"
-  warning = "No prerequisites were given for the new syllabus, so its lessons may be out of order."
-  (prerequisites, remark) = each(
-    ("old,Fractions,Angles", warning),
-    ("old,Fractions,Angles\nnew,Fractions,Angles", ""),
-    ("new,Fractions,Angles", ""),
-    ("", ""),
+  (prerequisites, report) = each(
+    ("old,Fractions,Angles", "only_old_prerequisites"),
+    ("old,Fractions,Angles\nnew,Fractions,Angles", "nothing_found"),
+    ("new,Fractions,Angles", "nothing_found"),
+    ("", "nothing_found"),
   )
-  expect Folder(rows, rows, prerequisites).output("report")
-    == report_of([0, 0, 0, 0], remark, nothing_found)
+  expect Folder(rows, rows, prerequisites).output("report") == expected(report)
 }
 
 const parts = "4,Fractions,Add fractions\n5,More fractions,Subtract fractions"
 const combined = "4,Fractions,Add and subtract fractions\n5,Mixed numbers,Rewrite a mixed number"
 const adding = "4,Fractions,Add fractions,4,Fractions,Add and subtract fractions"
 const subtracting = "5,More fractions,Subtract fractions,4,Fractions,Add and subtract fractions"
-const one_uncertain = "Not counted as coverage: 1 uncertain match (see changeover review)."
-
-fn lesson_on(topic: Str, goal: Str) -> Text {
-  "Bridging lessons\n  1. At the start of grade 5, in 2027: {topic} (new grade 4)\n    - {goal}"
-}
 
 test "a half-filled sheet doesn't hide a gap" with scenarios {
   folder = Folder(parts, combined, "new,Mixed numbers,Fractions")
   expect folder.reviewed("{adding},same\n{subtracting},\n").output("report")
-    == report_of([1, 0, 1, 1], one_uncertain, [
-      "Gaps\n  Fractions (new grade 4)\n    - Add and subtract fractions "
-        + "[may also need More fractions (old grade 5), not yet reviewed]",
-      "Repeats: none",
-      "Missing prerequisites\n"
-        + "  Fractions (new grade 4), needed by grade 5 for Mixed numbers (new grade 5)\n"
-        + "    - Add and subtract fractions",
-      lesson_on("Fractions", "Add and subtract fractions"),
-    ])
+    == expected("half_reviewed")
 }
 
 test "nor does it make one, if the class meets the part that's not yet reviewed" with scenarios {
   old_rows =
     "4,Fractions,Add fractions\n4,More fractions,Subtract fractions\n5,Angles,Measure an angle"
   expect Folder(old_rows, combined).reviewed("{adding},same").output("report")
-    == report_of([0, 0, 0, 0], one_uncertain, nothing_found)
+    == expected("half_reviewed_no_gap")
 }
 
 test "a repeat is only in part while another part is not yet reviewed" with scenarios {
   new_rows = "4,Angles,Measure an angle\n5,Fractions,Add and subtract fractions"
   reviews = "4,Fractions,Add fractions,5,Fractions,Add and subtract fractions,same"
-  expect Folder(parts, new_rows).reviewed(reviews).output("report")
-    == report_of([1, 1, 0, 1], one_uncertain, [
-      "Gaps\n  Angles (new grade 4)\n    - Measure an angle [no certain match in the other syllabus]",
-      "Repeats\n  Fractions (new grade 5), already taught in Fractions (old grade 4)\n"
-        + "    - Add and subtract fractions [in part: Add fractions]",
-      "Missing prerequisites: none",
-      lesson_on("Angles", "Measure an angle"),
-    ])
+  expect Folder(parts, new_rows).reviewed(reviews).output("report") == expected("repeat_in_part")
 }
 
 const taught_twice = "4,Fractions,Add fractions\n5,Fractions,Add fractions"
@@ -267,30 +229,19 @@ fn confirming(old_grades: [Int]) -> Text {
 
 test "a goal that was taught twice is covered by meeting it once" with scenarios {
   expect Folder(taught_twice, taught_once).reviewed(confirming([4, 5])).output("report")
-    == report_of([0, 0, 0, 0], "", nothing_found)
+    == expected("nothing_found")
 }
 
 test "but not if the one that the class meets is an uncertain match" with scenarios {
   expect Folder(taught_twice, taught_once).reviewed(confirming([5])).output("report")
-    == report_of([1, 0, 0, 1], one_uncertain, [
-      "Gaps\n  Fractions (new grade 4)\n    - Add fractions [also misses Fractions (old grade 5)]",
-      "Repeats: none",
-      "Missing prerequisites: none",
-      lesson_on("Fractions", "Add fractions"),
-    ])
+    == expected("met_only_uncertainly")
 }
 
 test "a gap's note leaves out a part that the class met in another grade" with scenarios {
   revising = "5,Revision,Add fractions,4,Fractions,Add and subtract fractions"
   reviews = "{adding},same\n{revising},same\n{subtracting},same"
   expect Folder("5,Revision,Add fractions\n{parts}", combined).reviewed(reviews).output("report")
-    == report_of([1, 0, 0, 1], "", [
-      "Gaps\n  Fractions (new grade 4)\n"
-        + "    - Add and subtract fractions [also misses More fractions (old grade 5)]",
-      "Repeats: none",
-      "Missing prerequisites: none",
-      lesson_on("Fractions", "Add and subtract fractions"),
-    ])
+    == expected("part_met_in_another_grade")
 }
 
 test "a new sheet keeps staff's own columns, and the rows that have text in them" with scenarios {
@@ -336,85 +287,14 @@ const moved_down = Folder(
   years: "6,2027\n7,2027\n8,2028\n9,2029",
 )
 
-const moved_down_findings = """
-  Gaps
-    Charts (new grade 6)
-      - Draw a bar chart [also misses Charts (old grade 7)]
-      - Read a pie chart [also misses Charts (old grade 7)]
-    Expressions (new grade 6)
-      - Collect like terms [also misses Expressions (old grade 8)]
-      - Expand a bracket [also misses Expressions (old grade 8)]
-    Angles (new grade 6)
-      - Measure an angle [also misses Angles (old grade 8)]
-
-  Repeats: none
-
-  Missing prerequisites
-    Expressions (new grade 6), needed by grade 8 for Equations (new grade 8)
-      - Collect like terms
-      - Expand a bracket
-  """
-
 test "report spreads the lessons over the grades that have room" with scenarios {
-  tables = """
-    These classes meet both syllabuses. The numbers count learning goals.
-
-    Class                   Gaps  Repeats  Missing prerequisites  To bridge  Over limit
-    Starts grade 6 in 2026     5        0                      2          5           0
-
-    == Starts grade 6 in 2026 ==
-
-    Grade     6     7     8     9
-    Year      2026  2027  2028  2029
-    Syllabus  old   new   new   new
-    Limit     -     1     2     2
-    Bridged   0     1     2     2
-    """
-  lessons = """
-    Bridging lessons
-      1. At the start of grade 7, in 2027: Expressions (new grade 6)
-        - Collect like terms
-      2. At the start of grade 8, in 2028: Charts (new grade 6)
-        - Draw a bar chart
-      3. At the start of grade 8, in 2028: Expressions (new grade 6)
-        - Expand a bracket
-      4. At the start of grade 9, in 2029: Charts (new grade 6)
-        - Read a pie chart
-      5. At the start of grade 9, in 2029: Angles (new grade 6)
-        - Measure an angle
-    """
   expect moved_down.plus("limits.csv", "grade,limit\n7,1\n8,2\n9,2\n").output("report")
-    == "{tables}\n\n{moved_down_findings}\n\n{lessons}\n"
+    == expected("within_limits")
 }
 
 test "report marks and counts the goals that are over the limit" with scenarios {
-  tables = """
-    These classes meet both syllabuses. The numbers count learning goals.
-
-    Class                   Gaps  Repeats  Missing prerequisites  To bridge  Over limit
-    Starts grade 6 in 2026     5        0                      2          5           2
-
-    == Starts grade 6 in 2026 ==
-
-    Grade     6     7     8     9
-    Year      2026  2027  2028  2029
-    Syllabus  old   new   new   new
-    Limit     -     0     1     2
-    Bridged   0     0     2     3
-    """
-  lessons = """
-    Bridging lessons
-      1. At the start of grade 8, in 2028: Expressions (new grade 6)
-        - Collect like terms
-        - Expand a bracket [over the limit]
-      2. At the start of grade 9, in 2029: Charts (new grade 6)
-        - Draw a bar chart
-        - Read a pie chart
-      3. At the start of grade 9, in 2029: Angles (new grade 6)
-        - Measure an angle [over the limit]
-    """
   expect moved_down.plus("limits.csv", "grade,limit\n7,0\n8,1\n9,2\n").output("report")
-    == "{tables}\n\n{moved_down_findings}\n\n{lessons}\n"
+    == expected("over_limits")
 }
 
 test "a file of limits with no rows adds just the column and the two rows" with scenarios {
@@ -437,39 +317,8 @@ test "no lesson waits past a change of syllabus, though a later grade has room" 
     years: old_again_in_7,
   )
 
-  expected = """
-    These classes meet both syllabuses. The numbers count learning goals.
-
-    Class                   Gaps  Repeats  Missing prerequisites  To bridge  Over limit
-    Starts grade 4 in 2026     3        0                      0          3           1
-
-    == Starts grade 4 in 2026 ==
-
-    Grade     4     5     6     7     8
-    Year      2026  2027  2028  2029  2030
-    Syllabus  old   new   new   old   new
-    Limit     -     1     1     -     5
-    Bridged   0     1     2     0     0
-
-    Gaps
-      Shapes (new grade 4)
-        - Name a polygon [no certain match in the other syllabus]
-        - Find a mirror line [no certain match in the other syllabus]
-        - Sort solids [no certain match in the other syllabus]
-
-    Repeats: none
-
-    Missing prerequisites: none
-
-    Bridging lessons
-      1. At the start of grade 5, in 2027: Shapes (new grade 4)
-        - Name a polygon
-      2. At the start of grade 6, in 2028: Shapes (new grade 4)
-        - Find a mirror line
-        - Sort solids [over the limit]
-    """
   expect folder.plus("limits.csv", "grade,limit\n5,1\n6,1\n8,5\n").output("report")
-    == "{expected}\n"
+    == expected("no_wait_past_change")
 }
 
 fn timetable_of(rows: [Str]) -> Text {
@@ -568,19 +417,15 @@ const new_patterns = Folder(
 )
 
 const one_a_grade = "grade,limit\n2,1\n3,1\n4,1\n"
-const waived_for_all: [u8] = embed "../test/expected/waived_for_all.txt"
-const waived_from_grade: [u8] = embed "../test/expected/waived_from_grade.txt"
-const waived_with_limits: [u8] = embed "../test/expected/waived_with_limits.txt"
-const waived_old_topic: [u8] = embed "../test/expected/waived_old_topic.txt"
 
 test "report lists, counts and marks a waived gap, and gives it no lesson" with scenarios {
   expect new_patterns.plus("waivers.csv", "syllabus,grade,topic\nnew,1,Patterns\n").output("report")
-    == waived_for_all.utf8_lossy()
+    == expected("waived_for_all")
 }
 
 test "with from grade, a class that can bridge it sooner still does" with scenarios {
   expect new_patterns.waiving("new,1,Patterns,3\n").output("report")
-    == waived_from_grade.utf8_lossy()
+    == expected("waived_from_grade")
 }
 
 test "a gap that isn't waived may still wait past from grade" with scenarios {
@@ -597,13 +442,13 @@ test "a gap that isn't waived may still wait past from grade" with scenarios {
 test "a waived gap uses none of a limit" with scenarios {
   waivers = "new,1,PATTERNS,\nnew,2,time,4\nnew,3,Money,\n"
   expect new_patterns.plus("limits.csv", one_a_grade).waiving(waivers).output("report")
-    == waived_with_limits.utf8_lossy()
+    == expected("waived_with_limits")
 }
 
 test "a gap in the old syllabus can be waived too" with scenarios {
   folder = new_patterns.switching("1,2027\n2,2027\n3,2027\n4,2029")
   expect folder.waiving("old,3,Time,\nnew,3,Money,\n").output("report")
-    == waived_old_topic.utf8_lossy()
+    == expected("waived_old_topic")
 }
 
 test "a file with no rows, or a row for a topic with no gap, changes nothing" with scenarios {
@@ -625,9 +470,7 @@ test "a file with no rows, or a row for a topic with no gap, changes nothing" wi
 test "a waived gap that a topic needs is marked, and is still missing and bridged" with scenarios {
   folder =
     moved_down.plus("limits.csv", "grade,limit\n7,1\n8,2\n9,2\n").waiving("new,6,Expressions,\n")
-  reason = "[also misses Expressions (old grade 8)]"
-  report = folder.output("report")
-  expect report.contains(moved_down_findings.replace(reason, "{reason} [waived]"))
+  expect folder.output("report") == expected("waived_but_needed")
   expect folder.output("timetable") == timetable_of([
     "2027,7,1,new,6,Charts,Draw a bar chart,2029,",
     "2028,8,2,new,6,Expressions,Collect like terms,2028,",
@@ -642,13 +485,7 @@ test "a plural doesn't hide a part that's not yet reviewed" with scenarios {
   whole = "Solve equations and inequalities"
   reviews = "4,Equations,Solve an equation,4,Algebra,{whole},same"
   expect Folder(old_rows, "4,Algebra,{whole}").reviewed(reviews).output("report")
-    == report_of([1, 0, 0, 1], one_uncertain, [
-      "Gaps\n  Algebra (new grade 4)\n"
-        + "    - {whole} [may also need Inequalities (old grade 5), not yet reviewed]",
-      "Repeats: none",
-      "Missing prerequisites: none",
-      lesson_on("Algebra", whole),
-    ])
+    == expected("plural_part")
 }
 
 fn sheet_of(rows: [Text]) -> Text {
@@ -688,27 +525,10 @@ test "a misspelled heading that would change what the rows mean is refused" with
 test "a gap is reported whichever of two tied goals is listed first" with scenarios {
   old_rows = "4,Adding,Add fractions\n5,Subtracting,Subtract fractions"
   reviews = "4,Adding,Add fractions,4,Fractions,Add and subtract fractions,same"
-  mixed = ("Mixed", "Subtract mixed fractions", "no certain match in the other syllabus")
-  both = (
-    "Fractions",
-    "Add and subtract fractions",
-    "may also need Subtracting (old grade 5), not yet reviewed",
-  )
-  goals = each([mixed, both], [both, mixed])
-  new_rows = goals.map(((topic, goal, _)) => "4,{topic},{goal}").join("\n")
-  gaps = goals.map(((topic, goal, why)) => "\n  {topic} (new grade 4)\n    - {goal} [{why}]")
-  expect Folder(old_rows, new_rows).reviewed(reviews).output("report")
-    == report_of(
-      [2, 0, 0, 2],
-      "Not counted as coverage: 2 uncertain matches (see changeover review).",
-      [
-        "Gaps{gaps.join("")}",
-        "Repeats: none",
-        "Missing prerequisites: none",
-        lesson_on(goals[0].0, goals[0].1)
-          + "\n  2. At the start of grade 5, in 2027: {goals[1].0} (new grade 4)\n    - {goals[1].1}",
-      ],
-    )
+  (mixed, both) = ("4,Mixed,Subtract mixed fractions", "4,Fractions,Add and subtract fractions")
+  (new_rows, report) =
+    each(("{mixed}\n{both}", "tied_part_last"), ("{both}\n{mixed}", "tied_part_first"))
+  expect Folder(old_rows, new_rows).reviewed(reviews).output("report") == expected(report)
 }
 
 test "review offers all the goals that tie in the nearest grade" with scenarios {
@@ -728,7 +548,7 @@ test "agreeing with a certain match makes no gap, and the next sheet keeps the r
   reviews = sheet_of(["{new_rows},{new_rows},same"])
   folder = Folder(old_rows, new_rows).plus("reviews.csv", reviews)
   waived = folder.plus("waivers.csv", "{waivers_heading},reason\nold,5,Mixed,,No longer examined\n")
-  expect each(folder, waived).output("report") == report_of([0, 0, 0, 0], "", nothing_found)
+  expect each(folder, waived).output("report") == expected("nothing_found")
   expect folder.output("review") == reviews
 }
 
@@ -739,7 +559,5 @@ test "a row is accepted if it spells a name with apostrophes as the syllabus doe
   reviews = sheet_of(["{old_rows[0]},{new_rows[0]},same", "{old_rows[1]},{new_rows[1]},same"])
   folder = Folder(old_rows.join("\n"), "{new_rows.join("\n")}\n10,Poetry,Recite a sonnet")
   expect folder.plus("reviews.csv", reviews).output("report")
-    == report_of([0, 0, 0, 0], "", nothing_found)
-      .replace("grade 4", "grade 9")
-      .replace("4     5", "9     10")
+    == expected("nothing_found_in_grades_9_and_10")
 }

@@ -1,0 +1,18 @@
+These classes meet both syllabuses. The numbers count learning goals.
+
+Class                   Gaps  Repeats  Missing prerequisites  To bridge
+Starts grade 9 in 2026     0        0                      0          0
+
+== Starts grade 9 in 2026 ==
+
+Grade     9     10
+Year      2026  2027
+Syllabus  old   new
+
+Gaps: none
+
+Repeats: none
+
+Missing prerequisites: none
+
+Bridging lessons: none

@@ -1,0 +1,20 @@
+These classes meet both syllabuses. The numbers count learning goals.
+
+Class                   Gaps  Repeats  Missing prerequisites  To bridge
+Starts grade 4 in 2026     0        0                      0          0
+
+No prerequisites were given for the new syllabus, so its lessons may be out of order.
+
+== Starts grade 4 in 2026 ==
+
+Grade     4     5
+Year      2026  2027
+Syllabus  old   new
+
+Gaps: none
+
+Repeats: none
+
+Missing prerequisites: none
+
+Bridging lessons: none
