@@ -1,6 +1,10 @@
-// These tests run the real main on a simulated machine.
+// These tests run the real main on a simulated machine. After the helpers and the folders that they
+// share come the findings, reviews, limits, the timetable, waivers, and then refusals and exit
+// codes.
 import server/scenarios { CommandResult, run_command, start_command, write_file }
 import ./samples { reviews_heading }
+
+// Helpers
 
 // The text of each of a folder's files, by name.
 data Folder { files: Map<Text, Text> }
@@ -69,6 +73,17 @@ fn expected(name: Str) -> Text {
   contents.utf8_lossy()
 }
 
+fn timetable_of(rows: [Str]) -> Text {
+  heading = "year,grade,lesson,syllabus,topic grade,topic,goal,latest year,over limit"
+  "\u{feff}{heading}\r\n" + rows.map(row => "{row}\r\n").join("")
+}
+
+fn sheet_of(rows: [Text]) -> Text {
+  "\u{feff}{reviews_heading}\r\n" + rows.map(row => "{row}\r\n").join("")
+}
+
+// Folders that several sections use
+
 const old_csv: [u8] = embed "../example/old.csv"
 const new_csv: [u8] = embed "../example/new.csv"
 const prerequisites_csv: [u8] = embed "../example/prerequisites.csv"
@@ -80,6 +95,44 @@ const example = Folder.of([
   ("prerequisites.csv", prerequisites_csv),
   ("switch.csv", switch_csv),
 ])
+
+// Two old goals are the parts of one new goal. `adding` and `subtracting` are their rows on a
+// sheet.
+const parts = "4,Fractions,Add fractions\n5,More fractions,Subtract fractions"
+const combined = "4,Fractions,Add and subtract fractions\n5,Mixed numbers,Rewrite a mixed number"
+const adding = "4,Fractions,Add fractions,4,Fractions,Add and subtract fractions"
+const subtracting = "5,More fractions,Subtract fractions,4,Fractions,Add and subtract fractions"
+
+// Three topics move down to grade 6. One class misses them, and needs one of them by grade 8.
+const moved_down = Folder(
+  old_rows: """
+    6,Integers,Add negative numbers
+    7,Charts,Draw a bar chart
+    7,Charts,Read a pie chart
+    8,Expressions,Collect like terms
+    8,Expressions,Expand a bracket
+    8,Angles,Measure an angle
+    9,Equations,Solve a linear equation
+    """,
+  new_rows: """
+    6,Integers,Add negative numbers
+    6,Charts,Draw a bar chart
+    6,Charts,Read a pie chart
+    6,Expressions,Collect like terms
+    6,Expressions,Expand a bracket
+    6,Angles,Measure an angle
+    7,Ratio,Share in a ratio
+    8,Equations,Solve a linear equation
+    9,Chance,List all outcomes
+    """,
+  prerequisites: "new,Equations,Expressions",
+  years: "6,2027\n7,2027\n8,2028\n9,2029",
+)
+
+// The class takes grades 5, 6 and 8 under the new syllabus.
+const old_again_in_7 = "4,2027\n5,2027\n6,2028\n7,2030\n8,2030"
+
+// Pairs and findings
 
 test "pairs shows how the example's topics changed" with scenarios {
   expect example.output("pairs") == expected("pairs")
@@ -96,6 +149,30 @@ const back_and_forth = embed "../test/back_and_forth/"
 test "report follows classes that go back and forth between the syllabuses" with scenarios {
   expect Folder.of(back_and_forth).output("report") == expected("back_and_forth")
 }
+
+test "report says so if no class is caught" with scenarios {
+  expect example.switching("7,2027\n8,2028\n9,2029\n10,2030\n").output("report")
+    == "No class meets both syllabuses, so none needs bridging.\n"
+}
+
+test "control characters in a file don't reach the terminal" with scenarios {
+  folder = example.plus("new.csv", new_csv.utf8_lossy() + "7,Odd\u{1b}[2J,Clear\u{1b}[2J\n")
+  output = folder.output(each("pairs", "report", "timetable"))
+  expect output.contains("Odd [2J") and not output.contains("\u{1b}")
+}
+
+test "report warns if only the old syllabus has prerequisites" with scenarios {
+  rows = "4,Angles,Measure an angle\n5,Fractions,Add fractions"
+  (prerequisites, report) = each(
+    ("old,Fractions,Angles", "only_old_prerequisites"),
+    ("old,Fractions,Angles\nnew,Fractions,Angles", "nothing_found"),
+    ("new,Fractions,Angles", "nothing_found"),
+    ("", "nothing_found"),
+  )
+  expect Folder(rows, rows, prerequisites).output("report") == expected(report)
+}
+
+// The review sheet
 
 test "confirming a match on the review sheet closes its gap" with scenarios {
   example.open(() => {
@@ -123,82 +200,60 @@ test "a review sheet with no rows decides nothing" with scenarios {
   expect example.reviewed("").output(command) == example.output(command)
 }
 
-test "report says so if no class is caught" with scenarios {
-  expect example.switching("7,2027\n8,2028\n9,2029\n10,2030\n").output("report")
-    == "No class meets both syllabuses, so none needs bridging.\n"
+test "a new sheet keeps staff's own columns, and the rows that have text in them" with scenarios {
+  gone = "3,Time,Read a clock,4,Time,Tell the time"
+  reviews = [
+    "Checked by,{reviews_heading},Notes",
+    "Panel B,{gone},,\"dropped, we think\"",
+    ",{subtracting},,",
+    "Panel A,{adding},same,agreed in May",
+  ].join("\n")
+  expect Folder(parts, combined).plus("reviews.csv", reviews).output("review")
+    == [
+      "\u{feff}{reviews_heading},Checked by,Notes\r\n",
+      "{gone},,Panel B,\"dropped, we think\"\r\n",
+      "{adding},same,Panel A,agreed in May\r\n",
+      "{subtracting},,,\r\n",
+    ].join("")
 }
 
-test "control characters in a file don't reach the terminal" with scenarios {
-  folder = example.plus("new.csv", new_csv.utf8_lossy() + "7,Odd\u{1b}[2J,Clear\u{1b}[2J\n")
-  output = folder.output(each("pairs", "report", "timetable"))
-  expect output.contains("Odd [2J") and not output.contains("\u{1b}")
+test "review offers each word its plural" with scenarios {
+  words = [
+    ("Angle", "Angles"),
+    ("Box", "Boxes"),
+    ("Class", "Classes"),
+    ("Property", "Properties"),
+    ("Inch", "Inches"),
+    ("Case", "Cases"),
+  ]
+  old_rows = words.map(((one, _)) => "4,Words,{one}").join("\n")
+  new_rows = words.map(((_, many)) => "5,Terms,{many}").join("\n")
+  expect Folder(old_rows, new_rows).output("review")
+    == sheet_of(words.map(((one, many)) => "4,Words,{one},5,Terms,{many},"))
 }
 
-test "a mistake in a file exits with 1, and prints no results" with scenarios {
-  expect example.plus("new.csv", "grade,topic,goal\n7,,Add\n").run("pairs")
-    == CommandResult { exit_code: 1, stderr: "changeover: new.csv, row 2: the topic is blank\n" }
+test "review offers all the goals that tie in the nearest grade" with scenarios {
+  skills = [(3, "words"), (4, "dates"), (4, "prices")]
+  old_rows = skills.map(((grade, what)) => "{grade},Reading,Read and write {what}")
+  new_rows = skills.map(((grade, what)) => "{grade},Reading,Read and write simple {what}")
+  confirmed = List.filled_by(3, at => "{old_rows[at]},{new_rows[at]},same")
+  roman = "5,Roman,Read and write Roman numerals"
+  folder = Folder("{old_rows.join("\n")}\n{roman}", new_rows.join("\n"))
+  expect folder.plus("reviews.csv", sheet_of(confirmed)).output("review")
+    == sheet_of(confirmed + ["{roman},{new_rows[1]},", "{roman},{new_rows[2]},"])
 }
 
-test "so does a mistake in limits.csv, whatever the command" with scenarios {
-  command = each("pairs", "review", "report", "timetable")
-  (text, mistake) = each(
-    ("grade,year,limit\n7,,2\n7,2027,1\n7,2027,3\n", "row 4: grade 7 is listed twice for 2027"),
-    ("grade,limit\n7,-1\n", `row 2: the limit must be a whole number from 0 to 9999, not "-1"`),
-  )
-  expect example.plus("limits.csv", text).run(command)
-    == CommandResult { exit_code: 1, stderr: "changeover: limits.csv, {mistake}\n" }
+test "a row is accepted if it spells a name with apostrophes as the syllabus does" with scenarios {
+  goal = each("'-ing' endings", "'=' means equal", "'90s music", "\"Use '+','-' and '='\"")
+  old_rows = ["9,'1984' by Orwell,Discuss the novel", "9,Spelling,{goal}"]
+  new_rows = ["9,Dystopia,Analyse a theme", "9,Grammar,Form the present participle"]
+  reviews = sheet_of(["{old_rows[0]},{new_rows[0]},same", "{old_rows[1]},{new_rows[1]},same"])
+  folder = Folder(old_rows.join("\n"), "{new_rows.join("\n")}\n10,Poetry,Recite a sonnet")
+  expect folder.plus("reviews.csv", reviews).output("report")
+    == expected("nothing_found_in_grades_9_and_10")
 }
 
-test "and so does one in waivers.csv" with scenarios {
-  command = each("pairs", "review", "report", "timetable")
-  (rows, mistake) = each(
-    ("new,8,Ratio,", `row 2: new.csv has no topic "Ratio" in grade 8`),
-    ("new,7,Ratio,8\nnew,7,ratio,9", "row 3: Ratio (new grade 7) is listed twice"),
-  )
-  expect example.waiving("{rows}\n").run(command)
-    == CommandResult { exit_code: 1, stderr: "changeover: waivers.csv, {mistake}\n" }
-}
-
-test "a file that can't be read, or a wrong command, exits with 2" with scenarios {
-  example.open(() => {
-    expect run_command("pairs x")
-      == CommandResult { exit_code: 2, stderr: "changeover: x/old.csv: no such file or folder\n" }
-    expect run_command("pair in").exit_code == 2
-    expect run_command("--help").stdout.contains("usage")
-  })
-}
-
-test "a reader that goes away ends the tool with 141" with scenarios {
-  example.open(() => {
-    process = start_command("pairs in")
-    process.close_output()
-    expect process.wait_for_exit(1m) == 141
-  })
-}
-
-test "a goal that's cut at a comma is refused, even beside a column of notes" with scenarios {
-  with_notes = new_csv.utf8_lossy().replace("\n", ",\n").replace("goal,\n", "goal,notes\n")
-  with_comma = with_notes.replace("a bar chart", "a bar chart, and a pie chart")
-  result = example.plus("new.csv", with_comma).run("report")
-  expect result.exit_code == 1 and result.stdout == ""
-  expect result.stderr.contains("new.csv, row 11:") and result.stderr.contains("be in quotes")
-}
-
-test "report warns if only the old syllabus has prerequisites" with scenarios {
-  rows = "4,Angles,Measure an angle\n5,Fractions,Add fractions"
-  (prerequisites, report) = each(
-    ("old,Fractions,Angles", "only_old_prerequisites"),
-    ("old,Fractions,Angles\nnew,Fractions,Angles", "nothing_found"),
-    ("new,Fractions,Angles", "nothing_found"),
-    ("", "nothing_found"),
-  )
-  expect Folder(rows, rows, prerequisites).output("report") == expected(report)
-}
-
-const parts = "4,Fractions,Add fractions\n5,More fractions,Subtract fractions"
-const combined = "4,Fractions,Add and subtract fractions\n5,Mixed numbers,Rewrite a mixed number"
-const adding = "4,Fractions,Add fractions,4,Fractions,Add and subtract fractions"
-const subtracting = "5,More fractions,Subtract fractions,4,Fractions,Add and subtract fractions"
+// What verdicts do to the findings
 
 test "a half-filled sheet doesn't hide a gap" with scenarios {
   folder = Folder(parts, combined, "new,Mixed numbers,Fractions")
@@ -244,48 +299,34 @@ test "a gap's note leaves out a part that the class met in another grade" with s
     == expected("part_met_in_another_grade")
 }
 
-test "a new sheet keeps staff's own columns, and the rows that have text in them" with scenarios {
-  gone = "3,Time,Read a clock,4,Time,Tell the time"
-  reviews = [
-    "Checked by,{reviews_heading},Notes",
-    "Panel B,{gone},,\"dropped, we think\"",
-    ",{subtracting},,",
-    "Panel A,{adding},same,agreed in May",
-  ].join("\n")
-  expect Folder(parts, combined).plus("reviews.csv", reviews).output("review")
-    == [
-      "\u{feff}{reviews_heading},Checked by,Notes\r\n",
-      "{gone},,Panel B,\"dropped, we think\"\r\n",
-      "{adding},same,Panel A,agreed in May\r\n",
-      "{subtracting},,,\r\n",
-    ].join("")
+test "a plural doesn't hide a part that's not yet reviewed" with scenarios {
+  old_rows = "4,Equations,Solve an equation\n5,Inequalities,Solve an inequality"
+  whole = "Solve equations and inequalities"
+  reviews = "4,Equations,Solve an equation,4,Algebra,{whole},same"
+  expect Folder(old_rows, "4,Algebra,{whole}").reviewed(reviews).output("report")
+    == expected("plural_part")
 }
 
-// Three topics move down to grade 6. One class misses them, and needs one of them by grade 8.
-const moved_down = Folder(
-  old_rows: """
-    6,Integers,Add negative numbers
-    7,Charts,Draw a bar chart
-    7,Charts,Read a pie chart
-    8,Expressions,Collect like terms
-    8,Expressions,Expand a bracket
-    8,Angles,Measure an angle
-    9,Equations,Solve a linear equation
-    """,
-  new_rows: """
-    6,Integers,Add negative numbers
-    6,Charts,Draw a bar chart
-    6,Charts,Read a pie chart
-    6,Expressions,Collect like terms
-    6,Expressions,Expand a bracket
-    6,Angles,Measure an angle
-    7,Ratio,Share in a ratio
-    8,Equations,Solve a linear equation
-    9,Chance,List all outcomes
-    """,
-  prerequisites: "new,Equations,Expressions",
-  years: "6,2027\n7,2027\n8,2028\n9,2029",
-)
+test "a gap is reported whichever of two tied goals is listed first" with scenarios {
+  old_rows = "4,Adding,Add fractions\n5,Subtracting,Subtract fractions"
+  reviews = "4,Adding,Add fractions,4,Fractions,Add and subtract fractions,same"
+  (mixed, both) = ("4,Mixed,Subtract mixed fractions", "4,Fractions,Add and subtract fractions")
+  (new_rows, report) =
+    each(("{mixed}\n{both}", "tied_part_last"), ("{both}\n{mixed}", "tied_part_first"))
+  expect Folder(old_rows, new_rows).reviewed(reviews).output("report") == expected(report)
+}
+
+test "agreeing with a certain match makes no gap, and the next sheet keeps the row" with scenarios {
+  new_rows = "4,Fractions,Add fractions"
+  old_rows = "{new_rows}\n5,Mixed,Add mixed fractions"
+  reviews = sheet_of(["{new_rows},{new_rows},same"])
+  folder = Folder(old_rows, new_rows).plus("reviews.csv", reviews)
+  waived = folder.plus("waivers.csv", "{waivers_heading},reason\nold,5,Mixed,,No longer examined\n")
+  expect each(folder, waived).output("report") == expected("nothing_found")
+  expect folder.output("review") == reviews
+}
+
+// Limits
 
 test "report spreads the lessons over the grades that have room" with scenarios {
   expect moved_down.plus("limits.csv", "grade,limit\n7,1\n8,2\n9,2\n").output("report")
@@ -305,9 +346,6 @@ test "a file of limits with no rows adds just the column and the two rows" with 
       .replace("new\n", "new\nLimit     -     -     -     -\nBridged   0     5     0     0\n")
 }
 
-// The class takes grades 5, 6 and 8 under the new syllabus.
-const old_again_in_7 = "4,2027\n5,2027\n6,2028\n7,2030\n8,2030"
-
 test "no lesson waits past a change of syllabus, though a later grade has room" with scenarios {
   later = "5,Money,Give change\n6,Time,Read a clock\n7,Mass,Weigh in grams\n8,Maps,Use a scale"
   shapes = "4,Shapes,Name a polygon\n4,Shapes,Find a mirror line\n4,Shapes,Sort solids"
@@ -321,10 +359,7 @@ test "no lesson waits past a change of syllabus, though a later grade has room" 
     == expected("no_wait_past_change")
 }
 
-fn timetable_of(rows: [Str]) -> Text {
-  heading = "year,grade,lesson,syllabus,topic grade,topic,goal,latest year,over limit"
-  "\u{feff}{heading}\r\n" + rows.map(row => "{row}\r\n").join("")
-}
+// The timetable
 
 const all_at_once = moved_down.switching("6,2027\n7,2027\n8,2027\n9,2027")
 
@@ -394,6 +429,8 @@ test "timetable quotes its text, and guards it from a spreadsheet" with scenario
   )
   expect Folder("5,Angles,Measure an angle", "4,{given}").output("timetable") == timetable_of([row])
 }
+
+// Waivers
 
 // Patterns is new, Time moves down a grade and gains a goal, and Money moves up one.
 const new_patterns = Folder(
@@ -480,31 +517,31 @@ test "a waived gap that a topic needs is marked, and is still missing and bridge
   ])
 }
 
-test "a plural doesn't hide a part that's not yet reviewed" with scenarios {
-  old_rows = "4,Equations,Solve an equation\n5,Inequalities,Solve an inequality"
-  whole = "Solve equations and inequalities"
-  reviews = "4,Equations,Solve an equation,4,Algebra,{whole},same"
-  expect Folder(old_rows, "4,Algebra,{whole}").reviewed(reviews).output("report")
-    == expected("plural_part")
+// Refusals and exit codes
+
+test "a mistake in a file exits with 1, and prints no results" with scenarios {
+  expect example.plus("new.csv", "grade,topic,goal\n7,,Add\n").run("pairs")
+    == CommandResult { exit_code: 1, stderr: "changeover: new.csv, row 2: the topic is blank\n" }
 }
 
-fn sheet_of(rows: [Text]) -> Text {
-  "\u{feff}{reviews_heading}\r\n" + rows.map(row => "{row}\r\n").join("")
+test "so does a mistake in limits.csv, whatever the command" with scenarios {
+  command = each("pairs", "review", "report", "timetable")
+  (text, mistake) = each(
+    ("grade,year,limit\n7,,2\n7,2027,1\n7,2027,3\n", "row 4: grade 7 is listed twice for 2027"),
+    ("grade,limit\n7,-1\n", `row 2: the limit must be a whole number from 0 to 9999, not "-1"`),
+  )
+  expect example.plus("limits.csv", text).run(command)
+    == CommandResult { exit_code: 1, stderr: "changeover: limits.csv, {mistake}\n" }
 }
 
-test "review offers each word its plural" with scenarios {
-  words = [
-    ("Angle", "Angles"),
-    ("Box", "Boxes"),
-    ("Class", "Classes"),
-    ("Property", "Properties"),
-    ("Inch", "Inches"),
-    ("Case", "Cases"),
-  ]
-  old_rows = words.map(((one, _)) => "4,Words,{one}").join("\n")
-  new_rows = words.map(((_, many)) => "5,Terms,{many}").join("\n")
-  expect Folder(old_rows, new_rows).output("review")
-    == sheet_of(words.map(((one, many)) => "4,Words,{one},5,Terms,{many},"))
+test "and so does one in waivers.csv" with scenarios {
+  command = each("pairs", "review", "report", "timetable")
+  (rows, mistake) = each(
+    ("new,8,Ratio,", `row 2: new.csv has no topic "Ratio" in grade 8`),
+    ("new,7,Ratio,8\nnew,7,ratio,9", "row 3: Ratio (new grade 7) is listed twice"),
+  )
+  expect example.waiving("{rows}\n").run(command)
+    == CommandResult { exit_code: 1, stderr: "changeover: waivers.csv, {mistake}\n" }
 }
 
 test "a misspelled heading that would change what the rows mean is refused" with scenarios {
@@ -522,42 +559,27 @@ test "a misspelled heading that would change what the rows mean is refused" with
   }
 }
 
-test "a gap is reported whichever of two tied goals is listed first" with scenarios {
-  old_rows = "4,Adding,Add fractions\n5,Subtracting,Subtract fractions"
-  reviews = "4,Adding,Add fractions,4,Fractions,Add and subtract fractions,same"
-  (mixed, both) = ("4,Mixed,Subtract mixed fractions", "4,Fractions,Add and subtract fractions")
-  (new_rows, report) =
-    each(("{mixed}\n{both}", "tied_part_last"), ("{both}\n{mixed}", "tied_part_first"))
-  expect Folder(old_rows, new_rows).reviewed(reviews).output("report") == expected(report)
+test "a goal that's cut at a comma is refused, even beside a column of notes" with scenarios {
+  with_notes = new_csv.utf8_lossy().replace("\n", ",\n").replace("goal,\n", "goal,notes\n")
+  with_comma = with_notes.replace("a bar chart", "a bar chart, and a pie chart")
+  result = example.plus("new.csv", with_comma).run("report")
+  expect result.exit_code == 1 and result.stdout == ""
+  expect result.stderr.contains("new.csv, row 11:") and result.stderr.contains("be in quotes")
 }
 
-test "review offers all the goals that tie in the nearest grade" with scenarios {
-  skills = [(3, "words"), (4, "dates"), (4, "prices")]
-  old_rows = skills.map(((grade, what)) => "{grade},Reading,Read and write {what}")
-  new_rows = skills.map(((grade, what)) => "{grade},Reading,Read and write simple {what}")
-  confirmed = List.filled_by(3, at => "{old_rows[at]},{new_rows[at]},same")
-  roman = "5,Roman,Read and write Roman numerals"
-  folder = Folder("{old_rows.join("\n")}\n{roman}", new_rows.join("\n"))
-  expect folder.plus("reviews.csv", sheet_of(confirmed)).output("review")
-    == sheet_of(confirmed + ["{roman},{new_rows[1]},", "{roman},{new_rows[2]},"])
+test "a file that can't be read, or a wrong command, exits with 2" with scenarios {
+  example.open(() => {
+    expect run_command("pairs x")
+      == CommandResult { exit_code: 2, stderr: "changeover: x/old.csv: no such file or folder\n" }
+    expect run_command("pair in").exit_code == 2
+    expect run_command("--help").stdout.contains("usage")
+  })
 }
 
-test "agreeing with a certain match makes no gap, and the next sheet keeps the row" with scenarios {
-  new_rows = "4,Fractions,Add fractions"
-  old_rows = "{new_rows}\n5,Mixed,Add mixed fractions"
-  reviews = sheet_of(["{new_rows},{new_rows},same"])
-  folder = Folder(old_rows, new_rows).plus("reviews.csv", reviews)
-  waived = folder.plus("waivers.csv", "{waivers_heading},reason\nold,5,Mixed,,No longer examined\n")
-  expect each(folder, waived).output("report") == expected("nothing_found")
-  expect folder.output("review") == reviews
-}
-
-test "a row is accepted if it spells a name with apostrophes as the syllabus does" with scenarios {
-  goal = each("'-ing' endings", "'=' means equal", "'90s music", "\"Use '+','-' and '='\"")
-  old_rows = ["9,'1984' by Orwell,Discuss the novel", "9,Spelling,{goal}"]
-  new_rows = ["9,Dystopia,Analyse a theme", "9,Grammar,Form the present participle"]
-  reviews = sheet_of(["{old_rows[0]},{new_rows[0]},same", "{old_rows[1]},{new_rows[1]},same"])
-  folder = Folder(old_rows.join("\n"), "{new_rows.join("\n")}\n10,Poetry,Recite a sonnet")
-  expect folder.plus("reviews.csv", reviews).output("report")
-    == expected("nothing_found_in_grades_9_and_10")
+test "a reader that goes away ends the tool with 141" with scenarios {
+  example.open(() => {
+    process = start_command("pairs in")
+    process.close_output()
+    expect process.wait_for_exit(1m) == 141
+  })
 }
