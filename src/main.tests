@@ -103,6 +103,12 @@ const combined = "4,Fractions,Add and subtract fractions\n5,Mixed numbers,Rewrit
 const adding = "4,Fractions,Add fractions,4,Fractions,Add and subtract fractions"
 const subtracting = "5,More fractions,Subtract fractions,4,Fractions,Add and subtract fractions"
 
+// Counting and Angles swap grades, and Turns is new.
+const swapped = Folder(
+  old_rows: "4,Counting,Count in tens\n5,Angles,Measure an angle",
+  new_rows: "4,Angles,Measure an angle\n4,Turns,Name a quarter turn\n5,Counting,Count in tens",
+)
+
 // Three topics move down to grade 6. One class misses them, and needs one of them by grade 8.
 const moved_down = Folder(
   old_rows: """
@@ -138,6 +144,29 @@ test "pairs shows how the example's topics changed" with scenarios {
   expect example.output("pairs") == expected("pairs")
 }
 
+test "pairs labels every kind of change, and lists an uncertain match apart" with scenarios {
+  folder = Folder(
+    old_rows: """
+      7,Number,Add fractions
+      7,Number,Round decimals
+      8,Charts,Draw a bar chart
+      8,Angles,Measure an angle
+      9,Equations,Solve a linear equation
+      9,Triangles,Find the area of a triangle
+      """,
+    new_rows: """
+      7,Fractions,Add fractions
+      8,Data,Round decimals
+      8,Data,Draw a bar chart
+      8,Angles,Measure an angle
+      8,Equations,Solve a linear equation
+      9,Area,Calculate the area of a triangle
+      """,
+    years: "7,2027\n8,2027\n9,2027",
+  )
+  expect folder.output("pairs") == expected("pairs_of_every_kind")
+}
+
 test "report lists what each of the example's classes needs" with scenarios {
   expect example.output("report") == expected("report")
 }
@@ -151,8 +180,32 @@ test "report follows classes that go back and forth between the syllabuses" with
 }
 
 test "report says so if no class is caught" with scenarios {
-  expect example.switching("7,2027\n8,2028\n9,2029\n10,2030\n").output("report")
-    == "No class meets both syllabuses, so none needs bridging.\n"
+  folder = each(
+    example.switching("7,2027\n8,2028\n9,2029\n10,2030\n"),
+    swapped.switching("4,2027\n5,2028"),
+  )
+  expect folder.output("report") == "No class meets both syllabuses, so none needs bridging.\n"
+}
+
+test "each file may have its own separator, order of columns and spelling" with scenarios {
+  folder = Folder.of([
+    (
+      "old.csv",
+      "Goal;Grade;Topic;Notes\r\nCount in tens;4;Number;\r\n\r\n"
+        + "Round, then estimate;5;Number;moved down\r\n",
+    ),
+    (
+      "new.csv",
+      "grade|topic|goal\n4|Number|count in  tens.\n"
+        + "4|NUMBER|Round, then estimate\n5|Number|Divide by ten\n",
+    ),
+    (
+      "prerequisites.csv",
+      "syllabus,topic,topic grade,prerequisite,prerequisite_grade\nNew,number,5,Number,4\n",
+    ),
+    ("switch.csv", "year\tgrade\n2027\t4\n2027\t5\nundecided\t12\n"),
+  ])
+  expect folder.output("report") == expected("untidy_files")
 }
 
 test "control characters in a file don't reach the terminal" with scenarios {
@@ -326,6 +379,28 @@ test "agreeing with a certain match makes no gap, and the next sheet keeps the r
   expect folder.output("review") == reviews
 }
 
+test "rejecting a match of the same wording makes a gap" with scenarios {
+  (from, to) = ("4,Fractions,Solve word problems", "4,Decimals,Solve word problems")
+  folder = Folder("{from}\n5,Angles,Measure an angle", "{to}\n5,Angles,Measure an angle")
+  expect folder.reviewed("{from},{to},different").output("report")
+    == expected("same_wording_rejected")
+}
+
+test "a goal's confirmed parts are listed in the order of their rows" with scenarios {
+  folder = Folder(
+    old_rows: "4,Lines,Draw a line\n4,Circles,Draw a circle\n"
+      + "5,Adding,Add fractions\n5,Subtracting,Subtract fractions",
+    new_rows: "4,Fractions,Add and subtract fractions\n5,Shapes,Draw lines and circles",
+  )
+  reviews = """
+    5,Subtracting,Subtract fractions,4,Fractions,Add and subtract fractions,same
+    5,Adding,Add fractions,4,Fractions,Add and subtract fractions,same
+    4,Circles,Draw a circle,5,Shapes,Draw lines and circles,same
+    4,Lines,Draw a line,5,Shapes,Draw lines and circles,same
+    """
+  expect folder.reviewed(reviews).output("report") == expected("parts_in_order_of_reviews")
+}
+
 // Limits
 
 test "report spreads the lessons over the grades that have room" with scenarios {
@@ -428,6 +503,15 @@ test "timetable quotes its text, and guards it from a spreadsheet" with scenario
     (`Café,"Add, then ""check"""`, `2027,5,1,new,4,Café,"Add, then ""check""",2027,`),
   )
   expect Folder("5,Angles,Measure an angle", "4,{given}").output("timetable") == timetable_of([row])
+}
+
+test "a guarded row doesn't change how the next is quoted, or marked as over" with scenarios {
+  angles = "5,Angles,Measure an angle"
+  folder = Folder(angles, "4,Signs,=1+2 is a sum\n4,Signs,\"Add, then check\"\n{angles}")
+  expect folder.plus("limits.csv", "grade,limit\n5,1\n").output("timetable") == timetable_of([
+    `"2027","5","1","new","4","Signs","'=1+2 is a sum","2027",""`,
+    `2027,5,1,new,4,Signs,"Add, then check",2027,yes`,
+  ])
 }
 
 // Waivers
@@ -565,6 +649,22 @@ test "a goal that's cut at a comma is refused, even beside a column of notes" wi
   result = example.plus("new.csv", with_comma).run("report")
   expect result.exit_code == 1 and result.stdout == ""
   expect result.stderr.contains("new.csv, row 11:") and result.stderr.contains("be in quotes")
+}
+
+test "prerequisites that go in a circle are refused" with scenarios {
+  circle = "syllabus,topic,prerequisite\nnew,Angles,Turns\nnew,Turns,Angles\n"
+  expect swapped.plus("prerequisites.csv", circle).run("report") == CommandResult {
+    exit_code: 1,
+    stderr: "changeover: prerequisites.csv: the new syllabus goes in a circle in grade 4: "
+      + "\"Angles\" needs \"Turns\" needs \"Angles\"\n",
+  }
+}
+
+test "even pairs needs switch.csv" with scenarios {
+  var folder = copy swapped
+  folder.files.retain((name, _) => name != "switch.csv")
+  expect folder.run("pairs")
+    == CommandResult { exit_code: 2, stderr: "changeover: in/switch.csv: no such file or folder\n" }
 }
 
 test "a file that can't be read, or a wrong command, exits with 2" with scenarios {
