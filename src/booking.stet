@@ -1,15 +1,15 @@
 // Fits a class's bridging lessons into its teaching time, without making any of them too late.
 part booking_lemmas
 
-import ./bridging {
-  Lesson, has_covered, has_met, is_in_order, is_ready_for, is_waived_gap, must_fill,
-}
+import ./bridging
 import ./curriculum
 import ./journey { Journey }
+import ./lesson_rules { Lesson, can_follow, has_covered, has_met, is_in_order, is_ready_for }
 import ./limits { ClassLimits }
 import ./waiting {
   Booking, Request, is_allowed, is_listed_in_order, is_over_only_if_needed, waits_only_if_needed,
 }
+import ./waived_gaps { can_bridge, is_waived_gap, must_fill }
 
 // Whether a lesson on a goal can't be put off past this grade.
 pub spec fn must_stop(class: Journey, grade: Int, goal: Int) -> Bool {
@@ -125,7 +125,7 @@ spec fn are_requests_for(class: Journey, lessons: [Lesson], requests: [Request])
 fn requests_for(class: Journey, lessons: [Lesson]) -> List<Request> {
   proved require every lesson in lessons {
     class.cohort.schedule.first_grade <= lesson.grade <= class.cohort.schedule.last_grade
-      and bridging.can_bridge(class, lesson.grade, lesson.goal)
+      and can_bridge(class, lesson.grade, lesson.goal)
   }
 
   claim are_requests_for(class, lessons, result)

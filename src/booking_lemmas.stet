@@ -33,7 +33,7 @@ spec fn keeps_order(class: Journey, bookings: [Booking]) -> Bool {
 // What the lemmas below take from the lessons without limits, and from booking them.
 spec fn is_booked_plan(class: Journey, lessons: [Lesson], bookings: [Booking]) -> Bool {
   is_in_order(class, lessons)
-    and (every lesson in lessons { bridging.can_bridge(class, lesson.grade, lesson.goal) })
+    and (every lesson in lessons { can_bridge(class, lesson.grade, lesson.goal) })
     and books_just(class, lessons, bookings)
     and is_listed_in_order(bookings)
 }
@@ -109,7 +109,7 @@ proof fn bookings_are_in_order(class: Journey, lessons: [Lesson], bookings: [Boo
   claim is_in_order(class, as_lessons(bookings))
 
   spec booked = as_lessons(bookings)
-  prove every at, lesson in booked { bridging.can_follow(class, booked[..at], lesson) } by {
+  prove every at, lesson in booked { can_follow(class, booked[..at], lesson) } by {
     booking_is_new(class, lessons, bookings, at)
     booking_is_prepared(class, lessons, bookings, at)
   }

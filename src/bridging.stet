@@ -1,74 +1,11 @@
 // Plans the extra lessons that fill a class's gaps and supply its missing prerequisites.
+part bridging_lemmas
+
 import ./journey { Journey }
+import ./lesson_rules { Lesson, has_covered, has_met, is_in_order, is_ready_for }
+import ./waived_gaps { can_bridge, is_waived, is_waived_gap, must_fill }
 
-// A goal to teach at the start of a grade, ahead of that year's topics.
-pub data Lesson { goal: Size, grade: Int }
-
-// Whether the class has met a goal, by these lessons or its ordinary ones, when a grade's topics
-// begin.
-pub spec fn has_met(class: Journey, lessons: [Lesson], grade: Int, goal: Int) -> Bool {
-  class.meets_before(grade, goal)
-    or any lesson in lessons { lesson.goal == goal and lesson.grade <= grade }
-}
-
-// Whether what it has met by then covers the goal.
-pub spec fn has_covered(class: Journey, lessons: [Lesson], grade: Int, goal: Int) -> Bool {
-  class.pairing.covers(goal, other => has_met(class, lessons, grade, other))
-}
-
-// Whether a lesson can follow these. It has to be in one of the class's grades, teach something
-// that the class hasn't covered, and come after all of its prerequisites.
-pub spec fn can_follow(class: Journey, earlier: [Lesson], lesson: Lesson) -> Bool {
-  lesson.goal < class.curriculum.goals.size
-    and class.cohort.schedule.first_grade <= lesson.grade <= class.cohort.schedule.last_grade
-    and (every other in earlier { other.grade <= lesson.grade })
-    and not has_covered(class, earlier, lesson.grade, lesson.goal)
-    and every goal in 0..class.curriculum.goals.size {
-      if class.curriculum.goal_depends_on(lesson.goal, goal) {
-        has_covered(class, earlier, lesson.grade, goal)
-      }
-    }
-}
-
-pub spec fn is_in_order(class: Journey, lessons: [Lesson]) -> Bool {
-  every at, lesson in lessons { can_follow(class, lessons[..at], lesson) }
-}
-
-// Whether the class has covered all that this grade's topics need when they begin.
-pub spec fn is_ready_for(class: Journey, lessons: [Lesson], grade: Int) -> Bool {
-  every goal in 0..class.curriculum.goals.size {
-    if class.needs_by(grade, goal) { has_covered(class, lessons, grade, goal) }
-  }
-}
-
-// Whether a goal may be bridged in this grade, which has to be after its own and under its
-// syllabus. Any sooner, and that syllabus might not be in use yet, or the pupils might be younger
-// than it intends.
-pub spec fn can_bridge(class: Journey, grade: Int, goal: Int) -> Bool {
-  class.is_under_syllabus_of(goal, grade)
-    and class.curriculum.topics[class.curriculum.goals[goal].topic].grade < grade
-}
-
-pub spec fn is_first_chance(class: Journey, grade: Int, goal: Int) -> Bool {
-  can_bridge(class, grade, goal) and every sooner in class.cohort.schedule.first_grade..grade {
-    not can_bridge(class, sooner, goal)
-  }
-}
-
-// Whether a goal is a gap that staff waived for this class.
-pub spec fn is_waived_gap(class: Journey, goal: Int) -> Bool {
-  if not class.is_gap(goal) { return false }
-  waiver = class.waivers.get(class.curriculum.goals[goal].topic) else return false
-  from_grade = waiver.from_grade else return true
-  any grade in from_grade..=class.cohort.schedule.last_grade { is_first_chance(class, grade, goal) }
-}
-
-// Whether a goal is a gap that they didn't waive.
-pub spec fn must_fill(class: Journey, goal: Int) -> Bool {
-  class.is_gap(goal) and not is_waived_gap(class, goal)
-}
-
-// Whether it's such a gap, and its time has come.
+// Whether a goal is a gap that isn't waived, and its time has come.
 pub spec fn is_ripe(class: Journey, grade: Int, goal: Int) -> Bool {
   must_fill(class, goal) and can_bridge(class, grade, goal)
 }
@@ -89,25 +26,6 @@ pub spec fn is_needed(class: Journey, lessons: [Lesson], lesson: Lesson) -> Bool
         and must_fill(class, other.goal)
         and class.curriculum.goal_depends_on(other.goal, lesson.goal)
     }
-}
-
-pub fn is_waived(class: Journey, gap: Size) -> Bool {
-  claim if class.is_gap(gap) { result == is_waived_gap(class, gap) }
-
-  waiver = class.waivers.get(class.curriculum.goals[gap].topic) else return false
-  from_grade = waiver.from_grade else return true
-  first_chance(class, gap) >= from_grade
-}
-
-fn first_chance(class: Journey, gap: Size) -> Int {
-  claim result <= class.cohort.schedule.last_grade and is_first_chance(class, result, gap)
-
-  topic = class.curriculum.topic_of(gap)
-  for grade in topic.grade + 1..class.cohort.schedule.last_grade + 1 {
-    if class.cohort.edition_in(grade) == topic.edition { return grade }
-  }
-
-  panic("the last grade is under a gap's syllabus, and isn't the gap's own")
 }
 
 // Returns the lessons in the order in which to teach them. A waived gap gets one only if it's a
@@ -170,41 +88,6 @@ pub fn plan(class: Journey) -> List<Lesson> {
   proof lessons_are_new(class, lessons)
   proof coverage_lasts(class, lessons, last)
   lessons
-}
-
-// No lesson teaches what the class had covered by an earlier grade.
-proof fn lessons_are_new(class: Journey, lessons: [Lesson]) {
-  require is_in_order(class, lessons)
-  claim every lesson in lessons {
-    every grade in 0..lesson.grade { not has_covered(class, lessons, grade, lesson.goal) }
-  }
-
-  prove every at, lesson in lessons {
-    every grade in 0..lesson.grade { not has_covered(class, lessons, grade, lesson.goal) }
-  } by {
-    prove every goal: Int {
-      if has_met(class, lessons, grade, goal) { has_met(class, lessons[..at], lesson.grade, goal) }
-    }
-  }
-}
-
-// What's covered stays covered a grade later, and lessons take nothing away from it.
-proof fn coverage_lasts(class: Journey, lessons: [Lesson], grade: Int) {
-  claim every goal in 0..class.curriculum.goals.size {
-    if has_covered(class, lessons, grade, goal) or class.covers_before(grade + 1, goal) {
-      has_covered(class, lessons, grade + 1, goal)
-    }
-  }
-}
-
-// A lesson's prerequisites were covered before it, so none of them can have a later lesson.
-pub proof fn dependents_come_later(class: Journey, lessons: [Lesson]) {
-  require is_in_order(class, lessons)
-  claim every at, lesson in lessons {
-    every earlier in lessons[..at] {
-      not class.curriculum.goal_depends_on(earlier.goal, lesson.goal)
-    }
-  }
 }
 
 spec fn are_gaps_to_fill(class: Journey, is_to_fill: [Bool]) -> Bool {

@@ -1,7 +1,6 @@
 // The text that `changeover report` prints.
 import unicode
 import ./booking
-import ./bridging
 import ./changeover { Changeover }
 import ./curriculum { Curriculum }
 import ./journey { Journey, MissingPrerequisite }
@@ -9,6 +8,7 @@ import ./limits { ClassLimits }
 import ./pairing { Match }
 import ./schedule { Cohort }
 import ./waiting { Booking }
+import ./waived_gaps
 
 data Findings {
   gaps: List<Size>,
@@ -127,7 +127,7 @@ fn place(curriculum: Curriculum, goal: Size) -> Text { curriculum.topic_of(goal)
 
 fn gap_entries(class: Journey, gaps: [Size]) -> List<Entry> {
   gaps.map(goal => {
-    mark = if bridging.is_waived(class, goal) { " [waived]" } else { "" }
+    mark = if waived_gaps.is_waived(class, goal) { " [waived]" } else { "" }
     Entry {
       heading: place(class.curriculum, goal),
       line: "{class.curriculum.goals[goal].wording} [{why_missed(class, goal)}]{mark}",
