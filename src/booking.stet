@@ -4,12 +4,15 @@ part booking_lemmas
 import ./bridging
 import ./curriculum
 import ./journey { Journey }
-import ./lesson_rules { Lesson, can_follow, has_covered, has_met, is_in_order, is_ready_for }
+import ./lesson_rules {
+  Lesson, can_follow, has_covered, has_met, is_in_order, is_ready_for, leaves_no_gap,
+  precedes_dependents,
+}
 import ./limits { ClassLimits }
 import ./waiting {
   Booking, Request, is_allowed, is_listed_in_order, is_over_only_if_needed, waits_only_if_needed,
 }
-import ./waived_gaps { can_bridge, is_waived_gap, must_fill }
+import ./waived_gaps { can_bridge, must_fill }
 
 // Whether a lesson on a goal can't be put off past this grade.
 pub spec fn must_stop(class: Journey, grade: Int, goal: Int) -> Bool {
@@ -51,7 +54,10 @@ pub spec fn as_lessons(bookings: [Booking]) -> [Lesson] {
   bookings.map(each => Lesson { goal: each.request.goal, grade: each.grade })
 }
 
-pub spec fn is_needed(class: Journey, bookings: [Booking], booking: Booking) -> Bool {
+// Whether a goal fills a gap that isn't waived, or is needed by its grade's topics, or by such a
+// gap that isn't filled sooner. That's looser than `is_needed_at_once`, since the gap may have
+// waited.
+pub spec fn is_needed_then_or_later(class: Journey, bookings: [Booking], booking: Booking) -> Bool {
   must_fill(class, booking.request.goal)
     or class.needs_by(booking.grade, booking.request.goal)
     or any other in bookings {
@@ -71,31 +77,12 @@ pub fn book(class: Journey, limits: ClassLimits) -> List<Booking> {
   claim is_listed_in_order(result)
   claim waiting.has_fewest_over(result, limits)
 
-  // Waiting does no harm. Each lesson still teaches something new, after its prerequisites.
+  // Waiting does no harm. The lessons still keep the rules that they keep without limits.
   claim is_in_order(class, as_lessons(result))
-
-  // None comes after an ordinary topic or another lesson that depends on it.
-  claim every each in result {
-    every grade in first..each.grade { not class.needs_by(grade, each.request.goal) }
-  }
-
-  claim every at, each in result {
-    every earlier in result[..at] {
-      not class.curriculum.goal_depends_on(earlier.request.goal, each.request.goal)
-    }
-  }
-
-  // The class is ready for each grade, and leaves school with no gap but those waived for it.
+  claim precedes_dependents(class, as_lessons(result))
   claim every grade in first..=last { is_ready_for(class, as_lessons(result), grade) }
-  claim every goal in 0..class.curriculum.goals.size {
-    if class.is_under_syllabus_of(goal, last) and not is_waived_gap(class, goal) {
-      has_covered(class, as_lessons(result), last + 1, goal)
-    }
-  }
-
-  // Each fills a gap that isn't waived, or is needed by its grade's topics, or by such a gap that
-  // isn't filled sooner.
-  claim every each in result { is_needed(class, result, each) }
+  claim leaves_no_gap(class, as_lessons(result))
+  claim every each in result { is_needed_then_or_later(class, result, each) }
 
   unlimited = bridging.plan(class)
   requests = requests_for(class, unlimited)
@@ -176,5 +163,5 @@ fn can_wait_past(class: Journey, grade: Int) -> List<Bool> {
     return List.filled(class.curriculum.topics.size, false)
   }
 
-  class.curriculum.prerequisites_of(class.studied_in(grade)).map(is_needed => not is_needed)
+  class.curriculum.prerequisites_of(class.studied_in(grade)).map(flag => not flag)
 }

@@ -208,11 +208,11 @@ proof fn bookings_are_in_time(class: Journey, lessons: [Lesson], bookings: [Book
 
 proof fn bookings_are_needed(class: Journey, lessons: [Lesson], bookings: [Booking]) {
   require is_booked_plan(class, lessons, bookings), keeps_order(class, bookings)
-  require every lesson in lessons { bridging.is_needed(class, lessons, lesson) }
-  claim every each in bookings { is_needed(class, bookings, each) }
+  require every lesson in lessons { bridging.is_needed_at_once(class, lessons, lesson) }
+  claim every each in bookings { is_needed_then_or_later(class, bookings, each) }
 
   bridging.dependents_come_later(class, lessons)
-  prove every each in bookings { is_needed(class, bookings, each) } by {
-    prove bridging.is_needed(class, lessons, lessons[each.request.position])
+  prove every each in bookings { is_needed_then_or_later(class, bookings, each) } by {
+    prove bridging.is_needed_at_once(class, lessons, lessons[each.request.position])
   }
 }

@@ -2,8 +2,10 @@
 part bridging_lemmas
 
 import ./journey { Journey }
-import ./lesson_rules { Lesson, has_covered, has_met, is_in_order, is_ready_for }
-import ./waived_gaps { can_bridge, is_waived, is_waived_gap, must_fill }
+import ./lesson_rules {
+  Lesson, has_covered, has_met, is_in_order, is_ready_for, leaves_no_gap, precedes_dependents,
+}
+import ./waived_gaps { can_bridge, is_waived, must_fill }
 
 // Whether a goal is a gap that isn't waived, and its time has come.
 pub spec fn is_ripe(class: Journey, grade: Int, goal: Int) -> Bool {
@@ -18,7 +20,7 @@ pub spec fn has_filled_gaps(class: Journey, lessons: [Lesson], grade: Int) -> Bo
 
 // Whether a lesson fills a gap that isn't waived, or else one of that grade's topics depends on it,
 // or a lesson that fills such a gap in that grade does.
-pub spec fn is_needed(class: Journey, lessons: [Lesson], lesson: Lesson) -> Bool {
+pub spec fn is_needed_at_once(class: Journey, lessons: [Lesson], lesson: Lesson) -> Bool {
   must_fill(class, lesson.goal)
     or class.needs_by(lesson.grade, lesson.goal)
     or any other in lessons {
@@ -34,26 +36,10 @@ pub fn plan(class: Journey) -> List<Lesson> {
   spec first = class.cohort.schedule.first_grade
   spec last = class.cohort.schedule.last_grade
   claim is_in_order(class, result)
+  claim precedes_dependents(class, result)
   claim every grade in first..=last { is_ready_for(class, result, grade) }
-  claim every lesson in result { is_needed(class, result, lesson) }
-
-  // No lesson comes after an ordinary topic or another lesson that depends on it.
-  claim every lesson in result {
-    every grade in first..lesson.grade { not class.needs_by(grade, lesson.goal) }
-  }
-
-  claim every at, lesson in result {
-    every earlier in result[..at] {
-      not class.curriculum.goal_depends_on(earlier.goal, lesson.goal)
-    }
-  }
-
-  // The class leaves school with no gap, except those that staff waived for it.
-  claim every goal in 0..class.curriculum.goals.size {
-    if class.is_under_syllabus_of(goal, last) and not is_waived_gap(class, goal) {
-      has_covered(class, result, last + 1, goal)
-    }
-  }
+  claim leaves_no_gap(class, result)
+  claim every lesson in result { is_needed_at_once(class, result, lesson) }
 
   // A gap that isn't waived is filled in the first later grade that's under its syllabus. No lesson
   // is sooner than that, no such gap is still open after it, and so its lesson is no later.
@@ -79,7 +65,7 @@ pub fn plan(class: Journey) -> List<Lesson> {
     invariant every done in first..grade { is_ready_for(class, lessons, done) }
     invariant every done in first..grade { has_filled_gaps(class, lessons, done) }
     invariant every lesson in lessons { can_bridge(class, lesson.grade, lesson.goal) }
-    invariant every lesson in lessons { is_needed(class, lessons, lesson) }
+    invariant every lesson in lessons { is_needed_at_once(class, lessons, lesson) }
 
     add_lessons(class, grade, is_to_fill, edit lessons)
   }
@@ -111,7 +97,8 @@ fn add_lessons(class: Journey, grade: Int, is_to_fill: [Bool], edit lessons: Lis
   claim has_filled_gaps(class, lessons, grade)
   claim every lesson in lessons {
     (old lessons).has(lesson)
-      or (can_bridge(class, lesson.grade, lesson.goal) and is_needed(class, lessons, lesson))
+      or (can_bridge(class, lesson.grade, lesson.goal)
+        and is_needed_at_once(class, lessons, lesson))
   }
 
   var is_met = class.taught_before(grade)

@@ -1,5 +1,6 @@
 // The rules that a class's bridging lessons must keep, with or without limits.
 import ./journey { Journey }
+import ./waived_gaps { is_waived_gap }
 
 // A goal to teach at the start of a grade, ahead of that year's topics.
 pub data Lesson { goal: Size, grade: Int }
@@ -34,9 +35,31 @@ pub spec fn is_in_order(class: Journey, lessons: [Lesson]) -> Bool {
   every at, lesson in lessons { can_follow(class, lessons[..at], lesson) }
 }
 
+// Whether no lesson comes after an ordinary topic or another lesson that depends on it.
+pub spec fn precedes_dependents(class: Journey, lessons: [Lesson]) -> Bool {
+  every at, lesson in lessons {
+    (every grade in class.cohort.schedule.first_grade..lesson.grade {
+      not class.needs_by(grade, lesson.goal)
+    })
+      and every earlier in lessons[..at] {
+        not class.curriculum.goal_depends_on(earlier.goal, lesson.goal)
+      }
+  }
+}
+
 // Whether the class has covered all that this grade's topics need when they begin.
 pub spec fn is_ready_for(class: Journey, lessons: [Lesson], grade: Int) -> Bool {
   every goal in 0..class.curriculum.goals.size {
     if class.needs_by(grade, goal) { has_covered(class, lessons, grade, goal) }
+  }
+}
+
+// Whether the class leaves school with no gap, except those that staff waived for it.
+pub spec fn leaves_no_gap(class: Journey, lessons: [Lesson]) -> Bool {
+  last = class.cohort.schedule.last_grade
+  every goal in 0..class.curriculum.goals.size {
+    if class.is_under_syllabus_of(goal, last) and not is_waived_gap(class, goal) {
+      has_covered(class, lessons, last + 1, goal)
+    }
   }
 }
