@@ -95,11 +95,13 @@ pub fn book(class: Journey, limits: ClassLimits) -> List<Booking> {
   bookings
 }
 
-// Goals of one topic that are taught together make one lesson. They're numbered from 1.
-pub fn numbered_lessons(class: Journey, bookings: [Booking]) -> List<(Int, List<Booking>)> {
-  lessons =
-    bookings.chunks_by(each => (each.grade, class.curriculum.goals[each.request.goal].topic))
-  List.filled_by(lessons.size, at => (at + 1, copy lessons[at]))
+// A lesson is one goal. Neighboring lessons on one topic in one grade make a session, which the
+// report and the timetable give one number, counting from 1.
+pub data Session { number: Int, bookings: List<Booking> }
+
+pub fn sessions(class: Journey, bookings: [Booking]) -> List<Session> {
+  runs = bookings.chunks_by(each => (each.grade, class.curriculum.goals[each.request.goal].topic))
+  List.filled_by(runs.size, at => Session { number: at + 1, bookings: copy runs[at] })
 }
 
 spec fn are_requests_for(class: Journey, lessons: [Lesson], requests: [Request]) -> Bool {

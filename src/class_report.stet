@@ -196,11 +196,11 @@ fn missing_entries(class: Journey, missing: [MissingPrerequisite]) -> List<Entry
 
 fn lesson_entries(class: Journey, bookings: [Booking]) -> List<Entry> {
   var entries = List<Entry>()
-  for (number, together) in booking.numbered_lessons(class, bookings) {
-    grade = together[0].grade
-    topic = place(class.curriculum, together[0].request.goal)
-    heading = "{number}. At the start of grade {grade}, in {class.cohort.year_in(grade)}: {topic}"
-    for each in together {
+  for session in booking.sessions(class, bookings) {
+    first = session.bookings[0]
+    start = "At the start of grade {first.grade}, in {class.cohort.year_in(first.grade)}"
+    heading = "{session.number}. {start}: {place(class.curriculum, first.request.goal)}"
+    for each in session.bookings {
       mark = if each.is_over_limit { " [over the limit]" } else { "" }
       entries.push(Entry {
         heading,

@@ -7,12 +7,13 @@ import ./limits { Limits }
 import ./sheet { Cell }
 import ./waiting { Booking }
 
+// The column "lesson" has the number of the goal's session, as in the report.
 const columns: List<Str> = [
   "year", "grade", "lesson", "syllabus", "topic grade", "topic", "goal", "latest year",
   "over limit",
 ]
 
-data Row { year: Int, latest_year: Int, lesson: Int, booked: Booking }
+data Row { year: Int, latest_year: Int, session: Int, booked: Booking }
 
 // A row for each goal that any class is bridged in.
 pub fn render(changeover: Changeover) -> Text {
@@ -21,11 +22,11 @@ pub fn render(changeover: Changeover) -> Text {
   for start_year in changeover.schedule.caught_start_years() {
     class = Journey(changeover, start_year)
     bookings = booking.book(class, limits.for_class(class.cohort))
-    for (lesson, together) in booking.numbered_lessons(class, bookings) {
-      for booked in together {
+    for session in booking.sessions(class, bookings) {
+      for booked in session.bookings {
         year = class.cohort.year_in(booked.grade)
         latest_year = class.cohort.year_in(booked.request.latest)
-        rows.push(Row { year, latest_year, lesson, booked })
+        rows.push(Row { year, latest_year, session: session.number, booked })
       }
     }
   }
@@ -44,7 +45,7 @@ fn Row.cells(self, curriculum: Curriculum) -> List<Cell> {
   [
     general("{@year}"),
     general("{@booked.grade}"),
-    general("{@lesson}"),
+    general("{@session}"),
     general(topic.edition.word),
     general("{topic.grade}"),
     Cell { text: topic.name, format: :words },
