@@ -28,7 +28,8 @@ pub data Changeover {
   reviews: Reviews,
   pairing: Pairing,
   schedule: Schedule,
-  limits: Limits?,  // This is none if staff gave no file of limits.
+  limits: Limits,
+  has_limits_file: Bool,  // A file with no rows limits nothing, but the report still shows that.
   waivers: Waivers,
 }
   where pairing.counterparts.size == curriculum.goals.size,
@@ -70,7 +71,8 @@ pub fn Changeover.read(sources: Sources) -> Changeover {
   reviewed = if sources.reviews is some(text) { reviews.read(text, both) } else { Reviews {} }
   schedule = read_schedule(sources.switch_years, both)
   Changeover {
-    limits: if sources.limits is some(text) { limits.read(text, schedule) } else { none },
+    limits: if sources.limits is some(text) { limits.read(text, schedule) } else { Limits {} },
+    has_limits_file: sources.limits is not none,
     waivers: if sources.waivers is some(text) { waivers.read(text, both) } else { Map() },
     schedule,
     pairing: matching.pair_goals(both, reviewed.verdicts),

@@ -1,21 +1,42 @@
 // The text that `changeover report` prints.
 import unicode
+import ./booked_class { BookedClass }
 import ./booking
 import ./changeover { Changeover }
 import ./curriculum { Curriculum }
 import ./journey { Journey, MissingPrerequisite }
-import ./limits { ClassLimits }
 import ./pairing { Match }
 import ./schedule { Cohort }
 import ./waiting { Booking }
 import ./waived_gaps
 
-data Findings {
-  gaps: List<Size>,
-  repeats: List<Match>,
-  missing: List<MissingPrerequisite>,
-  limits: ClassLimits?,  // This is none if staff gave no file of limits.
-  bookings: List<Booking>,
+data Findings { gaps: List<Size>, repeats: List<Match>, missing: List<MissingPrerequisite> }
+
+// The columns of the summary, after the class's name.
+table Count  | heading: Str {
+  gaps       | "Gaps"
+  repeats    | "Repeats"
+  missing    | "Missing prerequisites"
+  to_bridge  | "To bridge"
+  over_limit | "Over limit"
+}
+
+// The rows of the table of a class's path through school, which has a column for each grade.
+table PathRow | heading: Str {
+  grade       | "Grade"
+  year        | "Year"
+  syllabus    | "Syllabus"
+  limit       | "Limit"
+  bridged     | "Bridged"
+}
+
+data Layout { counts: List<Count>, path_rows: List<PathRow> }
+
+const with_limits = Layout { counts: Count.all, path_rows: PathRow.all }
+
+const without_limits = Layout {
+  counts: [:gaps, :repeats, :missing, :to_bridge],
+  path_rows: [:grade, :year, :syllabus],
 }
 
 // A summary of the classes that meet both syllabuses, and then the details of each.
@@ -25,35 +46,21 @@ pub fn render(changeover: Changeover) -> Text {
     return "No class meets both syllabuses, so none needs bridging.\n"
   }
 
-  var summary: List<List<Text>> = [
-    ["Class", "Gaps", "Repeats", "Missing prerequisites", "To bridge"],
-  ]
-  if changeover.limits is not none { summary[0].push("Over limit") }
-
+  layout = if changeover.has_limits_file { with_limits } else { without_limits }
+  var summary: List<List<Text>> = [["Class"] + layout.counts.map(count => "{count.heading}")]
   var details = ""
   for start_year in start_years {
-    class = Journey(changeover, start_year)
-    limits = changeover.limits.map(given => given.for_class(class.cohort))
+    booked = BookedClass(changeover, start_year)
+    class = booked.class
     found = Findings {
       gaps: class.gaps(),
       repeats: class.repeats(),
       missing: class.missing_prerequisites(),
-      limits,
-      bookings: booking.book(class, limits else Map()),
     }
 
-    var counts: List<Int> = [
-      found.gaps.size,
-      found.repeats.size,
-      found.missing.size,
-      found.bookings.size,
-    ]
-    if limits is not none {
-      counts.push(found.bookings.count(each => each.is_over_limit))
-    }
-
-    summary.push([class_name(class.cohort)] + counts.map(count => "{count}"))
-    details += class_details(class, found)
+    counts = layout.counts.map(count => "{count.of_class(found, booked.bookings)}")
+    summary.push([class_name(class.cohort)] + counts)
+    details += class_details(booked, found, layout)
   }
 
   "These classes meet both syllabuses. The numbers count learning goals.\n\n"
@@ -61,6 +68,16 @@ pub fn render(changeover: Changeover) -> Text {
     + review_reminder(changeover)
     + prerequisites_warning(changeover.curriculum)
     + details
+}
+
+fn Count.of_class(self, found: Findings, bookings: [Booking]) -> Int {
+  match self {
+    :gaps => found.gaps.size
+    :repeats => found.repeats.size
+    :missing => found.missing.size
+    :to_bridge => bookings.size
+    :over_limit => bookings.count(each => each.is_over_limit)
+  }
 }
 
 fn review_reminder(changeover: Changeover) -> Text {
@@ -82,29 +99,35 @@ fn class_name(cohort: Cohort) -> Text {
   "Starts grade {cohort.schedule.first_grade} in {cohort.start_year}"
 }
 
-fn class_details(class: Journey, found: Findings) -> Text {
+fn class_details(booked: BookedClass, found: Findings, layout: Layout) -> Text {
+  class = booked.class
   "\n== {class_name(class.cohort)} ==\n\n"
-    + path_table(class.cohort, found)
+    + path_table(booked, layout.path_rows)
     + section("Gaps", gap_entries(class, found.gaps))
     + section("Repeats", repeat_entries(class, found.repeats))
     + section("Missing prerequisites", missing_entries(class, found.missing))
-    + section("Bridging lessons", lesson_entries(class, found.bookings))
+    + section("Bridging lessons", lesson_entries(class, booked.bookings))
 }
 
-fn path_table(cohort: Cohort, found: Findings) -> Text {
-  var rows: List<List<Text>> = [["Grade"], ["Year"], ["Syllabus"]]
-  if found.limits is not none { rows += [["Limit"], ["Bridged"]] }
+fn path_table(booked: BookedClass, rows: [PathRow]) -> Text {
+  schedule = booked.class.cohort.schedule
+  cells = rows.map(row => {
+    var line: List<Text> = [row.heading]
+    for grade in schedule.first_grade..=schedule.last_grade { line.push(row.cell(booked, grade)) }
+    line
+  })
 
-  for grade in cohort.schedule.first_grade..=cohort.schedule.last_grade {
-    rows[0].push("{grade}")
-    rows[1].push("{cohort.year_in(grade)}")
-    rows[2].push(cohort.edition_in(grade).word)
-    limits = found.limits else continue
-    rows[3].push(if limits.get(grade) is some(limit) { "{limit}" } else { "-" })
-    rows[4].push("{found.bookings.count(each => each.grade == grade)}")
+  unicode.format_table(cells, [])
+}
+
+fn PathRow.cell(self, booked: BookedClass, grade: Int) -> Text {
+  match self {
+    :grade => "{grade}"
+    :year => "{booked.class.cohort.year_in(grade)}"
+    :syllabus => booked.class.cohort.edition_in(grade).word
+    :limit => if booked.limits.get(grade) is some(limit) { "{limit}" } else { "-" }
+    :bridged => "{booked.bookings.count(each => each.grade == grade)}"
   }
-
-  unicode.format_table(rows, [])
 }
 
 // A line about one goal, and the heading that it's listed under.

@@ -427,13 +427,13 @@ fn check_waiting(seed: u64) -> (Int, Int) {
   world = random_world(seed)
   changeover = Changeover.read(world.sources_with_limits(seed))
   model = Model(world, uncertain_in(changeover))
-  limits = changeover.limits else panic("the world has limits")
+  expect changeover.has_limits_file
   aims = aims_in(changeover)
   var waited = 0, over = 0
   for start_year in start_years {
     class = Journey(changeover, start_year)
     lessons = bridging.plan(class).map(lesson => (aims[lesson.goal], lesson.grade))
-    slots = booking.book(class, limits.for_class(class.cohort)).map(each => Slot {
+    slots = booking.book(class, changeover.limits.for_class(class.cohort)).map(each => Slot {
       aim: aims[each.request.goal],
       grade: each.grade,
       latest: each.request.latest,

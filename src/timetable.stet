@@ -1,9 +1,8 @@
 // The sheet that `changeover timetable` prints.
+import ./booked_class { BookedClass }
 import ./booking
 import ./changeover { Changeover }
 import ./curriculum { Curriculum }
-import ./journey { Journey }
-import ./limits { Limits }
 import ./sheet { Cell }
 import ./waiting { Booking }
 
@@ -17,11 +16,9 @@ data Row { year: Int, latest_year: Int, session: Int, booked: Booking }
 
 // A row for each goal that any class is bridged in.
 pub fn render(changeover: Changeover) -> Text {
-  limits = changeover.limits else Limits {}
   var rows = List<Row>()
   for start_year in changeover.schedule.caught_start_years() {
-    class = Journey(changeover, start_year)
-    bookings = booking.book(class, limits.for_class(class.cohort))
+    BookedClass { class, bookings, .. } = BookedClass(changeover, start_year)
     for session in booking.sessions(class, bookings) {
       for booked in session.bookings {
         year = class.cohort.year_in(booked.grade)
