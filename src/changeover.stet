@@ -5,7 +5,7 @@ import ./matching
 import ./pairing { Pairing, are_same }
 import ./reviews { Reviews }
 import ./schedule { Schedule, Year }
-import ./sheet { Problem }
+import ./sheet { Columns, Problem }
 import ./syllabus_files
 import ./waivers { Waivers }
 import ./wording
@@ -88,7 +88,7 @@ fn read_schedule(text: Str, curriculum: Curriculum) -> Schedule {
   last_grade = grades.max() else panic("an empty syllabus is refused")
 
   var switch_years = Map<Int, Year>()
-  for row in sheet.read(switch_file, text, ["grade", "year"]) {
+  for row in sheet.read(switch_file, text, Columns { required: ["grade", "year"] }).rows {
     grade = row.grade("grade")
     if not first_grade <= grade <= last_grade { continue }
     if switch_years.has(grade) { fail row.problem("grade {grade} is listed twice") }

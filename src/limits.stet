@@ -1,8 +1,10 @@
 // How many goals can be bridged in each grade in one year.
 import ./schedule { Cohort, Schedule }
-import ./sheet { Row }
+import ./sheet { Columns, Row }
 
 pub const limits_file = "limits.csv"
+
+const columns = Columns { required: ["grade", "limit"], required_with_notes: "year" }
 
 pub type Limit = Int where 0 <= it <= 9999
 
@@ -15,7 +17,7 @@ pub type ClassLimits = Map<Int, Limit>
 // Like switch.csv, the file may list more grades than the syllabuses have.
 pub fn read(text: Str, schedule: Schedule) -> Limits {
   var limits = Limits {}
-  for row in sheet.read(limits_file, text, ["grade", "limit"], narrowed_by: "year") {
+  for row in sheet.read(limits_file, text, columns).rows {
     grade = row.grade("grade")
     if not schedule.first_grade <= grade <= schedule.last_grade { continue }
     if row.optional_text("year") is none {
@@ -38,9 +40,7 @@ pub fn read(text: Str, schedule: Schedule) -> Limits {
 }
 
 fn limit_in(row: Row) -> Limit {
-  cell = row.text("limit")
-  if cell.to_int() is some(number) and Limit.of(number) is some(limit) { return limit }
-  fail row.problem("the limit must be a whole number from 0 to 9999, not \"{cell}\"")
+  row.whole_number("limit", number => Limit.of(number), "be a whole number from 0 to 9999")
 }
 
 // The limit on a grade, in the year that a class takes it.

@@ -3,7 +3,7 @@ import csv
 import ./curriculum { Curriculum }
 import ./pairing { Match }
 import ./schedule { Edition }
-import ./sheet { Cell, Row }
+import ./sheet { Cell, Columns, Row }
 import ./wording
 
 pub const reviews_file = "reviews.csv"
@@ -51,9 +51,9 @@ pub fn read(text: Str, curriculum: Curriculum) -> Reviews {
     ] = at
   }
 
-  whole = sheet.read_whole(reviews_file, text, columns)
+  given = sheet.read(reviews_file, text, Columns { required: columns })
   var verdicts: Verdicts = Map(), kept = List<KeptRow>()
-  for row in whole.rows {
+  for row in given.rows {
     word = row.optional_text("verdict") else {
       if row.notes.any(note => not note.is_empty()) { kept.push(undecided(row, curriculum, goals)) }
       continue
@@ -69,13 +69,13 @@ pub fn read(text: Str, curriculum: Curriculum) -> Reviews {
     kept.push(KeptRow { pair, cells: row_cells(curriculum, pair, verdict.name, row.notes) })
   }
 
-  Reviews { verdicts, note_headings: whole.note_headings, kept }
+  Reviews { verdicts, note_headings: given.note_headings, kept }
 }
 
 fn undecided(row: Row, curriculum: Curriculum, goals: Map<Address, Size>) -> KeptRow {
   pair = find_pair(row, goals) catch _ {
-    given = columns.map(column => "{row.optional_text(column) else ""}")
-    return KeptRow { pair: none, cells: (given + row.notes).map(text => as_typed(text)) }
+    typed = columns.map(column => "{row.optional_text(column) else ""}")
+    return KeptRow { pair: none, cells: (typed + row.notes).map(text => as_typed(text)) }
   }
 
   KeptRow { pair, cells: row_cells(curriculum, pair, "", row.notes) }

@@ -30,10 +30,19 @@ pub fn Row.text(self, column: Str) -> Str {
   @optional_text(column) else fail @problem("the {column} is blank")
 }
 
-pub fn Row.grade(self, column: Str) -> Grade {
+// `convert` returns none for a number that's out of range. `rule` words that range for the message.
+pub fn Row.whole_number<T>(self, column: Str, convert: fn(Int) -> T?, rule: Str) -> T {
   cell = @text(column)
-  if cell.to_int() is some(number) and Grade.of(number) is some(grade) { return grade }
-  fail @problem("the {column} must be a number from 0 to 99, not \"{cell}\"")
+  if cell.to_int() is some(number) and convert(number) is some(value) { return value }
+  fail @problem("the {column} must {rule}, not \"{cell}\"")
+}
+
+pub fn Row.grade(self, column: Str) -> Grade {
+  @whole_number(column, number => Grade.of(number), "be a number from 0 to 99")
+}
+
+pub fn Row.year(self, column: Str) -> Year {
+  @whole_number(column, number => Year.of(number), "have four digits, such as 2027")
 }
 
 pub fn Row.edition(self, column: Str) -> Edition {
@@ -42,94 +51,103 @@ pub fn Row.edition(self, column: Str) -> Edition {
     else fail @problem("the {column} must be old or new, not \"{cell}\"")
 }
 
-pub fn Row.year(self, column: Str) -> Year {
-  cell = @text(column)
-  if cell.to_int() is some(number) and Year.of(number) is some(year) { return year }
-  fail @problem("the {column} must have four digits, such as 2027, not \"{cell}\"")
+// The columns that the program uses in one kind of file. They may be in any order.
+pub data Columns {
+  required: List<Str>,
+  optional: List<Str> = [],
+
+  // An optional column, but one that a file with notes must have. Without it the rows hold more
+  // widely, so it mustn't be taken for notes if it's misspelled.
+  required_with_notes: Str? = none,
 }
 
-// Returns the rows under the heading, leaving out blank ones. The heading must name all of
-// `columns`, in any order. It may name the `optional` ones, and others that aren't used.
-//
-// `narrowed_by` is an optional column too, but without it the rows hold more widely. So if it's
-// missing, the heading may name no unused column, which could be that one misspelled.
-pub fn read(
-  file: Str,
-  text: Str,
-  columns: [Str],
-  optional: [Str] = [],
-  narrowed_by: Str? = none,
-) -> List<Row> {
-  read_whole(file, text, columns, optional, narrowed_by).rows
+fn Columns.has(self, name: Str) -> Bool {
+  @required.has(name) or @optional.has(name) or @required_with_notes == name
 }
 
-// The same, with the headings of the notes.
-pub fn read_whole(
-  file: Str,
-  text: Str,
-  columns: [Str],
-  optional: [Str] = [],
-  narrowed_by: Str? = none,
-) -> Sheet {
-  lines = read_lines(file, text, separator_of(text, columns))
-  heading = lines.first() else fail Problem {
+// Reads the rows under the heading, leaving out blank ones.
+pub fn read(file: Str, text: Str, columns: Columns) -> Sheet {
+  lines = read_lines(file, text, separator_of(text, columns.required))
+  top = lines.first() else fail Problem {
     file,
-    message: "it's empty, but needs a heading row with: {columns.join(", ")}",
+    message: "it's empty, but needs a heading row with: {columns.required.join(", ")}",
   }
 
-  names = heading.column_names()
-  var used = columns + optional
-  if narrowed_by is some(column) { used.push(column) }
-  if heading_mistake(names, columns, used) is some(message) {
-    fail Problem { file, row: heading.number, message }
-  }
-
-  note_columns = List
-    .filled_by(names.size, at => at)
-    .filter(at => not names[at].is_empty() and not used.has(names[at]))
-  if narrowed_by is some(column) and not names.has(column) and note_columns.first() is some(at) {
-    fail Problem {
-      file,
-      row: heading.number,
-      message: "the column \"{heading.cells[at]}\" is unknown, and there's no column called "
-        + "\"{column}\". Adding that column, even blank, allows columns of notes",
-    }
-  }
+  heading = Heading(top, columns)
+  if heading.mistake() is some(message) { fail Problem { file, row: top.number, message } }
 
   var rows = List<Row>()
   for line in lines[1..] {
-    var row = Row { file, number: line.number, cells: Map(), notes: line.notes_in(note_columns) }
-    for at, cell in line.cells {
-      if cell.is_empty() { continue }
-
-      // Such a cell is usually the rest of a sentence that was cut at a comma.
-      name = names.get(at) else ""
-      if name.is_empty() {
-        fail row.problem("\"{cell}\" is under no heading. Text with a comma must be in quotes")
-      }
-
-      // So is one that was pushed into an unused column, leaving the row with a cell too many.
-      if line.cells.size > names.size and not used.has(name) {
-        fail row.problem("it has more cells than the heading. Text with a comma must be in quotes")
-      }
-
-      row.cells[name] = cell
+    if heading.stray_comma_in(line) is some(message) {
+      fail Problem { file, row: line.number, message }
     }
 
-    rows.push(row)
+    rows.push(heading.row(file, line))
   }
 
-  Sheet { note_headings: heading.notes_in(note_columns), rows }
+  Sheet { note_headings: top.notes_in(heading.note_columns), rows }
 }
 
-fn heading_mistake(names: [Text], columns: [Str], used: [Str]) -> Text? {
+type Heading {
+  line: read Line,
+  columns: read Columns,
+  names: List<Text>,        // The key of each cell, which is empty for a column with no heading.
+  note_columns: List<Int>,  // The positions of the names that the program doesn't use.
+}
+
+fn Heading.new(line: Line, columns: Columns) -> Heading {
+  names = line.column_names()
+  note_columns = List
+    .filled_by(names.size, at => at)
+    .filter(at => not names[at].is_empty() and not columns.has(names[at]))
+  Heading { line, columns, names, note_columns }
+}
+
+fn Heading.mistake(self) -> Text? {
   var seen = Set<Text>()
-  for name in names {
-    if used.has(name) and not seen.add(name) { return "two columns are called \"{name}\"" }
+  for name in @names {
+    if @columns.has(name) and not seen.add(name) { return "two columns are called \"{name}\"" }
   }
 
-  missing = try columns.first_where(column => not seen.has(column))
-  "there's no column called \"{missing}\""
+  if @columns.required.first_where(column => not seen.has(column)) is some(missing) {
+    return "there's no column called \"{missing}\""
+  }
+
+  if @columns.required_with_notes is some(missing)
+      and not seen.has(missing)
+      and @note_columns.first() is some(at) {
+    return "the column \"{@line.cells[at]}\" is unknown, and there's no column called "
+      + "\"{missing}\". Adding that column, even blank, allows columns of notes"
+  }
+
+  none
+}
+
+// Looks for the rest of a sentence that was cut at a comma. It's usually under no heading, or else
+// was pushed into a column of notes, leaving the line with a cell too many.
+fn Heading.stray_comma_in(self, line: Line) -> Text? {
+  for at, cell in line.cells {
+    if cell.is_empty() { continue }
+    if at >= @names.size or @names[at].is_empty() {
+      return "\"{cell}\" is under no heading. Text with a comma must be in quotes"
+    }
+
+    if line.cells.size > @names.size and not @columns.has(@names[at]) {
+      return "it has more cells than the heading. Text with a comma must be in quotes"
+    }
+  }
+
+  none
+}
+
+// The line must have no stray comma, so that all of its text is under a name.
+fn Heading.row(self, file: Str, line: Line) -> Row {
+  var cells = Map<Text, Text>()
+  for at, cell in line.cells {
+    if not cell.is_empty() { cells[@names[at]] = cell }
+  }
+
+  Row { file, number: line.number, cells, notes: line.notes_in(@note_columns) }
 }
 
 // `cells` has been tidied, and `typed` hasn't.

@@ -1,6 +1,6 @@
 fn goals(text: Str) -> Text {
   {
-    rows = read("a.csv", text, ["grade", "goal"])
+    rows = read("a.csv", text, Columns { required: ["grade", "goal"] }).rows
     rows.map(row => "{row.number}: {row.grade("grade")} {row.text("goal")}").join("; ")
   } catch problem {
     problem.describe()
@@ -35,7 +35,7 @@ test "a mistake in a cell is reported" {
 }
 
 test "a year has four digits" {
-  rows = read("a.csv", "year\n2027\n27\n2027-28\n", ["year"])
+  rows = read("a.csv", "year\n2027\n27\n2027-28\n", Columns { required: ["year"] }).rows
   expect rows[0].year("year") == 2027
   expect rows[each(1, 2)].year("year") fails Problem { .. }
 }
@@ -67,13 +67,19 @@ test "a stray comma is refused, whatever the columns" {
   cells[at] += each(", and more", ",and more", ", more, and more")
 
   text = "{heading}\n{cells.join(",")}"
-  expect read("a.csv", text, ["topic", "goal"]) fails Problem { row: some(2), .. }
+  expect read("a.csv", text, Columns { required: ["topic", "goal"] }) fails Problem {
+    row: some(2),
+    ..,
+  }
 }
 
 test "a comma at the end of a row does no harm, if no text can have been cut" {
   expect goals("grade,goal\n7,Add,\n") == "2: 7 Add"
   expect goals("grade,goal,notes\n7,Add,,\n") == "2: 7 Add"
-  expect read("a.csv", "goal,grade\nAdd,7,\n", ["goal"], optional: ["grade"]).size == 1
+  expect read("a.csv", "goal,grade\nAdd,7,\n", Columns {
+    required: ["goal"],
+    optional: ["grade"],
+  }).rows.size == 1
 }
 
 test "semicolons in the goals aren't taken for the separator" {

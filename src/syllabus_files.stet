@@ -1,7 +1,7 @@
 // Reads the two syllabuses and their prerequisites.
 import ./curriculum { Circle, Curriculum, Outline, Topic, can_need }
 import ./schedule { Edition }
-import ./sheet { Problem, Row }
+import ./sheet { Columns, Problem, Row }
 import ./wording
 
 pub const prerequisites_file = "prerequisites.csv"
@@ -11,6 +11,13 @@ pub table syllabus_file(edition: Edition) -> Str {
   :incoming => "new.csv"
 }
 
+const syllabus_columns = Columns { required: ["grade", "topic", "goal"] }
+
+const prerequisites_columns = Columns {
+  required: ["syllabus", "topic", "prerequisite"],
+  optional: ["topic grade", "prerequisite grade"],
+}
+
 // The topics that have been read so far. Several grades may each have a topic of the same name.
 type Draft { outlines: List<Outline> = [], by_name: Map<(Edition, Text), List<Size>> = Map() }
 
@@ -18,12 +25,7 @@ pub fn read_curriculum(old_text: Str, new_text: Str, prerequisites_text: Str) ->
   var draft = Draft {}
   draft.add_syllabus(:outgoing, old_text)
   draft.add_syllabus(:incoming, new_text)
-  rows = sheet.read(
-    prerequisites_file,
-    prerequisites_text,
-    ["syllabus", "topic", "prerequisite"],
-    optional: ["topic grade", "prerequisite grade"],
-  )
+  rows = sheet.read(prerequisites_file, prerequisites_text, prerequisites_columns).rows
   for row in rows { draft.add_prerequisite(row) }
 
   Curriculum.of(draft.outlines) catch circle { fail circle_problem(circle) }
@@ -31,7 +33,7 @@ pub fn read_curriculum(old_text: Str, new_text: Str, prerequisites_text: Str) ->
 
 fn Draft.add_syllabus(edit self, edition: Edition, text: Str) {
   file = syllabus_file(edition)
-  rows = sheet.read(file, text, ["grade", "topic", "goal"])
+  rows = sheet.read(file, text, syllabus_columns).rows
   if rows.is_empty() { fail Problem { file, message: "it has no goals" } }
 
   var seen = Set<(Size, Text)>()

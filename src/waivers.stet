@@ -1,11 +1,16 @@
 // The topics whose gaps staff have said aren't worth bridging.
 import ./curriculum { Curriculum }
 import ./schedule { Edition, Grade }
-import ./sheet
+import ./sheet { Columns }
 import ./syllabus_files { syllabus_file }
 import ./wording
 
 pub const waivers_file = "waivers.csv"
+
+const columns = Columns {
+  required: ["syllabus", "grade", "topic"],
+  required_with_notes: "from grade",
+}
 
 // It holds for a class whose first chance to bridge the topic is in `from_grade` or later. With
 // none, it holds for every class.
@@ -21,8 +26,7 @@ pub fn read(text: Str, curriculum: Curriculum) -> Waivers {
   }
 
   var waivers: Waivers = Map()
-  columns: List<Str> = ["syllabus", "grade", "topic"]
-  for row in sheet.read(waivers_file, text, columns, narrowed_by: "from grade") {
+  for row in sheet.read(waivers_file, text, columns).rows {
     edition = row.edition("syllabus")
     grade = row.grade("grade")
     name = row.text("topic")
