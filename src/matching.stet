@@ -1,7 +1,6 @@
 // Finds which goals of the old syllabus match goals of the new one.
 import ./curriculum { Curriculum }
-import ./pairing { Match, Pairing, are_same }
-import ./reviews { Verdicts }
+import ./pairing { Match, Pairing, Verdicts, are_same }
 import ./schedule { Edition }
 import ./suggestions
 import ./wording

@@ -1,5 +1,11 @@
 // Which goals of the two syllabuses are the same, and so when meeting one covers another.
 
+// What staff said of an old goal and a new one.
+pub type Verdict = same | different
+
+// The verdict on each old goal and new goal that have one.
+pub type Verdicts = Map<(Size, Size), Verdict>
+
 pub type Basis =
   | same_wording
   | confirmed                // Staff said that they're the same, and the wording alone wouldn't.

@@ -1,8 +1,8 @@
 // The sheet on which staff say whether two goals are the same.
 import csv
 import ./curriculum { Curriculum }
-import ./pairing { Match }
-import ./schedule { Edition }
+import ./goal_index { GoalIndex }
+import ./pairing { Match, Verdict, Verdicts }
 import ./sheet { Cell, Columns, Row }
 import ./wording
 
@@ -11,14 +11,6 @@ pub const reviews_file = "reviews.csv"
 const columns: List<Str> = [
   "old grade", "old topic", "old goal", "new grade", "new topic", "new goal", "verdict",
 ]
-
-pub type Verdict = same | different
-
-// The verdict on each old goal and new goal that have one.
-pub type Verdicts = Map<(Size, Size), Verdict>
-
-// A goal's syllabus, its grade, and the keys of its topic's name and its own wording.
-data Address { edition: Edition, grade: Int, topic: Text, goal: Text }
 
 // What staff have decided, and all that the next sheet has to keep.
 pub data Reviews {
@@ -36,32 +28,18 @@ pub fn read(text: Str, curriculum: Curriculum) -> Reviews {
     every pair, _ in result.verdicts { curriculum.is_old_and_new(pair.0, pair.1) }
   }
 
-  var goals = Map<Address, Size>()
-  for at, goal in curriculum.goals {
-    invariant every address, listed in goals { curriculum.is_goal_of(address.edition, listed) }
-
-    topic = curriculum.topic_of(at)
-    goals[
-      Address {
-        edition: topic.edition,
-        grade: topic.grade,
-        topic: wording.key(topic.name),
-        goal: wording.key(goal.wording),
-      }
-    ] = at
-  }
-
+  index = GoalIndex(curriculum)
   given = sheet.read(reviews_file, text, Columns { required: columns })
   var verdicts: Verdicts = Map(), kept = List<KeptRow>()
   for row in given.rows {
     word = row.optional_text("verdict") else {
-      if row.notes.any(note => not note.is_empty()) { kept.push(undecided(row, curriculum, goals)) }
+      if row.notes.any(note => not note.is_empty()) { kept.push(undecided(row, curriculum, index)) }
       continue
     }
 
     verdict = Verdict.from_name(wording.key(word))
       else fail row.problem("the verdict must be same, different or blank, not \"{word}\"")
-    pair = find_pair(row, goals)
+    pair = index.pair_named_by(row)
     if verdicts.get_or_insert(pair, verdict) != verdict {
       fail row.problem("an earlier row gives these goals the opposite verdict")
     }
@@ -72,54 +50,13 @@ pub fn read(text: Str, curriculum: Curriculum) -> Reviews {
   Reviews { verdicts, note_headings: given.note_headings, kept }
 }
 
-fn undecided(row: Row, curriculum: Curriculum, goals: Map<Address, Size>) -> KeptRow {
-  pair = find_pair(row, goals) catch _ {
+fn undecided(row: Row, curriculum: Curriculum, index: GoalIndex) -> KeptRow {
+  pair = index.pair_named_by(row) catch _ {
     typed = columns.map(column => "{row.optional_text(column) else ""}")
     return KeptRow { pair: none, cells: (typed + row.notes).map(text => as_typed(text)) }
   }
 
   KeptRow { pair, cells: row_cells(curriculum, pair, "", row.notes) }
-}
-
-// The ' that stops a spreadsheet from running or changing a cell can't be told from one that's part
-// of a name, such as '1984' by Orwell. So a cell can be read in two ways.
-type Reading = without_marks | as_spelled
-
-fn Reading.key(self, cell: Str) -> Text {
-  match self {
-    :without_marks => wording.key(csv.unescape_formula(cell))
-    :as_spelled => wording.key(cell)
-  }
-}
-
-// The row is first read as `write` would mean it, so a saved sheet always names its own goals.
-// Failing that, staff typed some or all of it.
-fn find_pair(row: Row, goals: Map<Address, Size>) -> (Size, Size) {
-  read_pair(row, [:without_marks], goals) catch _ {
-    read_pair(row, [:as_spelled, :without_marks], goals)
-  }
-}
-
-fn read_pair(row: Row, readings: [Reading], goals: Map<Address, Size>) -> (Size, Size) {
-  (find_goal(row, :outgoing, readings, goals), find_goal(row, :incoming, readings, goals))
-}
-
-fn find_goal(row: Row, edition: Edition, readings: [Reading], goals: Map<Address, Size>) -> Size {
-  claim if succeeds {
-    any address, goal in goals { address.edition == edition and goal == result }
-  }
-
-  grade = row.grade("{edition.word} grade")
-  topic = row.text("{edition.word} topic")
-  goal = row.text("{edition.word} goal")
-  for of_topic in readings {
-    for of_goal in readings {
-      address = Address { edition, grade, topic: of_topic.key(topic), goal: of_goal.key(goal) }
-      if goals.get(address) is some(found) { return found }
-    }
-  }
-
-  fail row.problem("\"{topic}\" in {edition.word} grade {grade} has no goal \"{goal}\"")
 }
 
 // Writes the kept rows and then the other uncertain matches, so the sheet can replace the last one.

@@ -1,7 +1,6 @@
 // Suggests matches between goals that are worded alike, for staff to review.
 import ./curriculum { Curriculum }
-import ./pairing { Match }
-import ./reviews { Verdicts }
+import ./pairing { Match, Verdicts }
 import ./schedule { Edition }
 import ./wording
 
