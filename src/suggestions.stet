@@ -10,6 +10,19 @@ const least_percent_for_namesakes = 25
 
 data Candidate { goal: Size, grade: Int, topic_key: Text, key: Text, terms: Set<Text> }
 
+// How likely a match is. Ranks are compared field by field, and the greater is the likelier.
+data Rank {
+  percent: Int,  // How much of their terms the goals share.
+  is_same_wording: Bool,
+  is_namesake: Bool,  // Whether their topics have the same name.
+  nearness: Int,  // This is 0 in the same grade, and one less for each grade that they're apart.
+}
+
+Rank is Ordered
+
+// Any match that's alike enough outranks this.
+const no_match = Rank { percent: 0, is_same_wording: false, is_namesake: false, nearness: 0 }
+
 // Each goal with no certain match gets the likeliest goals of the other syllabus, if any is alike
 // enough. A goal that has a match with the same wording is spoken for, and isn't suggested.
 pub fn suggest(curriculum: Curriculum, certain: [Match], verdicts: Verdicts) -> List<Match> {
@@ -32,25 +45,8 @@ pub fn suggest(curriculum: Curriculum, certain: [Match], verdicts: Verdicts) -> 
   new_pool = Pool(curriculum, :incoming, spoken_for)
 
   var percents = Map<(Size, Size), Int>()
-  for seeker in old_pool.candidates {
-    if matched.has(seeker.goal) { continue }
-    for (goal, percent) in new_pool.likeliest(seeker, other => verdicts.has((seeker.goal, other))) {
-      percents[(seeker.goal, goal)] = percent
-    }
-  }
-
-  for seeker in new_pool.candidates {
-    invariant every pair, _ in percents { curriculum.is_old_and_new(pair.0, pair.1) }
-    invariant every pair, _ in percents {
-      not spoken_for.has(pair.0) and not spoken_for.has(pair.1)
-    }
-
-    if matched.has(seeker.goal) { continue }
-    for (goal, percent) in old_pool.likeliest(seeker, other => verdicts.has((other, seeker.goal))) {
-      percents[(goal, seeker.goal)] = percent
-    }
-  }
-
+  old_pool.seek_in(new_pool, matched, verdicts, edit percents)
+  new_pool.seek_in(old_pool, matched, verdicts, edit percents)
   percents.keys()
     .sorted()
     .map(pair => Match { old_goal: pair.0, new_goal: pair.1, basis: :uncertain(percents[pair]) })
@@ -63,14 +59,19 @@ fn goals_in(matches: [Match]) -> Set<Size> {
 }
 
 // One syllabus's candidates, and for each term, the positions of those that have it.
-type Pool { candidates: List<Candidate> = [], with_term: Map<Text, List<Size>> = Map() }
+type Pool {
+  edition: Edition,
+  candidates: List<Candidate> = [],
+  with_term: Map<Text, List<Size>> = Map(),
+}
 
 fn Pool.new(curriculum: Curriculum, edition: Edition, spoken_for: Set<Size>) -> Pool {
+  claim result.edition == edition
   claim every each in result.candidates {
     curriculum.is_goal_of(edition, each.goal) and not spoken_for.has(each.goal)
   }
 
-  var pool = Pool {}
+  var pool = Pool { edition }
   for at, goal in curriculum.goals {
     topic = curriculum.topic_of(at)
     if topic.edition != edition or spoken_for.has(at) { continue }
@@ -91,9 +92,35 @@ fn Pool.new(curriculum: Curriculum, edition: Edition, spoken_for: Set<Size>) -> 
   pool
 }
 
-// Returns goals, each with the percentage of its terms and the seeker's that they share. A tie goes
-// to the same wording, then to a topic of the same name, and then to the nearest grade. Goals that
-// still tie are all returned, since the order of the rows mustn't choose between them.
+// Offers each of this pool's goals that isn't matched its likeliest in the other pool. `percents`
+// is by old goal and new goal, so a match that's found from both sides is there once.
+fn Pool.seek_in(
+  self,
+  other: Pool,
+  matched: Set<Size>,
+  verdicts: Verdicts,
+  edit percents: Map<(Size, Size), Int>,
+) {
+  claim every pair, _ in percents {
+    (old percents).has(pair) or any seeker in @candidates {
+      any found in other.candidates { pair == @old_and_new(seeker.goal, found.goal) }
+    }
+  }
+
+  for seeker in @candidates {
+    if matched.has(seeker.goal) { continue }
+    likeliest = other.likeliest(seeker, goal => verdicts.has(@old_and_new(seeker.goal, goal)))
+    for (goal, percent) in likeliest { percents[@old_and_new(seeker.goal, goal)] = percent }
+  }
+}
+
+// One of this pool's goals and one of the other syllabus, with the old one first.
+fn Pool.old_and_new(self, own: Size, other: Size) -> (Size, Size) {
+  if @edition == :outgoing { (own, other) } else { (other, own) }
+}
+
+// Returns the goals of the highest rank, each with its percentage. Goals that tie are all returned,
+// since the order of the rows mustn't choose between them.
 fn Pool.likeliest(self, seeker: Candidate, is_reviewed: fn(Size) -> Bool) -> List<(Size, Int)> {
   claim every found in result {
     any each in @candidates { each.goal == found.0 }
@@ -104,16 +131,23 @@ fn Pool.likeliest(self, seeker: Candidate, is_reviewed: fn(Size) -> Bool) -> Lis
     for at in @with_term.get(term) else continue { shared[at] += 1 }
   }
 
-  var best = List<(Size, Int)>(), best_rank = (0, false, false, 0)
+  var best = List<(Size, Int)>(), best_rank = no_match
   for at, other in @candidates {
     if shared[at] == 0 { continue }
     percent = 200 * shared[at] / (seeker.terms.size + other.terms.size)
-    if percent < best_rank.0 { continue }  // This spares most goals the comparisons of text below.
+
+    // This spares most goals the comparisons of text below.
+    if percent < best_rank.percent { continue }
     is_namesake = other.topic_key == seeker.topic_key
     if percent < if is_namesake { least_percent_for_namesakes } else { least_percent } { continue }
 
-    is_same_wording = percent == 100 and other.key == seeker.key
-    rank = (percent, is_same_wording, is_namesake, -(other.grade - seeker.grade).abs())
+    rank = Rank {
+      percent,
+      is_same_wording: percent == 100 and other.key == seeker.key,
+      is_namesake,
+      nearness: -(other.grade - seeker.grade).abs(),
+    }
+
     if rank < best_rank or is_reviewed(other.goal) { continue }
     if rank > best_rank { best.clear() }
     best.push((other.goal, percent))

@@ -64,7 +64,11 @@ pub fn terms(text: Str) -> Set<Text> {
 // plan and plane. That's the safer mistake, since a match that isn't suggested can hide a gap.
 fn stem(word: Str) -> Text {
   bare = word.trim_end_chars(ascii_set("es"))
+
+  // A very short word keeps its first letter as it is. Otherwise "e" and "s" would both have
+  // an empty stem, and the letter i would be read as y.
   if bare.size <= 1 { return word[..1] }
+
   if bare.strip_suffix("i") is some(start) { return "{start}y" }    // properties
   if bare.ends_with("zz") { return "{bare.trim_end_chars("z")}z" }  // quizzes
   bare
@@ -76,3 +80,4 @@ expect key("Add  FRACTIONS.") == key("add fractions")
 expect key("Cafe\u{301}") == key("café")
 expect key("Solve x < 1") != key("Solve x > 1")
 expect terms("Find the areas of 2D shapes (area)").keys().join(" ") == "find area 2d shap"
+expect terms("e es s i y").keys().join(" ") == "e s i y"
