@@ -45,8 +45,8 @@ pub fn suggest(curriculum: Curriculum, certain: [Match], verdicts: Verdicts) -> 
   new_pool = Pool(curriculum, :incoming, spoken_for)
 
   var percents = Map<(Size, Size), Int>()
-  old_pool.seek_in(new_pool, matched, verdicts, edit percents)
-  new_pool.seek_in(old_pool, matched, verdicts, edit percents)
+  old_pool.seek_in(new_pool, (seeker, found) => (seeker, found), matched, verdicts, edit percents)
+  new_pool.seek_in(old_pool, (seeker, found) => (found, seeker), matched, verdicts, edit percents)
   percents.keys()
     .sorted()
     .map(pair => Match { old_goal: pair.0, new_goal: pair.1, basis: :uncertain(percents[pair]) })
@@ -59,19 +59,14 @@ fn goals_in(matches: [Match]) -> Set<Size> {
 }
 
 // One syllabus's candidates, and for each term, the positions of those that have it.
-type Pool {
-  edition: Edition,
-  candidates: List<Candidate> = [],
-  with_term: Map<Text, List<Size>> = Map(),
-}
+type Pool { candidates: List<Candidate> = [], with_term: Map<Text, List<Size>> = Map() }
 
 fn Pool.new(curriculum: Curriculum, edition: Edition, spoken_for: Set<Size>) -> Pool {
-  claim result.edition == edition
   claim every each in result.candidates {
     curriculum.is_goal_of(edition, each.goal) and not spoken_for.has(each.goal)
   }
 
-  var pool = Pool { edition }
+  var pool = Pool {}
   for at, goal in curriculum.goals {
     topic = curriculum.topic_of(at)
     if topic.edition != edition or spoken_for.has(at) { continue }
@@ -92,31 +87,29 @@ fn Pool.new(curriculum: Curriculum, edition: Edition, spoken_for: Set<Size>) -> 
   pool
 }
 
-// Offers each of this pool's goals that isn't matched its likeliest in the other pool. `percents`
-// is by old goal and new goal, so a match that's found from both sides is there once.
+// Offers each of this pool's goals that isn't matched its likeliest in the other pool.
+// `old_and_new` puts the old goal of the two first, so a match that's found from both sides is
+// listed once. It's a parameter so that the search, which is the slowest step, needn't test the
+// syllabus.
 fn Pool.seek_in(
   self,
   other: Pool,
+  old_and_new: fn(Size, Size) -> (Size, Size),
   matched: Set<Size>,
   verdicts: Verdicts,
   edit percents: Map<(Size, Size), Int>,
 ) {
   claim every pair, _ in percents {
     (old percents).has(pair) or any seeker in @candidates {
-      any found in other.candidates { pair == @old_and_new(seeker.goal, found.goal) }
+      any found in other.candidates { pair == old_and_new(seeker.goal, found.goal) }
     }
   }
 
   for seeker in @candidates {
     if matched.has(seeker.goal) { continue }
-    likeliest = other.likeliest(seeker, goal => verdicts.has(@old_and_new(seeker.goal, goal)))
-    for (goal, percent) in likeliest { percents[@old_and_new(seeker.goal, goal)] = percent }
+    likeliest = other.likeliest(seeker, goal => verdicts.has(old_and_new(seeker.goal, goal)))
+    for (goal, percent) in likeliest { percents[old_and_new(seeker.goal, goal)] = percent }
   }
-}
-
-// One of this pool's goals and one of the other syllabus, with the old one first.
-fn Pool.old_and_new(self, own: Size, other: Size) -> (Size, Size) {
-  if @edition == :outgoing { (own, other) } else { (other, own) }
 }
 
 // Returns the goals of the highest rank, each with its percentage. Goals that tie are all returned,
@@ -149,9 +142,12 @@ fn Pool.likeliest(self, seeker: Candidate, is_reviewed: fn(Size) -> Bool) -> Lis
     }
 
     if rank < best_rank or is_reviewed(other.goal) { continue }
-    if rank > best_rank { best.clear() }
+    if rank != best_rank {
+      best.clear()
+      best_rank = rank
+    }
+
     best.push((other.goal, percent))
-    best_rank = rank
   }
 
   best
