@@ -3,9 +3,8 @@ import csv
 import random
 import ./changeover { Changeover, Sources }
 import ./class_report
-import ./model {
-  Model, Slot, listed, model_and_changeover, of_unmet_wordings, start_years, uncertain_in,
-}
+import ./compared { check_lessons, listed, model_and_changeover, uncertain_in }
+import ./model { Model, Slot, of_unmet_wordings, start_years }
 import ./pairs_report
 import ./reviews
 import ./samples { reviews_heading }
@@ -132,7 +131,8 @@ fn check_class(model: Model, start_year: Int, details: Str) {
   )
 
   // The lessons have to keep the rules in the order in which they're printed.
-  model.check_lessons(
+  check_lessons(
+    model,
     start_year,
     lessons_in(model, start_year, items_in(lessons, "bridging lessons")),
   )

@@ -42,15 +42,3 @@ pub const back_to_old = "7,2025\n8,2025\n9,2030\n10,2030"
 // With these years, the class of 2025 takes grades 7, 9 and 11 under the new syllabus, and grades
 // 8, 10 and 12 under the old.
 pub const alternating = "7,2025\n8,2040\n9,2025\n10,2040\n11,2025\n12,2040"
-
-// The ways in which English spells a word's regular plural.
-pub fn plurals_of(word: Str) -> List<Text> {
-  ends_in = ["s", "x", "z", "ch", "sh", "o", "y"].first_where(end => word.ends_with(end))
-  match ends_in else "" {
-    "s" | "x" | "sh" => ["{word}es"]
-    "z" => ["{word}es", "{word}zes"]                  // waltzes, quizzes
-    "ch" | "o" => ["{word}es", "{word}s"]             // inches, epochs, heroes, ratios
-    "y" => ["{word.trim_suffix("y")}ies", "{word}s"]  // properties, days
-    else => ["{word}s"]
-  }
-}

@@ -1,5 +1,6 @@
 import ./matching
-import ./samples { curriculum_of, plurals_of }
+import ./model { plurals_of }
+import ./samples { curriculum_of }
 
 fn suggested(old_rows: Str, new_rows: Str) -> Text {
   both = curriculum_of(old_rows, new_rows)
