@@ -6,51 +6,16 @@ import ./class_report
 import ./compared { check_lessons, listed, model_and_changeover, uncertain_in }
 import ./model { Model, Slot, of_unmet_wordings, start_years }
 import ./pairs_report
+import ./report_parts { Details, Item, Report, items_in, rows_in }
 import ./reviews
 import ./samples { reviews_heading }
 import ./timetable
-import ./worlds { Aim, Unit, plain, random_world, separators, untyped }
+import ./worlds { Aim, Unit, plain, random_world, separators, untyped, with_marks }
 
 fn label(unit: Unit) -> Text { "{unit.name} ({unit.syllabus} grade {unit.grade})" }
 
 fn labels(aims: [Aim]) -> Text {
   Set.of(aims.map(aim => label(aim.unit))).keys().sorted().join(", ")
-}
-
-// The rows of a table, with one space between their cells.
-fn rows_in(table: Str) -> List<Text> { table.lines().map(line => line.words().list().join(" ")) }
-
-// Reading the report
-
-// A line about a goal, and the heading that it's under.
-data Item { heading: Text, line: Text }
-
-fn items_in(section: Str, title: Str) -> List<Item> {
-  if section == "{title}: none" { return [] }
-  lines = section.lines()
-  expect lines[0] == title and lines.size > 1
-
-  var items = List<Item>(), heading = ""
-  for line in lines[1..] {
-    if line.strip_prefix("    - ") is some(goal) {
-      items.push(Item { heading, line: with_sorted_labels(goal) })
-    } else {
-      heading = with_sorted_labels(line.trim())
-    }
-  }
-
-  items
-}
-
-// No rule gives the order of the topics that one line names.
-fn with_sorted_labels(line: Str) -> Text {
-  for lead in [" for ", "[also misses ", "[may also need ", "[uncertain match with "] {
-    (before, some(rest)) = line.cut_text(lead) else continue
-    (names, some(after)) = rest.cut_last(')') else continue
-    return "{before}{lead}{"{names})".split_text(", ").list().sorted().join(", ")}{after}"
-  }
-
-  line
 }
 
 // What the report should say
@@ -112,21 +77,19 @@ fn lessons_in(model: Model, start_year: Int, items: [Item]) -> List<(Aim, Int)> 
   lessons
 }
 
-fn check_class(model: Model, start_year: Int, details: Str) {
-  [name, path, gaps, repeats, missing, lessons] = details.trim().split_text("\n\n").list()
-    else panic("a class has a name, a path and four sections")
-  expect name == "starts grade {model.grades[0]} in {start_year} =="
-  expect rows_in(path) == [
+fn check_class(model: Model, start_year: Int, details: Details) {
+  expect details.name == "starts grade {model.grades[0]} in {start_year} =="
+  expect rows_in(details.path) == [
     "grade {model.grades.map(grade => "{grade}").join(" ")}",
     "year {model.grades.map(grade => "{start_year + grade - model.grades[0]}").join(" ")}",
     "syllabus {model.grades.map(grade => model.syllabus_for(start_year, grade)).join(" ")}",
   ]
 
-  expect listed(items_in(gaps, "gaps"))
+  expect listed(items_in(details.gaps, "gaps"))
     == listed(model.gaps(start_year).map(gap => gap_item(model, start_year, gap)))
-  expect listed(items_in(repeats, "repeats"))
+  expect listed(items_in(details.repeats, "repeats"))
     == listed(model.repeats(start_year).map(pair => repeat_item(model, pair)))
-  expect listed(items_in(missing, "missing prerequisites")) == listed(
+  expect listed(items_in(details.missing, "missing prerequisites")) == listed(
     model.missing(start_year).map(((need, grade)) => missing_item(model, start_year, need, grade))
   )
 
@@ -134,7 +97,7 @@ fn check_class(model: Model, start_year: Int, details: Str) {
   check_lessons(
     model,
     start_year,
-    lessons_in(model, start_year, items_in(lessons, "bridging lessons")),
+    lessons_in(model, start_year, items_in(details.lessons, "bridging lessons")),
   )
 }
 
@@ -145,7 +108,7 @@ fn summary_row(model: Model, start_year: Int) -> Text {
 }
 
 // The paragraphs between the summary and the first class.
-fn remarks(model: Model) -> List<Text> {
+fn remarks_for(model: Model) -> List<Text> {
   uncertain_count = model.uncertain.size
   var lines = List<Text>()
   if uncertain_count > 0 {
@@ -175,29 +138,24 @@ test "the printed report says just what the model does" (seed: u64) {
     return
   }
 
-  parts = report.split_text("\n== ").list()
-  summary = parts[0].split_text("\n\n").list()
-  expect rows_in(summary[1])[1..] == caught.map(year => summary_row(model, year))
-
-  expect summary[2..].map(remark => "{remark.trim()}") == remarks(model)
-
-  expect parts.size == 1 + caught.size
-  for at, start_year in caught { check_class(model, start_year, parts[1 + at]) }
+  Report { summary, remarks, classes } = Report(report)
+  expect summary[1..] == caught.map(year => summary_row(model, year))
+  expect remarks == remarks_for(model)
+  expect classes.size == caught.size
+  for at, start_year in caught { check_class(model, start_year, classes[at]) }
 }
 
 // Limits and the timetable
 
 // Each caught class's lessons, in the order in which a report without limits lists them.
 fn lessons_by_class(model: Model, report: Str) -> List<(Int, List<(Aim, Int)>)> {
-  parts = report.split_text("\n== ").list()
+  classes = Report(report).classes
   caught = start_years.filter(year => model.is_caught(year))
   List.filled_by(caught.size, at => {
-    items = items_in(paragraphs_in(parts[1 + at])[5], "bridging lessons")
+    items = items_in(classes[at].lessons, "bridging lessons")
     (caught[at], lessons_in(model, caught[at], items))
   })
 }
-
-fn paragraphs_in(text: Str) -> List<Text> { text.trim().split_text("\n\n").map(each => "{each}") }
 
 // A lesson's number goes up whenever the grade or the unit changes.
 fn numbered(slots: [Slot]) -> List<(Int, Slot)> {
@@ -218,19 +176,24 @@ fn year_of(model: Model, start_year: Int, grade: Int) -> Int {
 }
 
 // Compares a class's details with those that it has without limits.
-fn check_limited_class(model: Model, start_year: Int, slots: [Slot], details: Str, without: Str) {
-  (now, before) = (paragraphs_in(details), paragraphs_in(without))
-  expect now.size == 6 and now[0] == before[0] and now[2..5] == before[2..5]
+fn check_limited_class(
+  model: Model,
+  start_year: Int,
+  slots: [Slot],
+  now: Details,
+  before: Details,
+) {
+  expect now.name == before.name and now.findings() == before.findings()
 
   limits = model.grades.map(grade => {
     if model.limit_for(start_year, grade) is some(limit) { "{limit}" } else { "-" }
   })
 
   counts = model.grades.map(grade => "{slots.count(slot => slot.grade == grade)}")
-  expect rows_in(now[1])
-    == rows_in(before[1]) + ["limit {limits.join(" ")}", "bridged {counts.join(" ")}"]
+  expect rows_in(now.path)
+    == rows_in(before.path) + ["limit {limits.join(" ")}", "bridged {counts.join(" ")}"]
 
-  expect items_in(now[5], "bridging lessons") == numbered(slots).map(((number, slot)) => Item {
+  expect items_in(now.lessons, "bridging lessons") == numbered(slots).map(((number, slot)) => Item {
     heading: "{number} at the start of grade {slot.grade}, "
       + "in {year_of(model, start_year, slot.grade)}: {label(slot.aim.unit)}",
     line: if slot.is_over { "{slot.aim.wording} [over the limit]" } else { slot.aim.wording },
@@ -248,23 +211,23 @@ test "limits change the report's lessons as the model says, and none of its find
     return
   }
 
-  (parts, parts_without) = (report.split_text("\n== ").list(), without.split_text("\n== ").list())
-  expect parts.size == parts_without.size
-  expect paragraphs_in(parts[0])[2..] == remarks(model)
+  (now, before) = (Report(report), Report(without))
+  expect now.classes.size == before.classes.size
+  expect now.remarks == remarks_for(model)
 
   var summary: List<Text> = ["class gaps repeats missing prerequisites to bridge over limit"]
   for at, (start_year, lessons) in classes {
     slots = model.slots(start_year, lessons)
     summary.push("{summary_row(model, start_year)} {slots.count(slot => slot.is_over)}")
-    check_limited_class(model, start_year, slots, parts[1 + at], parts_without[1 + at])
+    check_limited_class(model, start_year, slots, now.classes[at], before.classes[at])
   }
 
-  expect rows_in(paragraphs_in(parts[0])[1]) == summary
+  expect now.summary == summary
 }
 
 fn timetable_row(model: Model, start_year: Int, number: Int, slot: Slot) -> Text {
   "{year_of(model, start_year, slot.grade)},{slot.grade},{number},{slot.aim.unit.syllabus},"
-    + "{slot.aim.cells().replace(",+", ",'+")},{year_of(model, start_year, slot.latest)},"
+    + "{with_marks(slot.aim.cells())},{year_of(model, start_year, slot.latest)},"
     + (if slot.is_over { "yes" } else { "" })
 }
 
@@ -296,9 +259,10 @@ test "the timetable has just the report's lessons, with or without limits" (seed
 
 // Waivers
 
-// Gaps, repeats and missing prerequisites, for each class.
-fn findings_in(report: Str) -> List<List<Text>> {
-  report.split_text("\n== ").list()[1..].map(details => copy paragraphs_in(details)[..5])
+// All that the report says of each class, apart from its lessons.
+fn findings_of(sources: Sources) -> List<Details> {
+  Report(class_report.render(Changeover.read(sources))).classes
+    .map(details => Details { ..details, lessons: "" })
 }
 
 test "waiving every topic hides no finding, and marks every gap" (seed: u64) {
@@ -306,16 +270,16 @@ test "waiving every topic hides no finding, and marks every gap" (seed: u64) {
   world = random_world(seed)
   without = Sources { ..world.sources(seed), waivers: none }
   rows = world.units.map(unit => "{unit.syllabus},{unit.grade},{unit.name}\n")
-  waived = Changeover.read(Sources { ..without, waivers: "syllabus,grade,topic\n{rows.join("")}" })
+  waived = Sources { ..without, waivers: "syllabus,grade,topic\n{rows.join("")}" }
 
-  var expected = findings_in(class_report.render(Changeover.read(without)))
-  for edit sections in expected {
-    sections[2] = sections[2].lines()
+  var expected = findings_of(without)
+  for edit details in expected {
+    details.gaps = details.gaps.lines()
       .map(line => if line.starts_with("    - ") { "{line} [waived]" } else { "{line}" })
       .join("\n")
   }
 
-  expect findings_in(class_report.render(waived)) == expected
+  expect findings_of(waived) == expected
 }
 
 // Headings
@@ -429,10 +393,10 @@ fn sheet_rows(text: Str) -> List<SheetRow> {
   })
 }
 
-// A spreadsheet would run a cell that starts with + or = as a formula, unless it has a ' before it.
+// The row as a new sheet writes it. A note that starts with = could run as a formula too.
 fn SheetRow.marked(self) -> SheetRow {
   SheetRow {
-    goals: @goals.replace(",+", ",'+"),
+    goals: with_marks(@goals),
     verdict: @verdict,
     notes: @notes.map(note => if note.starts_with("=") { "'{note}" } else { note }),
   }
@@ -490,6 +454,6 @@ test "confirming matches that are already certain changes no result" (seed: u64)
     each => sheet_rows(next_sheet(Changeover.read(each)))
   ) else panic("there are two")
   expect new_sheet[1..=rows.size].map(row => "{row.goals},{row.verdict}")
-    == rows.map(row => row.replace(",+", ",'+"))
+    == rows.map(row => with_marks(row))
   expect new_sheet[1 + rows.size..] == old_sheet[1 + world.verdicts.size..]
 }

@@ -33,6 +33,10 @@ const common_wordings: List<Text> = [
   "+ and -",
 ]
 
+// A row of cells, as the program writes it for a spreadsheet. That would run "+ and -" as a
+// formula, unless it has a ' before it.
+pub fn with_marks(row: Str) -> Text { row.replace(",+", ",'+") }
+
 // A world has from one to six grades, anywhere from 0 to 99. Either syllabus may skip some of them.
 pub fn random_world(seed: u64) -> World {
   var rng = random.new(seed), world = World {}
