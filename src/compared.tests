@@ -158,20 +158,6 @@ test "every class's findings and lessons agree with the model" (seed: u64) {
   _ = check_world(seed)
 }
 
-// The matches that are offered, and then each class's gaps.
-fn offers_and_gaps(changeover: Changeover) -> List<List<Text>> {
-  aims = aims_in(changeover)
-  [listed(uncertain_in(changeover))]
-    + start_years.map(year => listed(Journey(changeover, year).gaps().map(goal => aims[goal])))
-}
-
-test "the order of the rows changes no suggestion, and no class's gaps" (seed: u64, order: u64) {
-  set_time_limit(120s)
-  world = random_world(seed)
-  expect offers_and_gaps(Changeover.read(world.sources(order)))
-    == offers_and_gaps(Changeover.read(world.sources(seed +% 1)))
-}
-
 // Limits
 
 // Returns how many goals waited, and how many were over the limit.

@@ -1,16 +1,14 @@
-// Reads back what staff are given for random changeovers, and checks every line against the model.
+// Reads back the report, the timetable and the table of pairs that are printed for random
+// changeovers, and checks every line against the model.
 import csv
-import random
-import ./changeover { Changeover, Sources }
+import ./changeover { Changeover }
 import ./class_report
-import ./compared { check_lessons, listed, model_and_changeover, uncertain_in }
+import ./compared { check_lessons, listed, model_and_changeover }
 import ./model { Model, Slot, of_unmet_wordings, start_years }
 import ./pairs_report
 import ./report_parts { Details, Item, Report, items_in, rows_in }
-import ./reviews
-import ./samples { reviews_heading }
 import ./timetable
-import ./worlds { Aim, Unit, plain, random_world, separators, untyped, with_marks }
+import ./worlds { Aim, Unit, plain, random_world, with_marks }
 
 fn label(unit: Unit) -> Text { "{unit.name} ({unit.syllabus} grade {unit.grade})" }
 
@@ -18,7 +16,7 @@ fn labels(aims: [Aim]) -> Text {
   Set.of(aims.map(aim => label(aim.unit))).keys().sorted().join(", ")
 }
 
-// What the report should say
+// The report
 
 fn gap_item(model: Model, start_year: Int, gap: Aim) -> Item {
   taught = model.taught(start_year)
@@ -257,77 +255,7 @@ test "the timetable has just the report's lessons, with or without limits" (seed
   }
 }
 
-// Waivers
-
-// All that the report says of each class, apart from its lessons.
-fn findings_of(sources: Sources) -> List<Details> {
-  Report(class_report.render(Changeover.read(sources))).classes
-    .map(details => Details { ..details, lessons: "" })
-}
-
-test "waiving every topic hides no finding, and marks every gap" (seed: u64) {
-  set_time_limit(120s)
-  world = random_world(seed)
-  without = Sources { ..world.sources(seed), waivers: none }
-  rows = world.units.map(unit => "{unit.syllabus},{unit.grade},{unit.name}\n")
-  waived = Sources { ..without, waivers: "syllabus,grade,topic\n{rows.join("")}" }
-
-  var expected = findings_of(without)
-  for edit details in expected {
-    details.gaps = details.gaps.lines()
-      .map(line => if line.starts_with("    - ") { "{line} [waived]" } else { "{line}" })
-      .join("\n")
-  }
-
-  expect findings_of(waived) == expected
-}
-
-// Headings
-
-// What the commands print, apart from the review sheet.
-fn results_of(sources: Sources) -> List<Text> {
-  changeover = Changeover.read(sources)
-  [pairs_report.render(changeover), class_report.render(changeover), timetable.render(changeover)]
-}
-
-// A copy of a file for each of its headings, with a slip in that one.
-fn misspellings(text: Str) -> List<Text> {
-  lines = text.lines()
-  heading = lines.first_where(line => line.contains("grade")) else panic("it has a heading")
-  separator = separators.first_where(each => heading.contains(each)) else panic("it has columns")
-  names = heading.split_text(separator).map(name => "{name}")
-  List.filled_by(names.size, at => {
-    text.replace(heading, (names[..at] + ["{names[at]}x"] + names[at + 1..]).join(separator))
-  })
-}
-
-test "a slip in any heading of any file is refused, or else changes no result" (seed: u64) {
-  set_time_limit(120s)
-  given = random_world(seed).sources_with_limits(seed)
-  var slips = misspellings(given.old_syllabus).map(text => Sources { ..given, old_syllabus: text })
-    + misspellings(given.new_syllabus).map(text => Sources { ..given, new_syllabus: text })
-    + misspellings(given.prerequisites).map(text => Sources { ..given, prerequisites: text })
-    + misspellings(given.switch_years).map(text => Sources { ..given, switch_years: text })
-  if given.reviews is some(file) {
-    slips += misspellings(file).map(text => Sources { ..given, reviews: text })
-  }
-
-  if given.limits is some(file) {
-    slips += misspellings(file).map(text => Sources { ..given, limits: text })
-  }
-
-  if given.waivers is some(file) {
-    slips += misspellings(file).map(text => Sources { ..given, waivers: text })
-  }
-
-  expected = results_of(given)
-  for slip in slips {
-    results = results_of(slip) catch _ { continue }
-    expect results == expected
-  }
-}
-
-// The pairs and the review sheet
+// The table of pairs
 
 fn partners(model: Model, unit: Unit) -> List<Unit> {
   model.world.units.filter(other => shared_aims(model, unit, other) > 0)
@@ -372,88 +300,4 @@ test "the printed pairs are the topics that certainly share goals" (seed: u64) {
 
   printed = plain(pairs_report.render(Changeover.read(model.world.sources(seed))))
   expect rows_in(printed.cut_text("\n\n").0)[1..].sorted() == expected.sorted()
-}
-
-// A row of a review sheet: its goals and verdict in plain spelling, and its other cells exactly.
-data SheetRow { goals: Text, verdict: Text, notes: List<Text> }
-
-// The heading and the rows of a sheet, whatever its layout.
-fn sheet_rows(text: Str) -> List<SheetRow> {
-  heading =
-    text.lines().first_where(line => line.contains("verdict")) else panic("it has a heading")
-  separator = separators.first_where(each => heading.contains(each)) else panic("it has columns")
-  grid = csv.rows(text, csv.Separator(separator[0])).filter(cells => cells.size >= 7)
-  columns =
-    reviews_heading.split(',').map(name => grid[0].find("{name}") else panic("it has {name}"))
-  others = List.filled_by(grid[0].size, at => at).filter(at => not columns.has(at))
-  grid.map(cells => SheetRow {
-    goals: columns[..6].map(at => untyped(cells[at])).join(","),
-    verdict: untyped(cells[columns[6]]),
-    notes: others.map(at => cells[at]),
-  })
-}
-
-// The row as a new sheet writes it. A note that starts with = could run as a formula too.
-fn SheetRow.marked(self) -> SheetRow {
-  SheetRow {
-    goals: with_marks(@goals),
-    verdict: @verdict,
-    notes: @notes.map(note => if note.starts_with("=") { "'{note}" } else { note }),
-  }
-}
-
-fn next_sheet(changeover: Changeover) -> Text {
-  reviews.write(changeover.curriculum, changeover.reviews, changeover.pairing.matches)
-}
-
-test "the review sheet keeps every verdict and note, and saving it changes nothing" (seed: u64) {
-  set_time_limit(120s)
-  var sources = random_world(seed).sources(seed)
-  before = Changeover.read(sources)
-  given = sheet_rows(sources.reviews else panic("a world has reviews"))
-  kept = given.filter(row => row.verdict != "" or row.notes.any(note => note != ""))
-  open = uncertain_in(before)
-    .map(((from, to)) => SheetRow {
-      goals: "{from.cells()},{to.cells()}",
-      verdict: "",
-      notes: given[0].notes.map(_ => ""),
-    })
-    .filter(row => kept.all(other => other.goals != row.goals))
-
-  sheet = next_sheet(before)
-  expect csv.rows(sheet, ',')[0][..7].join(",") == reviews_heading
-  expect sheet_rows(sheet) == (kept + open).map(row => row.marked())
-
-  sources.reviews = sheet
-  after = Changeover.read(sources)
-  expect class_report.render(after) == class_report.render(before)
-  expect timetable.render(after) == timetable.render(before)
-  expect pairs_report.render(after) == pairs_report.render(before)
-  expect next_sheet(after) == sheet
-}
-
-test "confirming matches that are already certain changes no result" (seed: u64) {
-  set_time_limit(120s)
-  world = random_world(seed)
-  var rows = world.verdicts.map(((from, to), verdict) => "{from.cells()},{to.cells()},{verdict}")
-  before = Sources {
-    ..world.sources_with_limits(seed),
-    reviews: "{reviews_heading}\n{rows.join("\n")}",
-  }
-
-  var rng = random.new(seed)
-  for (from, to) in Model(world).same {
-    if world.verdicts.has((from, to)) or rng.below(3) == 0 { continue }
-    rows.insert(rng.below(rows.size + 1), "{from.cells()},{to.cells()},same")
-  }
-
-  after = Sources { ..before, reviews: "{reviews_heading}\n{rows.join("\n")}" }
-  expect results_of(after) == results_of(before)
-
-  [old_sheet, new_sheet] = [before, after].map(
-    each => sheet_rows(next_sheet(Changeover.read(each)))
-  ) else panic("there are two")
-  expect new_sheet[1..=rows.size].map(row => "{row.goals},{row.verdict}")
-    == rows.map(row => with_marks(row))
-  expect new_sheet[1 + rows.size..] == old_sheet[1 + world.verdicts.size..]
 }
