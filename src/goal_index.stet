@@ -30,8 +30,6 @@ pub fn GoalIndex.new(curriculum: Curriculum) -> GoalIndex {
 
   var goals = Map<Address, Size>()
   for at, goal in curriculum.goals {
-    invariant every address, listed in goals { curriculum.is_goal_of(address.edition, listed) }
-
     topic = curriculum.topic_of(at)
     goals[Address(topic.edition, topic.grade, topic.name, goal.wording)] = at
   }

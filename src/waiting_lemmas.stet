@@ -108,6 +108,7 @@ proof fn rival_fits_no_more(best: [Booking], rival: [Booking], limits: ClassLimi
   if end > 0 {
     rival_fits_no_more(best, rival, limits, end - 1)
     if is_crowded(best, end - 1) {
+      // A crowded grade has used up its limit.
       prove is_full(best, limits, end - 1)
 
       // So its load joins the best's count.
