@@ -235,9 +235,9 @@ returns an answer:
 - **No needless lesson.** Each fills a gap that isn't waived, or is a prerequisite of a topic or of
   such a lesson. None teaches what the class has already covered. But a goal that one syllabus lists
   in two grades or topics counts as two, so a class may be bridged in both.
-- **Waivers and limits.** A gap is waived just as described above. With limits, a class is bridged
-  in the same goals, no sooner, and by their latest grades. A goal waits only past a full grade, and
-  no other way of waiting until then puts fewer goals over the limits.
+- **Waivers.** A gap is waived just when its topic has a row that holds for the class.
+- **Limits.** A class is bridged in the same goals as without them, no sooner, and by their latest
+  grades. A goal waits only past a full grade, and no other way of waiting puts fewer goals over.
 
 The proofs start from the files as they were read, and stop at the lists of findings and lessons. So
 these are only tested:
