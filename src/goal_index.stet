@@ -75,7 +75,9 @@ fn GoalIndex.in_any_spelling(self, row: Row, edition: Edition) -> Size {
 fn spellings(cell: Str) -> List<Text> { [cell, csv.unescape_formula(cell)] }
 
 // A row's grade, topic and goal in one syllabus.
-fn goal_cells(row: Row, edition: Edition) -> (Int, Text, Text) {
-  side = edition.word
-  (row.grade("{side} grade"), row.text("{side} topic"), row.text("{side} goal"))
+fn goal_cells(row: Row, edition: Edition) -> (Int, Str, Str) {
+  match edition {
+    :outgoing => (row.grade("old grade"), row.text("old topic"), row.text("old goal"))
+    :incoming => (row.grade("new grade"), row.text("new topic"), row.text("new goal"))
+  }
 }
